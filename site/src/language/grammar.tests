@@ -1,0 +1,49 @@
+import ./words { spell }
+
+fn things_of(tiles: [Tile]) -> List<Thing> {
+  parse(tiles).flat_map(phrase => phrase.terms.map(term => term.thing))
+}
+
+fn idle_words(text: Str) -> List<Text> {
+  tiles = spell(text)
+  var idle = List<Text>()
+  for at, tile in tiles {
+    if parse(tiles).any(phrase => phrase.is_idle(at)) { idle.push(tile.face()) }
+  }
+
+  idle
+}
+
+test "a comma turns one thing into two" {
+  expect things_of(spell("giant duck house"))
+    == [Thing { noun: :house, purposes: [:duck], adjectives: [:giant] }]
+  expect things_of(spell("giant duck, house"))
+    == [Thing { noun: :duck, adjectives: [:giant] }, Thing { noun: :house }]
+}
+
+test "adjectives are shared across 'and', and across nothing else" {
+  expect things_of(spell("red cat and dog and duck")).all(thing => thing.has(:red))
+  text = each("red cat and tiny dog", "red cat beside dog", "red cat, dog", "red cat, and dog")
+  expect things_of(spell(text)).map(thing => thing.has(:red)) == [true, false]
+}
+
+test "a mark sets the mood of its own phrase" {
+  expect things_of(spell("cat, dog on boat! duck? tree. hill")).map(thing => thing.mood)
+    == [:plain, :festive, :festive, :ghostly, :plain, :plain]
+}
+
+test "words that fit nowhere are idle" {
+  expect idle_words("red boat under bridge").is_empty()
+  expect idle_words("red, boat blue") == ["red", "blue"]
+  expect idle_words("on cat tiny in boat under") == ["on", "tiny", "under"]
+  expect idle_words("cat and under bridge") == ["and"]
+}
+
+test "each side of a comma builds just what it would alone" (left: List<Tile>, right: List<Tile>) {
+  expect things_of(left + [Tile.mark(:comma)] + right) == things_of(left) + things_of(right)
+}
+
+test "every noun is built, or says what something is for" (tiles: List<Tile>) {
+  nouns = things_of(tiles).flat_map(thing => thing.purposes + [thing.noun])
+  expect nouns.map(noun => Tile.noun(noun)) == tiles.filter(tile => tile is :noun(_))
+}
