@@ -89,6 +89,7 @@ pub fn parse(tiles: [Tile]) -> List<Phrase> {
   for end in 0..=tiles.size {
     invariant every at in start..end { tiles[at] is not :mark(_) }
     invariant every phrase in phrases { is_fenced(phrase, tiles) }
+
     mark = mark_at(tiles, end)
     if mark is none and end < tiles.size { continue }
     phrases.push(Phrase { start, end, mark, terms: read_terms(tiles[start..end], mood_of(mark)) })
