@@ -1,0 +1,54 @@
+// Says in plain English what a phrase builds.
+import ./grammar { Phrase }
+import ./things { Stature, Thing, mood_of, qualities }
+import ./wonders { wonders_of }
+
+table stature_word(stature: Stature) -> Str? {
+  2    => "colossal"
+  1    => "giant"
+  -1   => "tiny"
+  -2   => "teeny"
+  else => none
+}
+
+pub fn with_article(name: Str) -> Text {
+  if name[0] is 'a' | 'e' | 'i' | 'o' | 'u' { "an {name}" } else { "a {name}" }
+}
+
+pub fn describe(thing: Thing) -> Text {
+  var words = List<Text>()
+  if stature_word(thing.stature()) is some(word) { words.push(word) }
+  for quality in qualities {
+    if thing.has(quality) { words.push(quality.name) }
+  }
+
+  if thing.paint() is some(paint) { words.push(paint.name) }
+
+  if wonders_of(thing).first() is some(wonder) {
+    words.retain(word => word != wonder.adjective.name)
+    words.push(wonder.title)
+  } else {
+    words.push(if thing.noun == :house { "cottage" } else { thing.noun.name })
+  }
+
+  var text = with_article(words.join(" "))
+  for purpose in reverse thing.purposes { text.add(" for a {purpose.name}") }
+  text
+}
+
+// It's empty for a phrase that has no noun.
+pub fn retell(phrase: Phrase) -> Text {
+  var text = ""
+  for index, term in phrase.terms {
+    if index > 0 { text.add(" {term.link.word} ") }
+    text.add(describe(term.thing))
+  }
+
+  if text.is_empty() { return text }
+
+  match mood_of(phrase.mark) {
+    :plain => text
+    :festive => "{text}, having a party"
+    :ghostly => "{text}, perhaps"
+  }
+}

@@ -1,0 +1,16 @@
+import ./grammar { parse }
+import ./words { spell }
+
+fn retold(text: Str) -> List<Text> { parse(spell(text)).map(retell) }
+
+expect retold("giant duck house") == ["a mansion for a duck"]
+expect retold("giant duck, house") == ["a giant duck", "a cottage"]
+expect retold("giant, duck house") == ["", "a cottage for a duck"]
+expect retold("blue yellow house") == ["a greenhouse"]
+
+expect retold("red yellow cat and dog in flying boat")
+  == ["an orange cat and an orange dog in an airship"]
+
+expect retold("giant glowing giant tower") == ["a colossal glowing castle"]
+expect retold("cat duck boat tiny tiny moon") == ["a boat for a duck for a cat beside a teeny moon"]
+expect retold("dog! whale? red!") == ["a dog, having a party", "a whale, perhaps", "", ""]
