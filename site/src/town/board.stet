@@ -1,0 +1,78 @@
+// Which tile lies where.
+import json { Json }
+import ../language/words { Tile }
+import ./streets { Cell, Spot, Street, columns, rows }
+
+pub type Board { cells: List<Tile?> } where cells.size == columns * rows
+
+Board is Json
+
+pub data StreetFull {}
+
+pub fn Board.new() -> Board { Board { cells: List.filled(columns * rows, none) } }
+
+fn index_of(cell: Cell) -> Int { cell.row * columns + cell.column }
+
+pub fn Board.tile(self, cell: Cell) -> Tile? { @cells[index_of(cell)] }
+
+pub fn Board.lift(edit self, cell: Cell) -> ignorable Tile? { @cells[index_of(cell)].take() }
+
+pub fn Board.line(self, street: Street) -> List<Tile?> {
+  List.filled_by(street.length, at => @tile(street.cell(at)))
+}
+
+// Puts a tile at `at`, or just before the tile that's there, and returns where it ends up. The
+// others shuffle on to the next gap, or back to an earlier one if there's none ahead.
+fn slip_in(edit line: List<Tile?>, at: Int, tile: Tile) -> Int {
+  require 0 <= at <= line.size
+  claim fails == every space in old line { space is not none }
+  claim if fails {
+    line == old line
+  } else {
+    at - 1 <= result <= at and line.get(result) == some(some(tile))
+  }
+
+  // No tile is pushed off the end, or out of its order. Only a gap is used up.
+  claim line.size == (old line).size
+  claim if succeeds {
+    any gap in 0..line.size {
+      (old line)[gap] is none and without(line, result) == without(old line, gap)
+    }
+  }
+
+  ahead = line[at..].find_where(space => space is none).map(offset => at + offset)
+  gap = ahead else line[..at].find_last_where(space => space is none) else fail StreetFull {}
+  place = if gap < at { at - 1 } else { at }
+  _ = line.remove(gap)
+  line.insert(place, tile)
+  place
+}
+
+spec fn without(line: [Tile?], at: Int) -> [Tile?] {
+  if 0 <= at < line.size { line[..at] + line[at + 1..] } else { line }
+}
+
+// Lays tiles one after another, and returns the spot that follows them, or else the street's
+// last. If they don't all fit, none is laid.
+pub fn Board.lay(edit self, spot: Spot, tiles: [Tile]) -> Spot {
+  claim if fails { identical(self, old self) }
+
+  var line = @line(spot.street), next = spot.at
+  for tile in tiles { next = slip_in(edit line, next, tile) + 1 }
+  for at, space in line { @cells[index_of(spot.street.cell(at))] = space }
+  spot.along(next - spot.at)
+}
+
+// Tiles with no gap between them, and a gap or the street's end on each side.
+pub data Run { start: Int, tiles: List<Tile> }
+
+pub fn runs_of(line: [Tile?]) -> List<Run> {
+  var runs = List<Run>()
+  for at, space in line {
+    tile = space else continue
+    if at == 0 or line[at - 1] is none { runs.push(Run { start: at, tiles: [] }) }
+    runs[runs.size - 1].tiles.push(tile)
+  }
+
+  runs
+}

@@ -1,0 +1,48 @@
+// The plan of the town, which is a grid with five streets across and down it.
+import json { Json }
+
+pub const columns = 15
+pub const rows = 15
+
+pub data Cell { column: Int, row: Int }
+
+pub table Street | title: Str        | is_across: Bool | column: Int | row: Int | length: Int {
+  high           | "High Street"     | true            | 0           | 4        | 15
+  comma          | "Comma Street"    | true            | 0           | 9        | 15
+  quay           | "Question Quay"   | true            | 0           | 14       | 15
+  lane           | "Linking Lane"    | false           | 4           | 2        | 13
+  alley          | "Adjective Alley" | false           | 10          | 2        | 13
+}
+
+Street is Json
+
+// A space for one tile. A crossing is two spots, one on each of its streets.
+pub data Spot { street: Street, at: Int } where 0 <= at < street.length
+
+Spot is Json
+
+pub fn Street.cell(self, at: Int) -> Cell {
+  if @is_across {
+    Cell { column: @column + at, row: @row }
+  } else {
+    Cell { column: @column, row: @row + at }
+  }
+}
+
+pub fn Spot.cell(self) -> Cell { @street.cell(@at) }
+
+// The spot that many spaces further on, or else the street's end.
+pub fn Spot.along(self, steps: Int) -> Spot {
+  Spot { street: @street, at: (@at + steps).clamp(0, @street.length - 1) }
+}
+
+pub fn Street.spot_at(self, cell: Cell) -> Spot? {
+  at = if @is_across { cell.column - @column } else { cell.row - @row }
+  if 0 <= at < @length and @cell(at) == cell { Spot { street: self, at } } else { none }
+}
+
+pub fn Cell.spots(self) -> List<Spot> { Street.all.filter_map(street => street.spot_at(self)) }
+
+pub const paved_cells: List<Cell> = List
+  .filled_by(columns * rows, n => Cell { column: n % columns, row: n / columns })
+  .filter(cell => not cell.spots().is_empty())
