@@ -1,0 +1,19 @@
+import ./helpers { board_of }
+
+test "the same tiles read alike on any street, laid in either order" (
+  drawn: List<Tile>,
+  street: Street,
+) {
+  tiles = drawn[..min(drawn.size, 10)]
+  var board = Board()
+  for at, tile in reverse tiles { _ = board.lay(Spot { street, at: 3 + at }, [tile]) }
+  found = survey(board).filter(reading => reading.street == street)
+  expect found.size == min(tiles.size, 1)
+  expect found.all(reading => reading.start == 3 and reading.phrases == parse(tiles))
+}
+
+test "an adjective on a crossing is idle until one of its streets gives it a noun" {
+  crossing = Cell { column: 4, row: 4 }
+  expect is_idle(survey(board_of([(:high, 4, "red")])), crossing)
+  expect not is_idle(survey(board_of([(:high, 4, "red"), (:lane, 3, "boat")])), crossing)
+}
