@@ -1,0 +1,57 @@
+// The measurements of the drawn figures, by which they're fitted together.
+import ../language/things { Stature, Thing }
+import ../language/words { Noun }
+
+// How a figure holds what's in it. That's seen through a cutaway, peeps over the top, or sits
+// behind a low rim.
+pub type Hold = cutaway(width: F64, height: F64, sill: F64) | top | rim(height: F64)
+
+// `perch` is the height at which things stand on it.
+pub data Shape { width: F64, height: F64, perch: F64, hold: Hold }
+
+fn Shape.new(width: F64, height: F64, perch: F64, hold: Hold) -> Shape {
+  Shape { width, height, perch, hold }
+}
+
+table measure(noun: Noun, is_giant: Bool, is_glowing: Bool, is_flying: Bool) -> Shape {
+  :house  | true  | _     | _     => Shape(104, 70, 70, :cutaway(56, 32, 3))
+  :house  | _     | _     | _     => Shape(68, 66, 58, :cutaway(46, 30, 3))
+  :tower  | true  | false | false => Shape(102, 76, 76, :cutaway(44, 32, 3))
+  :tower  | true  | _     | _     => Shape(102, 90, 88, :cutaway(44, 32, 3))
+  :tower  | _     | false | false => Shape(42, 76, 76, :cutaway(28, 32, 22))
+  :tower  | _     | _     | _     => Shape(56, 90, 88, :cutaway(28, 32, 22))
+  :mill   | _     | _     | _     => Shape(70, 88, 68, :cutaway(30, 28, 3))
+  :bridge | _     | _     | _     => Shape(88, 42, 40, :rim(0))
+  :boat   | _     | _     | true  => Shape(84, 76, 17, :rim(17))
+  :boat   | true  | _     | _     => Shape(76, 72, 17, :rim(17))
+  :boat   | _     | _     | _     => Shape(74, 60, 17, :rim(17))
+  :tree   | _     | _     | _     => Shape(68, 74, 71, :top)
+  :hill   | false | false | _     => Shape(100, 40, 38, :cutaway(44, 28, 3))
+  :hill   | _     | true  | _     => Shape(100, 78, 62, :cutaway(40, 28, 3))
+  :hill   | _     | _     | _     => Shape(104, 68, 68, :cutaway(40, 28, 3))
+  :pond   | _     | _     | _     => Shape(92, 34, 11, :rim(12))
+  :duck   | _     | _     | _     => Shape(54, 45, 42, :cutaway(26, 16, 7))
+  :cat    | _     | _     | _     => Shape(52, 50, 44, :cutaway(22, 17, 2))
+  :dog    | _     | _     | _     => Shape(58, 45, 26, :cutaway(26, 15, 10))
+  :whale  | _     | _     | _     => Shape(90, 52, 37, :cutaway(36, 26, 4))
+  :teapot | _     | _     | _     => Shape(78, 55, 52, :cutaway(42, 30, 6))
+  :cloud  | _     | _     | _     => Shape(80, 40, 35, :top)
+  :moon   | _     | _     | _     => Shape(54, 52, 51, :cutaway(34, 32, 10))
+}
+
+pub fn shape_of(thing: Thing) -> Shape {
+  measure(thing.noun, thing.is_giant(), thing.has(:glowing), thing.has(:flying))
+}
+
+pub table scale_of(stature: Stature) -> F64 {
+  2    => 2.2
+  1    => 1.75
+  -1   => 0.62
+  -2   => 0.4
+  else => 1.05
+}
+
+pub fn floats(thing: Thing) -> Bool { thing.has(:flying) or thing.noun is :cloud | :moon }
+
+// The room beneath a bridge's arch or a tree's leaves.
+pub data Opening { span: F64 = 48.0, rise: F64 = 24.0 }
