@@ -1,19 +1,25 @@
-import ./art/figure { Effects, Figure }
-import ./language/things { Thing }
-import ./language/wonders { Wonder }
-import ./language/words { Noun }
+import ./art/drawing { Sketch }
+import ./art/figure { Effects }
+import ./art/pictures { compose }
+import ./language/english { retell }
+import ./language/grammar { parse }
+import ./language/meaning { meaning_of }
+import ./language/words { spell }
+
+var text = "giant duck house"
 
 view Page() {
-  things = Noun.all.map(noun => Thing { noun }) + Wonder.all.map(wonder => wonder.thing())
+  tiles = spell(@text) catch _ { [] }
 
   <main class="light">
     <Effects/>
-    <svg class="art" viewBox="0 0 960 520" role="img" aria-label="Every figure">
-      for index, thing in things key index {
-        <g transform="translate({60 + index % 8 * 120} {110 + index / 8 * 125})">
-          <Figure thing={thing}/>
-        </g>
+    <input aria-label="Words" value={edit @text}/>
+    <div class="row">
+      for phrase in parse(tiles) key phrase.start {
+        <div style.width="10rem">
+          <Sketch picture={compose(meaning_of([phrase]))} label={retell(phrase)}/>
+        </div>
       }
-    </svg>
+    </div>
   </main>
 }

@@ -1,5 +1,7 @@
 import test_tabs { css, open_tab }
 
-test "every noun and wonder is drawn" with test_tabs {
-  expect open_tab("/").count(css(".figure")) == 31
+test "each phrase is sketched" with test_tabs {
+  tab = open_tab("/")
+  tab.type("Words", "giant duck, house")
+  expect tab.count(css(".sketch")) == 2
 }

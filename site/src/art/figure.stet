@@ -8,6 +8,7 @@ import ./shapes { Opening, Shape, shape_of }
 
 pub view Figure(thing: Thing, opening: Opening = Opening {}) {
   shape = shape_of(thing)
+  has_face = thing.noun is :duck | :cat | :dog
 
   <Coat thing={thing}>
     <g transform="translate(0 {Opening {}.rise - opening.rise})">
@@ -28,9 +29,9 @@ pub view Figure(thing: Thing, opening: Opening = Opening {}) {
       for index, purpose in thing.purposes.reversed() key index {
         <Sign
           noun={purpose}
-          x={F64(index) * 19.0}
-          y={-max(shape.height * 0.74, 34.0)}
-          scale={0.8.pow(F64(index))}
+          x={F64(index).sqrt() * 21.0}
+          y={if has_face { -12.0 } else { -max(shape.height * 0.74, 34.0) }}
+          scale={if has_face or index > 0 { 0.7 } else { 1.0 }}
         />
       }
     </g>
@@ -95,7 +96,7 @@ view Sign(noun: Noun, x: F64, y: F64, scale: F64) {
 
 view Wings(shape: Shape) {
   for side in [-1, 1] {
-    <g transform="scale({side} 1) translate({shape.width * 0.26} {-shape.height * 0.4})">
+    <g transform="scale({side} 1) translate({shape.width * 0.26} {-shape.height * 0.48})">
       <path class="white flap" d="M0 0 Q8 -24 32 -24 q0 8 -7 9 q3 7 -6 8 q0 8 -19 7 Z"/>
     </g>
   }

@@ -21,7 +21,7 @@ table measure(noun: Noun, is_giant: Bool, is_glowing: Bool, is_flying: Bool) -> 
   :tower  | _     | false | false => Shape(42, 76, 76, :cutaway(28, 32, 22))
   :tower  | _     | _     | _     => Shape(56, 90, 88, :cutaway(28, 32, 22))
   :mill   | _     | _     | _     => Shape(70, 88, 68, :cutaway(30, 28, 3))
-  :bridge | _     | _     | _     => Shape(88, 42, 40, :rim(0))
+  :bridge | _     | _     | _     => Shape(88, 42, 40, :top)
   :boat   | _     | _     | true  => Shape(84, 76, 17, :rim(17))
   :boat   | true  | _     | _     => Shape(76, 72, 17, :rim(17))
   :boat   | _     | _     | _     => Shape(74, 60, 17, :rim(17))

@@ -1,0 +1,44 @@
+import ../language/grammar { parse }
+import ../language/meaning { meaning_of }
+import ../language/words { Noun, Tile, spell }
+
+fn figure_in(text: Str, noun: Noun) -> Piece {
+  pieces = compose(meaning_of(parse(spell(text)))).pieces
+  pieces.first_where(piece => piece.part is :figure(thing, _) and thing.noun == noun)
+    else panic("it isn't drawn")
+}
+
+test "what's on or over a thing is drawn above it" {
+  text = each("cat on house", "cat over house", "house under cat", "flying cat over house")
+  expect figure_in(text, :cat).y > 55.0 and figure_in(text, :house).y == 0.0
+}
+
+test "a bridge stretches to clear a boat" {
+  :figure(_, arch) = figure_in("boat under bridge", :bridge).part else panic("it's a figure")
+  expect arch.span > 74.0 and arch.rise > 60.0
+}
+
+test "things stand in the order they're named" {
+  text = each("cat and dog on hill", "cat beside dog")
+  expect figure_in(text, :cat).x < -25.0 and figure_in(text, :dog).x > 25.0
+}
+
+test "a cat fits in a cottage, but a giant duck bursts out" {
+  expect figure_in("cat in house", :cat).y < 10.0
+  expect figure_in("giant duck in house", :duck).scale == 1.75
+}
+
+test "every thing is drawn once, within its picture" (tiles: List<Tile>) {
+  meaning = meaning_of(parse(tiles.filter(tile => tile is not :mark(_))))
+  picture = compose(meaning)
+  for entity in meaning {
+    expect picture.pieces.count(piece => piece.part is :figure(thing, _) and thing == entity.thing)
+      == meaning.count(other => other.thing == entity.thing)
+  }
+
+  for piece in picture.pieces {
+    expect piece.scale > 0.0
+      and piece.x.abs() < picture.width / 2.0
+      and -0.01 < piece.y < picture.height
+  }
+}
