@@ -1,5 +1,6 @@
 @import "stet/look";
 @import "./styles/art.css";
+@import "./styles/map.css";
 
 @palette { color: #c2502f; gray: warm }
 
@@ -9,6 +10,14 @@
   --serif: "Iowan Old Style", "Palatino Linotype", Palatino, Georgia, "Liberation Serif", serif;
   --font-heading: var(--serif);
 }
+
+/* A tile has the same colors in the tray and on the map. */
+.kind-noun { --face: #fffaec; --edge: #b99a62; --letters: var(--ink) }
+.kind-adjective { --face: #ffd9c7; --edge: #cf7f5e; --letters: #712d16 }
+.kind-link { --face: #d3ebf2; --edge: #679fb3; --letters: #1d4c5e }
+.kind-mark { --face: #5a4552; --edge: #32242d; --letters: #fff4d6 }
+
+.game { display: grid; height: 100dvh; color: var(--ink); background: var(--paper) }
 
 @media (prefers-reduced-motion: reduce) {
   * { animation: none !important; transition: none !important }

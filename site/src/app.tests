@@ -1,7 +1,5 @@
 import test_tabs { css, open_tab }
 
-test "each phrase is sketched" with test_tabs {
-  tab = open_tab("/")
-  tab.type("Words", "giant duck, house")
-  expect tab.count(css(".sketch")) == 2
+test "the town starts with a few things built" with test_tabs {
+  expect open_tab("/").count(css(".scene")) == 6
 }

@@ -8,7 +8,7 @@
 .a-mill { --paint: #ecd9b4 }
 .a-boat { --paint: #c0915f }
 .a-tree { --paint: #74ad5c }
-.a-hill { --paint: #9bc46a }
+.a-hill { --paint: #86b85c }
 .a-pond { --paint: #8ccde0 }
 .a-duck { --paint: #fff3c4 }
 .a-cat { --paint: #ebbd84 }

@@ -59,6 +59,15 @@ pub fn Tile.face(self) -> Text {
   }
 }
 
+pub fn Tile.kind(self) -> Literal {
+  match self {
+    :noun(_) => "noun"
+    :adjective(_) => "adjective"
+    :link(_) => "link"
+    :mark(_) => "mark"
+  }
+}
+
 // What the tile is called aloud.
 pub fn Tile.title(self) -> Text {
   if self is :mark(mark) { mark.title } else { @face() }

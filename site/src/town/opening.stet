@@ -1,0 +1,20 @@
+// The town as it's first seen.
+import ../language/words { spell }
+import ./board { Board }
+import ./streets { Spot, Street }
+
+const first_streets: List<(Street, Int, Text)> = [
+  (:high, 1, "cat on red house, tree"),
+  (:high, 12, "giant tree"),
+  (:lane, 3, "on hill"),
+  (:comma, 5, "giant duck"),
+  (:quay, 11, "duck in pond"),
+]
+
+fn lay_first_streets() -> Board {
+  var board = Board()
+  for (street, at, text) in first_streets { _ = board.lay(Spot { street, at }, spell(text)) }
+  board
+}
+
+pub const first_board: Board = lay_first_streets()
