@@ -15,8 +15,6 @@ fn index_of(cell: Cell) -> Int { cell.row * columns + cell.column }
 
 pub fn Board.tile(self, cell: Cell) -> Tile? { @cells[index_of(cell)] }
 
-pub fn Board.lift(edit self, cell: Cell) -> ignorable Tile? { @cells[index_of(cell)].take() }
-
 pub fn Board.line(self, street: Street) -> List<Tile?> {
   List.filled_by(street.length, at => @tile(street.cell(at)))
 }
@@ -52,15 +50,33 @@ spec fn without(line: [Tile?], at: Int) -> [Tile?] {
   if 0 <= at < line.size { line[..at] + line[at + 1..] } else { line }
 }
 
-// Lays tiles one after another, and returns the spot that follows them, or else the street's
-// last. If they don't all fit, none is laid.
+// Lays tiles one after another, and returns the spot that follows them. If they don't all fit,
+// none is laid.
 pub fn Board.lay(edit self, spot: Spot, tiles: [Tile]) -> Spot {
   claim if fails { identical(self, old self) }
 
   var line = @line(spot.street), next = spot.at
   for tile in tiles { next = slip_in(edit line, next, tile) + 1 }
-  for at, space in line { @cells[index_of(spot.street.cell(at))] = space }
-  spot.along(next - spot.at)
+  @set_line(spot.street, line)
+  Spot { ..spot, at: next }
+}
+
+// Takes a tile away. If it had tiles on both sides, those after it close up.
+pub fn Board.remove(edit self, spot: Spot) {
+  var line = @line(spot.street)
+  line[spot.at] = none
+  if spot.at > 0 and line[spot.at - 1] is not none {
+    for at in spot.at + 1..line.size {
+      if line[at] is none { break }
+      line.swap(at - 1, at)
+    }
+  }
+
+  @set_line(spot.street, line)
+}
+
+fn Board.set_line(edit self, street: Street, line: [Tile?]) {
+  for at, space in line { @cells[index_of(street.cell(at))] = space }
 }
 
 // Tiles with no gap between them, and a gap or the street's end on each side.

@@ -16,8 +16,9 @@ pub table Street | title: Str        | is_across: Bool | column: Int | row: Int 
 
 Street is Json
 
-// A space for one tile. A crossing is two spots, one on each of its streets.
-pub data Spot { street: Street, at: Int } where 0 <= at < street.length
+// A space for one tile. A crossing is two spots, one on each of its streets. There's also a spot
+// just past the end of a street, from which to add to its last word. That one shares the last cell.
+pub data Spot { street: Street, at: Int } where 0 <= at <= street.length
 
 Spot is Json
 
@@ -29,7 +30,7 @@ pub fn Street.cell(self, at: Int) -> Cell {
   }
 }
 
-pub fn Spot.cell(self) -> Cell { @street.cell(@at) }
+pub fn Spot.cell(self) -> Cell { @street.cell(min(@at, @street.length - 1)) }
 
 // The spot that many spaces further on, or else the street's end.
 pub fn Spot.along(self, steps: Int) -> Spot {

@@ -1,0 +1,73 @@
+// The moves that a player makes, which work much as they do in a line of text.
+import ../language/words { Tile }
+import ./board { Board }
+import ./streets { Cell, Spot, columns }
+
+pub data Editor {
+  board: Board,
+  // Where the next tile goes.
+  cursor: Spot,
+  // Whether the player chose the cursor's spot, as against being left there by the last move.
+  is_picked: Bool = false,
+}
+
+pub fn Editor.lay(edit self, tiles: [Tile]) {
+  claim if fails { identical(self, old self) }
+
+  @cursor = @board.lay(@cursor, tiles)
+  @is_picked = false
+}
+
+// The tile that Remove would take: the one that was picked, or else the one behind the cursor.
+pub fn Editor.removable(self) -> Spot? {
+  if @is_picked and @board.tile(@cursor.cell()) is not none { return @cursor }
+  behind = @cursor.along(-1)
+  if @board.tile(behind.cell()) is none { none } else { behind }
+}
+
+pub fn Editor.remove(edit self) {
+  @cursor = @removable() else return
+  @board.remove(@cursor)
+  @is_picked = false
+}
+
+// On a crossing, this prefers the street that runs the given way.
+fn spot_in(cell: Cell, is_across: Bool) -> Spot? {
+  cell.spots().min_by(spot => spot.street.is_across != is_across)
+}
+
+// Picking a crossing for a second time turns onto its other street.
+pub fn Editor.pick(edit self, cell: Cell) {
+  turns = @is_picked and cell == @cursor.cell()
+  @cursor = spot_in(cell, @cursor.street.is_across != turns) else return
+  @is_picked = true
+}
+
+// Moves the cursor one space, or over the grass to the next street.
+pub fn Editor.step(edit self, right: Int, down: Int) {
+  from = @cursor.cell()
+  for distance in 1..columns {
+    cell = Cell { column: from.column + right * distance, row: from.row + down * distance }
+    @cursor = spot_in(cell, right != 0) else continue
+    @is_picked = true
+    return
+  }
+}
+
+// A tile that's being carried. It's from the tray, or else from a cell.
+pub data Carried { tile: Tile, from: Cell? = none }
+
+// What there would be if the tile were dropped on this cell.
+pub fn Editor.dropping(self, carried: Carried, cell: Cell) -> Editor {
+  if carried.from == cell { return self }
+  var next = self, is_across = @cursor.street.is_across
+  if carried.from is some(from) {
+    if from.row == cell.row { is_across = true }
+    if from.column == cell.column { is_across = false }
+    next.board.remove(spot_in(from, is_across) else return self)
+  }
+
+  next.cursor = spot_in(cell, is_across) else return self
+  next.lay([carried.tile])
+  next
+}
