@@ -1,6 +1,7 @@
 @import "stet/look";
 @import "./styles/art.css";
 @import "./styles/map.css";
+@import "./styles/desk.css";
 
 @palette { color: #c2502f; gray: warm }
 
@@ -17,7 +18,7 @@
 .kind-link { --face: #d3ebf2; --edge: #679fb3; --letters: #1d4c5e }
 .kind-mark { --face: #5a4552; --edge: #32242d; --letters: #fff4d6 }
 
-.game { display: grid; height: 100dvh; color: var(--ink); background: var(--paper) }
+.game { display: grid; grid-template-rows: minmax(0, 1fr) auto; height: 100dvh; color: var(--ink); background: var(--paper) }
 
 @media (prefers-reduced-motion: reduce) {
   * { animation: none !important; transition: none !important }

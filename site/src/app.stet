@@ -1,9 +1,19 @@
+import widgets/toasts
+import widgets/tooltips
 import ./art/figure { Effects }
+import ./keys
 import ./views/map { TownMap }
+import ./views/tray { Tools, Tray }
 
 view Page() {
-  <main class="game light">
-    <Effects/>
+  <main class="game light" on.keydown={keys.press(event)}>
     <TownMap/>
+    <div class="desk">
+      <Tools/>
+      <Tray/>
+    </div>
+    <Effects/>
+    <toasts.ToastList/>
+    <tooltips.Tooltips/>
   </main>
 }

@@ -1,5 +1,48 @@
 import test_tabs { css, open_tab }
+import ./helpers { built_on, space, write }
 
-test "the town starts with a few things built" with test_tabs {
-  expect open_tab("/").count(css(".scene")) == 6
+with test_tabs
+
+test "a mansion for a duck becomes a giant duck and a cottage" {
+  tab = open_tab("/")
+  tab.click("Lay house")
+  expect built_on(tab, "Comma Street") == ["a mansion for a duck"]
+  expect tab.count(css(".scene .a-house .sign .a-duck")) == 1 and tab.count(css(".fence")) == 1
+  tab.click("Comma Street 8, house")
+  tab.click("Lay comma")
+  expect built_on(tab, "Comma Street") == ["a cottage", "a giant duck"]
+  expect tab.count(css(".scene .sign")) == 0 and tab.count(css(".fence")) == 2
+}
+
+test "a word on a crossing is built by both of its streets" {
+  tab = open_tab("/")
+  expect built_on(tab, "High Street") == ["a cat on a red cottage", "a giant tree", "a tree"]
+  expect built_on(tab, "Linking Lane") == ["a cottage on a hill"]
+  expect tab.count(css(".scene .a-house.paint-red")) == 1
+}
+
+test "moves are removed, undone and redone, by buttons or keys" {
+  tab = open_tab("/")
+  expect tab.is_disabled("Undo")
+  tab.click("Remove duck")
+  expect built_on(tab, "Comma Street").is_empty() and tab.texts(css(".idle")) == ["giant"]
+  tab.click("Undo")
+  expect built_on(tab, "Comma Street") == ["a giant duck"]
+  tab.click("Redo")
+  tab.press("ctrl+z")
+  for key in ["left", "left", "backspace"] { tab.press(key) }
+  expect built_on(tab, "Comma Street") == ["a duck"]
+  expect tab.is_disabled("Redo") and tab.is_disabled("Remove")
+}
+
+test "typed words are all laid, or else are kept for correcting" {
+  tab = open_tab("/")
+  write(tab, "Adjective Alley", 4, "red herring")
+  expect tab.has_text(css(".toasts"), "no tile for “herring”")
+    and tab.value("Type words") == "red herring"
+  write(tab, "Adjective Alley", 4, "cat ".repeat(14))
+  expect tab.has_text(css(".toasts"), "no room for that on Adjective Alley")
+    and tab.is_disabled("Undo")
+  write(tab, "Adjective Alley", 4, "A red cat")
+  expect built_on(tab, "Adjective Alley") == ["a red cat"] and tab.value("Type words") == ""
 }

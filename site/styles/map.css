@@ -14,6 +14,12 @@
 .street-name { font: italic 600 13px var(--serif); letter-spacing: 0.03em; fill: #4c6435 }
 
 .paving { fill: #eee2c4; stroke: transparent; stroke-width: 6 }
+.space { cursor: pointer; outline: none }
+.space:hover .paving { fill: #fbf3dc }
+.cursor { fill: none; stroke: var(--primary); stroke-width: 2.5; stroke-linecap: round; pointer-events: none }
+.cursor path { animation: pulse 0.8s ease-in-out infinite alternate }
+.cursor .caret { stroke-width: 6 }
+
 .laid { pointer-events: none; animation: drop 0.18s ease-out }
 .laid .edge { fill: var(--edge) }
 .laid .face { fill: var(--face); stroke: var(--edge) }
@@ -36,3 +42,4 @@
 @keyframes drop { from { translate: 0 -8px; opacity: 0.3 } }
 @keyframes rise { from { scale: 0.7 0.2 } }
 @keyframes bob { to { translate: 0 5px } }
+@keyframes pulse { to { opacity: 0.4 } }

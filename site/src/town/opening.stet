@@ -18,3 +18,4 @@ fn lay_first_streets() -> Board {
 }
 
 pub const first_board: Board = lay_first_streets()
+pub const first_spot: Spot = Spot { street: :comma, at: 7 }

@@ -1,0 +1,32 @@
+import widgets/shortcuts { Command }
+import ./game
+
+pub type Shortcut = step(right: Int, down: Int) | write | remove | undo | redo
+
+pub const commands: List<Command<Shortcut>> = [
+  Command { id: :step(-1, 0), label: "Move left", keys: "left" },
+  Command { id: :step(1, 0), label: "Move right", keys: "right" },
+  Command { id: :step(0, -1), label: "Move up", keys: "up" },
+  Command { id: :step(0, 1), label: "Move down", keys: "down" },
+  Command { id: :write, label: "Type words", keys: "/" },
+  Command { id: :remove, label: "Remove a tile", keys: "backspace" },
+  Command { id: :undo, label: "Undo", keys: "mod+z" },
+  Command { id: :redo, label: "Redo", keys: "mod+shift+z" },
+]
+
+var listener = shortcuts.Listener()
+
+pub fn press(event: KeyEvent) {
+  shortcut = @listener.press(event, commands) else return
+  match shortcut {
+    :step(right, down) => {
+      game.step(right, down)
+      cell = game.editor.cursor.cell()
+      Window.focus("space-{cell.column}-{cell.row}")
+    }
+    :write => Window.focus("typewriter")
+    :remove => game.remove()
+    :undo => game.undo_move()
+    :redo => game.redo_move()
+  }
+}

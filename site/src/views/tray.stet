@@ -1,0 +1,77 @@
+// The tiles to choose from, and the tools that go with them.
+import icons { Icon }
+import widgets/toasts
+import ../game
+import ../language/words { Tile, all_tiles, spell }
+
+pub view Tray() {
+  <section class="tray" aria-label="Tiles">
+    for tile in all_tiles key tile.face() { <TrayTile tile={tile}/> }
+  </section>
+}
+
+view TrayTile(tile: Tile) {
+  <button
+    class="plain tile kind-{tile.kind()}"
+    aria-label="Lay {tile.title()}"
+    on.click={game.lay([tile])}
+  >
+    {tile.face()}
+  </button>
+}
+
+pub view Tools() {
+  live removable =
+    game.editor.removable().map(spot => game.editor.board.tile(spot.cell())) else none
+  live remove_label = if @removable is some(tile) { "Remove {tile.title()}" } else { "Remove" }
+
+  <div class="tools">
+    <Typewriter/>
+    <button class="remove" disabled={@removable is none} on.click={game.remove()}>
+      <Icon name={icons.delete}/><span>{@remove_label}</span>
+    </button>
+    <button
+      class="icon"
+      aria-label="Undo"
+      data-tip="Undo"
+      disabled={not game.history.can_undo()}
+      on.click={game.undo_move()}
+    >
+      <Icon name={icons.undo_2}/>
+    </button>
+    <button
+      class="icon"
+      aria-label="Redo"
+      data-tip="Redo"
+      disabled={not game.history.can_redo()}
+      on.click={game.redo_move()}
+    >
+      <Icon name={icons.redo_2}/>
+    </button>
+  </div>
+}
+
+view Typewriter() {
+  var text = ""
+
+  fn lay_text() {
+    tiles = spell(@text) catch unknown {
+      toasts.show("There's no tile for “{unknown.word}”. Can you say it with the ones you have?")
+      return
+    }
+
+    if game.lay(tiles) { @text = "" }
+  }
+
+  <form on.submit={lay_text()}>
+    <input
+      id="typewriter"
+      aria-label="Type words"
+      placeholder="or type, then Enter"
+      autocomplete="off"
+      autocapitalize="none"
+      maxlength="160"
+      value={edit @text}
+    />
+  </form>
+}

@@ -1,0 +1,35 @@
+.desk {
+  display: grid;
+  grid-template-columns: minmax(0, 1fr) auto;
+  gap: 8px 16px;
+  align-items: center;
+  padding: 8px 16px 14px;
+  border-top: 2px solid #cbb88f;
+  background: #f3e7cb;
+}
+
+.tools { display: flex; gap: 6px; align-items: center }
+.tools input { width: 9.5rem }
+.tools .remove { width: 9.5rem; justify-content: start }
+.tools .remove span { overflow: hidden; text-overflow: ellipsis; white-space: nowrap }
+
+.tray { grid-column: 1 / -1; display: flex; flex-wrap: wrap; gap: 8px 5px; align-items: center }
+
+.tile {
+  display: grid;
+  place-items: center;
+  min-width: 44px;
+  height: 34px;
+  padding: 0 9px;
+  border: 1px solid var(--edge);
+  border-radius: 7px;
+  background: var(--face);
+  box-shadow: 0 3px var(--edge);
+  color: var(--letters);
+  font: 700 16px / 1 var(--serif);
+  cursor: grab;
+  user-select: none;
+  transition: translate 0.1s;
+}
+.tile.kind-mark { font-size: 24px }
+.tile:hover { translate: 0 -2px }
