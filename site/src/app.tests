@@ -46,3 +46,23 @@ test "typed words are all laid, or else are kept for correcting" {
   write(tab, "Adjective Alley", 4, "A red cat")
   expect built_on(tab, "Adjective Alley") == ["a red cat"] and tab.value("Type words") == ""
 }
+
+test "the reader follows the cursor, and shows brackets on request" {
+  tab = open_tab("/")
+  tab.click("Lay house")
+  expect tab.texts(css(".reader p")) == ["a mansion for a duck"] and tab.count(css(".bracket")) == 0
+  tab.click("Brackets")
+  expect tab.texts(css(".reader code")) == ["[giant [duck house]]"]
+  expect tab.attribute(css(".bracket[transform='translate(360 396)']"), "d")
+    == "M5 44 v13 h206 v-13"
+  expect tab.attribute(css(".bracket[transform='translate(432 396)']"), "d") == "M5 44 v7 h134 v-7"
+
+  tab.click(space("Comma Street", 7))
+  tab.click("Lay comma")
+  expect tab.texts(css(".reader code")) == ["(giant) , [duck house]"]
+  expect tab.texts(css(".reader p")) == ["a cottage for a duck “giant” needs a noun after it."]
+  tab.press("b")
+  expect tab.count(css(".reader code")) == 0
+  tab.click(space("Comma Street", 1))
+  expect tab.is_visible("Nothing here yet. Choose a tile.")
+}

@@ -1,7 +1,8 @@
 import widgets/shortcuts { Command }
 import ./game
+import ./views/reader
 
-pub type Shortcut = step(right: Int, down: Int) | write | remove | undo | redo
+pub type Shortcut = step(right: Int, down: Int) | write | remove | brackets | undo | redo
 
 pub const commands: List<Command<Shortcut>> = [
   Command { id: :step(-1, 0), label: "Move left", keys: "left" },
@@ -10,6 +11,7 @@ pub const commands: List<Command<Shortcut>> = [
   Command { id: :step(0, 1), label: "Move down", keys: "down" },
   Command { id: :write, label: "Type words", keys: "/" },
   Command { id: :remove, label: "Remove a tile", keys: "backspace" },
+  Command { id: :brackets, label: "Show or hide brackets", keys: "b" },
   Command { id: :undo, label: "Undo", keys: "mod+z" },
   Command { id: :redo, label: "Redo", keys: "mod+shift+z" },
 ]
@@ -26,6 +28,7 @@ pub fn press(event: KeyEvent) {
     }
     :write => Window.focus("typewriter")
     :remove => game.remove()
+    :brackets => reader.toggle_brackets()
     :undo => game.undo_move()
     :redo => game.redo_move()
   }

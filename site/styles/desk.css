@@ -8,6 +8,15 @@
   background: #f3e7cb;
 }
 
+/* Its height is fixed, so that the map doesn't jump as a reading grows. */
+.reader { display: flex; gap: 12px; align-items: center; min-width: 0 }
+.reader > div { flex: 1; height: 3.4rem; overflow-y: auto; align-content: center; line-height: 1.1 }
+.reader button { flex: none }
+.reader button[aria-pressed=true] { background: #6a3fa0; color: #fff }
+.reader :is(small, code) { display: block; padding: 0; background: none; font-size: 0.8rem; line-height: 1.2 }
+.reader code { color: #6a3fa0; font-weight: 600 }
+.reader p { margin: 0; font: 1.05rem / 1.1 var(--serif) }
+
 .tools { display: flex; gap: 6px; align-items: center }
 .tools input { width: 9.5rem }
 .tools .remove { width: 9.5rem; justify-content: start }

@@ -29,6 +29,8 @@
 .laid.idle .face { fill-opacity: 0.5; stroke-dasharray: 4 3; stroke-width: 1.5 }
 .laid.idle text { font-style: italic; font-weight: 400 }
 
+.bracket { fill: none; stroke: #6a3fa0; stroke-width: 2.5; stroke-linejoin: round; pointer-events: none }
+
 .fence { fill: #fffdf6; stroke-width: 1.1 }
 .fence-stop { fill: #8c7468 }
 .fence-exclamation { fill: #ffd23e }

@@ -42,6 +42,14 @@ pub fn spans_of(phrase: Phrase) -> List<Span> {
   spans
 }
 
+// How many layers of brackets there are inside this pair.
+pub fn Span.layers(self, spans: [Span]) -> Int {
+  inner = spans.filter(other => other != self and @holds(other))
+  inner.map(deepest => inner.count(other => other.holds(deepest))).max() else 0
+}
+
+fn Span.holds(self, other: Span) -> Bool { @first <= other.first and other.last <= @last }
+
 // Gives text such as "[giant [duck house]]". An idle word is in parentheses.
 pub fn bracketed(tiles: [Tile]) -> Text {
   phrases = parse(tiles)

@@ -1,7 +1,8 @@
 // Says in plain English what a phrase builds.
-import ./grammar { Phrase }
+import ./grammar { Phrase, parse }
 import ./things { Stature, Thing, mood_of, qualities }
 import ./wonders { wonders_of }
+import ./words { Tile }
 
 table stature_word(stature: Stature) -> Str? {
   2    => "colossal"
@@ -51,4 +52,16 @@ pub fn retell(phrase: Phrase) -> Text {
     :festive => "{text}, having a party"
     :ghostly => "{text}, perhaps"
   }
+}
+
+// Says what the first idle word is waiting for.
+pub fn advice(tiles: [Tile]) -> Text? {
+  phrases = parse(tiles)
+  for at, tile in tiles {
+    if not phrases.any(phrase => phrase.is_idle(at)) { continue }
+    need = if tile is :link(_) { "a thing on each side" } else { "a noun after it" }
+    return "“{tile.face()}” needs {need}."
+  }
+
+  none
 }

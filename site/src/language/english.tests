@@ -14,3 +14,6 @@ expect retold("red yellow cat and dog in flying boat")
 expect retold("giant glowing giant tower") == ["a colossal glowing castle"]
 expect retold("cat duck boat tiny tiny moon") == ["a boat for a duck for a cat beside a teeny moon"]
 expect retold("dog! whale? red!") == ["a dog, having a party", "a whale, perhaps", "", ""]
+
+expect advice(spell("cat on hill")) is none
+expect advice(spell("cat on, hill")) == "“on” needs a thing on each side."

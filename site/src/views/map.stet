@@ -6,6 +6,7 @@ import ../town/scenes { Scene }
 import ../town/streets { Cell, paved_cells }
 import ../town/survey { is_idle }
 import ./landscape { Fence, Landscape, corner_of }
+import ./reader { MapBrackets }
 
 pub view TownMap() {
   <div class="map">
@@ -18,6 +19,7 @@ pub view TownMap() {
         }
       </g>
       for cell in paved_cells key (cell.column, cell.row) { <Space cell={cell}/> }
+      <MapBrackets/>
       <Cursor/>
     </svg>
   </div>
