@@ -139,10 +139,11 @@ spec fn completes(whole: [Int], cast: [Int], wish: [Entity], built: [Entity]) ->
 
 // Whether the wish is true of what's built, with `lead` as the first thing that it names.
 pub fn comes_true(wish: [Entity], built: [Entity], lead: Int) -> Bool {
-  require wish.size > 0 and 0 <= lead < built.size
+  require 0 <= lead < built.size
   claim result == any cast: List<Int> {
-    cast.size == wish.size and cast[0] == lead and is_cast(cast, wish, built)
+    cast.size == wish.size and cast.first() == lead and is_cast(cast, wish, built)
   }
 
+  if wish.is_empty() { return false }
   can_play_next(lead, [], wish, built) and finish_cast([lead], wish, built) is not none
 }

@@ -5,7 +5,7 @@ import ./streets { Cell, Spot, Street, columns, rows }
 
 pub type Board { cells: List<Tile?> } where cells.size == columns * rows
 
-Board is Json
+pub Board is Json
 
 pub data StreetFull {}
 

@@ -1,5 +1,5 @@
 // The town as it's first seen.
-import ../language/words { spell }
+import ../language/words { Tile, spell }
 import ./board { Board }
 import ./streets { Spot, Street }
 
@@ -19,3 +19,4 @@ fn lay_first_streets() -> Board {
 
 pub const first_board: Board = lay_first_streets()
 pub const first_spot: Spot = Spot { street: :comma, at: 7 }
+pub const first_tiles: List<Tile> = spell("house tree hill pond duck cat giant red on in over , .")

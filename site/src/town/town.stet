@@ -1,0 +1,71 @@
+// A town is its tiles, and all that has come of them.
+import json { Json }
+import ../language/words { Tile }
+import ./board { Board }
+import ./homes { find_home, is_right_home }
+import ./opening { first_board, first_tiles }
+import ./residents { Resident }
+import ./streets { Spot }
+import ./survey { survey }
+
+// How a resident's stay is going. Someone whose wish is undone loses their home, but has settled.
+pub data Stay { home: Spot?, has_settled: Bool }
+
+pub type Town {
+  pub readonly board: Board,
+  // There's one for each resident who has arrived, in the order of their table.
+  pub readonly stays: List<Stay>,
+} where stays.size <= Resident.all.size
+
+Stay is Json
+pub Town is Json
+
+pub fn Town.new() -> Town { Town { board: first_board, stays: [] }.rebuilt(first_board) }
+
+// The first two residents teach the game, and so they come alone.
+fn has_room_in_queue(stays: [Stay]) -> Bool {
+  stays.count(stay => not stay.has_settled) < if stays.size <= 2 { 1 } else { 3 }
+}
+
+// The town once its tiles have changed, and people have moved in and out.
+pub fn Town.rebuilt(self, board: Board) -> Town {
+  claim result.board == board and result.stays.size >= @stays.size
+  claim every i in 0..result.stays.size {
+    is_right_home(result.stays[i].home, Resident.all[i].meaning(), survey(board))
+  }
+
+  readings = survey(board)
+  var stays = List<Stay>()
+  for index, resident in Resident.all {
+    invariant stays.size == index
+    invariant every i in 0..index {
+      is_right_home(stays[i].home, Resident.all[i].meaning(), readings)
+    }
+
+    if index >= @stays.size and not has_room_in_queue(stays) { break }
+    before = @stays.get(index) else Stay { home: none, has_settled: false }
+    home = find_home(resident.meaning(), readings, before.home)
+    stays.push(Stay { home, has_settled: before.has_settled or home is not none })
+  }
+
+  Town { ..self, board, stays }
+}
+
+pub fn Town.residents(self) -> List<Resident> { Resident.all[..@stays.size] }
+
+pub fn Town.home(self, resident: Resident) -> Spot? { (try @stays.get(Int(resident))).home }
+
+pub fn Town.has_settled(self, resident: Resident) -> Bool {
+  @stays.get(Int(resident))?.has_settled == true
+}
+
+// Each resident brings the tiles that their wish needs.
+pub fn Town.has_tile(self, tile: Tile) -> Bool {
+  first_tiles.has(tile) or @residents().any(resident => resident.tiles().has(tile))
+}
+
+// Whether it was brought by someone who has yet to find a first home.
+pub fn Town.is_new(self, tile: Tile) -> Bool {
+  bringer = @residents().first_where(resident => resident.tiles().has(tile)) else return false
+  not first_tiles.has(tile) and not @has_settled(bringer)
+}

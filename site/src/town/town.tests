@@ -1,0 +1,36 @@
+import ../language/words { all_tiles }
+import ./helpers { board_of, solution }
+
+fn homes(town: Town) -> List<Spot?> { town.stays.map(stay => stay.home) }
+
+test "residents arrive as others settle, and move out if their wish is undone" {
+  var town = Town()
+  expect homes(town) == [none] and not town.has_tile(:noun(:boat))
+  town = town.rebuilt(board_of([(:comma, 5, "giant duck house")]))
+  expect homes(town) == [Spot { street: :comma, at: 7 }, none]
+  town = town.rebuilt(board_of([(:comma, 5, "giant duck, house")]))
+  expect homes(town) == [none, Spot { street: :comma, at: 6 }, none, none, none]
+  expect town.has_tile(:noun(:boat))
+    and town.is_new(:noun(:boat))
+    and not town.is_new(:link(:beside))
+}
+
+test "a resident stays put when their wish comes true elsewhere too" {
+  var town = Town().rebuilt(board_of([(:quay, 5, "giant duck house")]))
+  town = town.rebuilt(board_of([
+    (:high, 0, "giant duck house"),
+    (:quay, 1, "giant duck house, red giant duck house"),
+  ]))
+  expect town.home(:mallard) == Spot { street: :quay, at: 8 }
+}
+
+test "a wish isn't pieced together across a gap, or round a corner" {
+  expect homes(Town().rebuilt(board_of([(:high, 0, "giant"), (:high, 2, "duck house")]))) == [none]
+  expect homes(Town().rebuilt(board_of([(:high, 3, "giant duck"), (:lane, 3, "house")]))) == [none]
+}
+
+test "every wish can be true at once, and by then every tile has come" {
+  town = Town().rebuilt(board_of(solution))
+  expect Resident.all.filter(resident => town.home(resident) is none).is_empty()
+  expect all_tiles.all(tile => town.has_tile(tile))
+}
