@@ -2,6 +2,7 @@
 @import "./styles/art.css";
 @import "./styles/map.css";
 @import "./styles/desk.css";
+@import "./styles/sidebar.css";
 
 @palette { color: #c2502f; gray: warm }
 
@@ -18,7 +19,10 @@
 .kind-link { --face: #d3ebf2; --edge: #679fb3; --letters: #1d4c5e }
 .kind-mark { --face: #5a4552; --edge: #32242d; --letters: #fff4d6 }
 
-.game { display: grid; grid-template-rows: minmax(0, 1fr) auto; height: 100dvh; color: var(--ink); background: var(--paper) }
+.game { display: grid; grid-template: minmax(0, 1fr) auto / minmax(0, 1fr) 19rem; height: 100dvh; color: var(--ink); background: var(--paper) }
+
+/* News goes in the sky, where it covers no tile. */
+.toasts { --toasts-inset: 0.5rem 19.5rem auto auto }
 
 @media (prefers-reduced-motion: reduce) {
   * { animation: none !important; transition: none !important }

@@ -5,10 +5,18 @@ import ./keys
 import ./views/map { TownMap }
 import ./views/reader { Reader }
 import ./views/tray { Tools, Tray }
+import ./views/wishes { Wishes }
 
 view Page() {
   <main class="game light" on.keydown={keys.press(event)}>
     <TownMap/>
+    <div class="sidebar">
+      <header class="masthead">
+        <h1>"Comma Street" <span aria-hidden="true">","</span></h1>
+        <p>"The town builds whatever you say."</p>
+      </header>
+      <Wishes/>
+    </div>
     <div class="desk">
       <Reader/>
       <Tools/>

@@ -3,27 +3,47 @@ import extra/undo
 import widgets/toasts
 import ./language/words { Tile }
 import ./town/editor { Editor }
-import ./town/opening { first_board, first_spot }
+import ./town/opening { first_spot }
 import ./town/scenes { scenes_of }
-import ./town/streets { Cell }
+import ./town/streets { Cell, Spot }
 import ./town/survey { survey }
+import ./town/town { Town }
 
-pub var editor = Editor { board: first_board, cursor: first_spot }
+pub var town = Town()
+var cursor = first_spot
+var is_picked = false
 pub var history = undo.History<Editor>.new(max_steps: 200)
 
-pub live board = @editor.board
+pub live editor = Editor { board: @town.board, cursor: @cursor, is_picked: @is_picked }
+pub live board = @town.board
 pub live readings = survey(@board)
 pub live scenes = scenes_of(@readings)
 
-// Makes a move, as one step for Undo.
-pub fn commit(take next: Editor) {
-  if next.board != @editor.board { @history.record(@editor) }
-  @editor = next
+fn show(next: Editor) {
+  @cursor = next.cursor
+  @is_picked = next.is_picked
+  if next.board == @town.board { return }
+
+  before = copy @town
+  @town = before.rebuilt(next.board)
+  news = @town.news_since(before)
+  if not news.is_empty() { toasts.show(news) }
 }
 
-// Returns false, and says why, if the tiles don't fit.
+// Makes a move, as one step for Undo.
+pub fn commit(next: Editor) {
+  if next.board != @editor.board { @history.record(@editor) }
+  show(next)
+}
+
+// Returns false, and says why, if the tiles can't be laid.
 pub fn lay(tiles: [Tile]) -> ignorable Bool {
-  var next = @editor
+  if tiles.first_where(tile => not @town.has_tile(tile)) is some(missing) {
+    toasts.show("Nobody has brought “{missing.face()}” to town yet.")
+    return false
+  }
+
+  var next = copy @editor
   next.lay(tiles) catch _ {
     toasts.show("There's no room for that on {@editor.cursor.street.title}.")
     return false
@@ -33,13 +53,23 @@ pub fn lay(tiles: [Tile]) -> ignorable Bool {
   true
 }
 
-pub fn remove() {
-  var next = @editor
-  next.remove()
+fn change(move: fn(edit Editor)) {
+  var next = copy @editor
+  move(edit next)
   commit(next)
 }
 
-pub fn pick(cell: Cell) { @editor.pick(cell) }
-pub fn step(right: Int, down: Int) { @editor.step(right, down) }
-pub fn undo_move() { @history.undo(edit @editor) }
-pub fn redo_move() { @history.redo(edit @editor) }
+pub fn remove() { change(it => it.remove()) }
+pub fn pick(cell: Cell) { change(it => it.pick(cell)) }
+pub fn step(right: Int, down: Int) { change(it => it.step(right, down)) }
+pub fn visit(home: Spot) { show(Editor { ..@editor, cursor: home, is_picked: true }) }
+
+pub fn undo_move() {
+  var next = copy @editor
+  if @history.undo(edit next) { show(next) }
+}
+
+pub fn redo_move() {
+  var next = copy @editor
+  if @history.redo(edit next) { show(next) }
+}

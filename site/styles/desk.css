@@ -1,4 +1,5 @@
 .desk {
+  grid-column: 1 / -1;
   display: grid;
   grid-template-columns: minmax(0, 1fr) auto;
   gap: 8px 16px;
@@ -42,3 +43,5 @@
 }
 .tile.kind-mark { font-size: 24px }
 .tile:hover { translate: 0 -2px }
+.tile.new { position: relative; animation: drop 0.5s ease-out }
+.tile.new::after { content: ""; position: absolute; inset: -4px -3px auto auto; width: 10px; height: 10px; border-radius: 50%; background: var(--primary) }

@@ -41,6 +41,25 @@
 .rising { animation: rise 0.45s cubic-bezier(0.3, 1.6, 0.5, 1) }
 .floating { animation: rise 0.45s ease-out, bob 2.6s ease-in-out infinite alternate }
 
+.residents { pointer-events: none }
+.resident { animation: hop 0.25s ease-out 6 alternate }
+.heart { fill: #ee5f6e; opacity: 0; animation: love 2.4s ease-out }
+.bunting { animation: drop 0.6s ease-out }
+.bunting path { fill: var(--band) }
+.bunting circle {
+  fill: none;
+  stroke: var(--band);
+  stroke-width: 22;
+  stroke-dasharray: 3 12.25;
+  opacity: 0;
+  transform-box: fill-box;
+  transform-origin: center;
+  animation: burst 2.6s ease-out 4;
+}
+
+@keyframes hop { to { translate: 0 -9px } }
+@keyframes love { 15%, 70% { opacity: 1 } to { translate: 0 -26px } }
+@keyframes burst { from { scale: 0; opacity: 1 } 50% { opacity: 1 } }
 @keyframes drop { from { translate: 0 -8px; opacity: 0.3 } }
 @keyframes rise { from { scale: 0.7 0.2 } }
 @keyframes bob { to { translate: 0 5px } }

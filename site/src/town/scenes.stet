@@ -3,7 +3,7 @@ import ../art/pictures { Picture, compose }
 import ../language/english { retell }
 import ../language/meaning { meaning_of }
 import ./plots { Request, Site, allot }
-import ./streets { Cell, Street }
+import ./streets { Cell, Spot, Street }
 import ./survey { Reading }
 
 // All that one phrase builds. Its words are from `first` to `last` on its street.
@@ -14,6 +14,10 @@ pub data Scene {
   caption: Text,
   picture: Picture,
   site: Site,
+}
+
+pub fn Scene.covers(self, spot: Spot) -> Bool {
+  spot.street == @street and @first <= spot.at <= @last
 }
 
 // They're in order from the back of the map to the front.

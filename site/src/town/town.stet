@@ -59,6 +59,8 @@ pub fn Town.has_settled(self, resident: Resident) -> Bool {
   @stays.get(Int(resident))?.has_settled == true
 }
 
+pub fn Town.is_complete(self) -> Bool { Resident.all.all(resident => @home(resident) is not none) }
+
 // Each resident brings the tiles that their wish needs.
 pub fn Town.has_tile(self, tile: Tile) -> Bool {
   first_tiles.has(tile) or @residents().any(resident => resident.tiles().has(tile))
@@ -68,4 +70,18 @@ pub fn Town.has_tile(self, tile: Tile) -> Bool {
 pub fn Town.is_new(self, tile: Tile) -> Bool {
   bringer = @residents().first_where(resident => resident.tiles().has(tile)) else return false
   not first_tiles.has(tile) and not @has_settled(bringer)
+}
+
+// Who has moved in or out since `before`. It's empty if nobody has.
+pub fn Town.news_since(self, before: Town) -> Text {
+  var sentences = List<Text>()
+  for resident in @residents() {
+    match (before.home(resident), @home(resident)) {
+      (none, some(home)) => sentences.push("{resident.title} has settled on {home.street.title}!")
+      (some(_), none) => sentences.push("{resident.title} has moved out.")
+      else => {}
+    }
+  }
+
+  sentences.join(" ")
 }

@@ -62,3 +62,21 @@ pub view Fence(street: Street) {
 }
 
 view Picket(x: Int, y: Int) { <path d="M{x - 3} {y} v-19 l3 -4 l3 4 v19 Z"/> }
+
+pub view Bunting() {
+  <g class="bunting" aria-hidden="true">
+    for flag in 0..70 {
+      sag = 22.0 * (F64(flag) * 0.314).sin().abs()
+      <path class="band-{flag % 5}" d="M{flag * 27 - 405} {sag - 6.0} h25 l-12.5 24 Z"/>
+    }
+    for burst in 0..7 {
+      <circle
+        class="band-{burst % 5}"
+        style.animation-delay="{burst * 370}ms"
+        cx={90 + burst * 3 % 7 * 150}
+        cy={50 + burst % 3 * 14}
+        r="34"
+      />
+    }
+  </g>
+}

@@ -1,17 +1,19 @@
 import ../art/drawing { Drawing }
+import ../art/people { Person }
 import ../game
 import ../language/words { Tile }
 import ../town/plots { cell_height, cell_width }
 import ../town/scenes { Scene }
 import ../town/streets { Cell, paved_cells }
 import ../town/survey { is_idle }
-import ./landscape { Fence, Landscape, corner_of }
+import ./landscape { Bunting, Fence, Landscape, corner_of }
 import ./reader { MapBrackets }
 
 pub view TownMap() {
   <div class="map">
     <svg viewBox="-12 -6 1104 692" role="group" aria-label="The town">
       <Landscape/>
+      if game.town.is_complete() { <Bunting/> }
       <g class="art">
         <Fences/>
         for scene in game.scenes key (scene.street, scene.first, scene.caption) {
@@ -19,6 +21,7 @@ pub view TownMap() {
         }
       </g>
       for cell in paved_cells key (cell.column, cell.row) { <Space cell={cell}/> }
+      <Residents/>
       <MapBrackets/>
       <Cursor/>
     </svg>
@@ -54,6 +57,27 @@ view Building(scene: Scene) {
     <g class="rising" class.floating={scene.picture.air > 0.0}>
       <Drawing picture={scene.picture}/>
     </g>
+  </g>
+}
+
+// People who share a home stand in a row in front of it.
+view Residents() {
+  <g class="art residents">
+    for scene in game.scenes key (scene.street, scene.first) {
+      left = scene.site.x - scene.picture.width * scene.site.scale / 2.0
+      for index, resident in game.town.residents()
+            .filter(it => game.town.home(it) is some(home) and scene.covers(home))
+          key resident {
+        <g
+          role="img"
+          aria-label="{resident.title}, by {scene.caption}"
+          transform="translate({left + 6.0 + F64(index) * 20.0} {scene.site.y + 4.0})"
+        >
+          <g class="resident"><Person resident={resident}/></g>
+          <path class="heart" d="M0 -42 c-14 -10 -4 -17 0 -9 c4 -8 14 -1 0 9 Z"/>
+        </g>
+      }
+    }
   </g>
 }
 

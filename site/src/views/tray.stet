@@ -6,13 +6,16 @@ import ../language/words { Tile, all_tiles, spell }
 
 pub view Tray() {
   <section class="tray" aria-label="Tiles">
-    for tile in all_tiles key tile.face() { <TrayTile tile={tile}/> }
+    for tile in all_tiles key tile.face() {
+      if game.town.has_tile(tile) { <TrayTile tile={tile}/> }
+    }
   </section>
 }
 
 view TrayTile(tile: Tile) {
   <button
     class="plain tile kind-{tile.kind()}"
+    class.new={game.town.is_new(tile)}
     aria-label="Lay {tile.title()}"
     on.click={game.lay([tile])}
   >
