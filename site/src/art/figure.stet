@@ -4,11 +4,10 @@ import ../language/words { Noun }
 import ./animals
 import ./buildings
 import ./nature
-import ./shapes { Opening, Shape, shape_of }
+import ./shapes { Opening, Shape, is_pet, shape_of }
 
 pub view Figure(thing: Thing, opening: Opening = Opening {}) {
   shape = shape_of(thing)
-  has_face = thing.noun is :duck | :cat | :dog
 
   <Coat thing={thing}>
     <g transform="translate(0 {Opening {}.rise - opening.rise})">
@@ -30,8 +29,8 @@ pub view Figure(thing: Thing, opening: Opening = Opening {}) {
         <Sign
           noun={purpose}
           x={F64(index).sqrt() * 21.0}
-          y={if has_face { -12.0 } else { -max(shape.height * 0.74, 34.0) }}
-          scale={if has_face or index > 0 { 0.7 } else { 1.0 }}
+          y={if is_pet(thing) { -12.0 } else { -max(shape.height * 0.74, 34.0) }}
+          scale={if is_pet(thing) or index > 0 { 0.7 } else { 1.0 }}
         />
       }
     </g>

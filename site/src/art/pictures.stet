@@ -161,7 +161,7 @@ pub fn Picture.scale_to_fit(self, width: F64, height: F64) -> F64 {
 fn row_of(group: [Entity]) -> Picture {
   var row = Picture {}
   for entity in group {
-    row = beside(row, alone(entity.thing, scale_of(entity.thing.stature())))
+    row = beside(row, alone(entity.thing, scale_of(entity.thing)))
   }
 
   row

@@ -25,7 +25,7 @@ test "things stand in the order they're named" {
 
 test "a cat fits in a cottage, but a giant duck bursts out" {
   expect figure_in("cat in house", :cat).y < 10.0
-  expect figure_in("giant duck in house", :duck).scale == 1.75
+  expect figure_in("giant duck in house", :duck).scale == 2.5
 }
 
 test "every thing is drawn once, within its picture" (tiles: List<Tile>) {

@@ -43,13 +43,20 @@ pub fn shape_of(thing: Thing) -> Shape {
   measure(thing.noun, thing.is_giant(), thing.has(:glowing), thing.has(:flying))
 }
 
-pub table scale_of(stature: Stature) -> F64 {
+table usual_scale(stature: Stature) -> F64 {
   2    => 2.2
   1    => 1.75
   -1   => 0.62
   -2   => 0.4
   else => 1.05
 }
+
+// A giant pet grows more than the rest, so that it towers over an ordinary house.
+pub fn scale_of(thing: Thing) -> F64 {
+  usual_scale(thing.stature()) + if is_pet(thing) and thing.is_giant() { 0.75 } else { 0.0 }
+}
+
+pub fn is_pet(thing: Thing) -> Bool { thing.noun is :duck | :cat | :dog }
 
 pub fn floats(thing: Thing) -> Bool { thing.has(:flying) or thing.noun is :cloud | :moon }
 
