@@ -103,3 +103,23 @@ test "a wish is granted in other words than its hint's, once its tiles have come
   tab.click("Visit Otto")
   expect tab.texts(css(".reader p")) == ["a mansion for a duck · a giant duck"]
 }
+
+test "the town outlasts a reload, and Undo leaves another tab's work alone" {
+  tab = open_tab("/")
+  tab.click("Lay house")
+  other = open_tab("/")
+  write(other, "Adjective Alley", 4, "cat")
+  expect built_on(tab, "Adjective Alley") == ["a cat"] and tab.is_disabled("Undo")
+  tab.reload()
+  expect tab.texts(css(".housed small")) == ["Mrs. Mallard, Comma Street"]
+}
+
+test "the game goes on if its save can't be read, or can't be written" {
+  tab = open_tab("/")
+  tab.store(:local, "town", `{"board": {"cells": []}, "stays": []}`)
+  tab.reload()
+  expect built_on(tab, "Comma Street") == ["a giant duck"]
+  tab.set_storage_full(true)
+  tab.click("Lay house")
+  expect built_on(tab, "Comma Street") == ["a mansion for a duck"]
+}

@@ -1,4 +1,5 @@
 // The page's state, and the only ways to change it.
+import storage
 import extra/undo
 import widgets/toasts
 import ./language/words { Tile }
@@ -9,7 +10,12 @@ import ./town/streets { Cell, Spot }
 import ./town/survey { survey }
 import ./town/town { Town }
 
-pub var town = Town()
+// Undo must not wipe out what was built in another tab.
+live saved = storage.slot("town", Town(), on.outside_change: @history.clear())
+
+// Homes are worked out afresh, since what was saved may be from another version of the page.
+pub live town = @saved.value.rebuilt(@saved.value.board)
+
 var cursor = first_spot
 var is_picked = false
 pub var history = undo.History<Editor>.new(max_steps: 200)
@@ -25,7 +31,7 @@ fn show(next: Editor) {
   if next.board == @town.board { return }
 
   before = copy @town
-  @town = before.rebuilt(next.board)
+  @saved.set(before.rebuilt(next.board))
   news = @town.news_since(before)
   if not news.is_empty() { toasts.show(news) }
 }
