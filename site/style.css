@@ -3,6 +3,7 @@
 @import "./styles/map.css";
 @import "./styles/desk.css";
 @import "./styles/sidebar.css";
+@import "./styles/booklets.css";
 
 @palette { color: #c2502f; gray: warm }
 

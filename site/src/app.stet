@@ -2,6 +2,7 @@ import widgets/toasts
 import widgets/tooltips
 import ./art/figure { Effects }
 import ./keys
+import ./views/album { AlbumButton }
 import ./views/map { TownMap }
 import ./views/reader { Reader }
 import ./views/tray { Tools, Tray }
@@ -14,6 +15,9 @@ view Page() {
       <header class="masthead">
         <h1>"Comma Street" <span aria-hidden="true">","</span></h1>
         <p>"The town builds whatever you say."</p>
+        <div>
+          <AlbumButton/>
+        </div>
       </header>
       <Wishes/>
     </div>

@@ -123,3 +123,13 @@ test "the game goes on if its save can't be read, or can't be written" {
   tab.click("Lay house")
   expect built_on(tab, "Comma Street") == ["a mansion for a duck"]
 }
+
+test "a wonder is counted once, and stays in the album after it's gone" {
+  tab = open_tab("/")
+  expect tab.is_visible("Wonders 0/16")
+  write(tab, "Comma Street", 8, "house, giant cat, giant cat")
+  expect tab.has_text(css(".toasts"), "New in Wonders: mansion, lion.")
+  tab.click("Undo")
+  tab.click("Wonders 2/16")
+  expect tab.texts(css(".album .found small")) == ["giant house", "giant cat"]
+}

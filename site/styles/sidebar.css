@@ -2,7 +2,8 @@
 .masthead { padding: 14px 16px 10px }
 .masthead h1 { margin: 0; font-size: 1.9rem; font-weight: 700; line-height: 1.1; white-space: nowrap }
 .masthead h1 span { color: var(--primary) }
-.masthead p { margin: 0; font: italic 1rem var(--serif) }
+.masthead > p { margin: 0 0 8px; font: italic 1rem var(--serif) }
+.masthead > div { display: flex; gap: 6px }
 
 .wishes { overflow-y: auto; padding: 0 16px 16px }
 .wishes h2 { margin: 0; font-size: 0.95rem }

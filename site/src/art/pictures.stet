@@ -158,11 +158,11 @@ pub fn Picture.scale_to_fit(self, width: F64, height: F64) -> F64 {
   min(1.0, min(width / @width, height / @height))
 }
 
+pub fn picture_of(thing: Thing) -> Picture { alone(thing, scale_of(thing)) }
+
 fn row_of(group: [Entity]) -> Picture {
   var row = Picture {}
-  for entity in group {
-    row = beside(row, alone(entity.thing, scale_of(entity.thing)))
-  }
+  for entity in group { row = beside(row, picture_of(entity.thing)) }
 
   row
 }

@@ -1,12 +1,13 @@
 // A town is its tiles, and all that has come of them.
 import json { Json }
+import ../language/wonders { Wonder, wonders_of }
 import ../language/words { Tile }
 import ./board { Board }
 import ./homes { find_home, is_right_home }
 import ./opening { first_board, first_tiles }
 import ./residents { Resident }
 import ./streets { Spot }
-import ./survey { survey }
+import ./survey { Reading, survey }
 
 // How a resident's stay is going. Someone whose wish is undone loses their home, but has settled.
 pub data Stay { home: Spot?, has_settled: Bool }
@@ -15,6 +16,8 @@ pub type Town {
   pub readonly board: Board,
   // There's one for each resident who has arrived, in the order of their table.
   pub readonly stays: List<Stay>,
+  // Every wonder that has ever stood here.
+  pub readonly wonders: List<Wonder> = [],
 } where stays.size <= Resident.all.size
 
 Stay is Json
@@ -48,7 +51,12 @@ pub fn Town.rebuilt(self, board: Board) -> Town {
     stays.push(Stay { home, has_settled: before.has_settled or home is not none })
   }
 
-  Town { ..self, board, stays }
+  Town { ..self, board, stays, wonders: @wonders_with(readings) }
+}
+
+fn Town.wonders_with(self, readings: [Reading]) -> List<Wonder> {
+  standing = readings.flat_map(it => it.meaning.flat_map(entity => wonders_of(entity.thing)))
+  Wonder.all.filter(wonder => @wonders.has(wonder) or standing.has(wonder))
 }
 
 pub fn Town.residents(self) -> List<Resident> { Resident.all[..@stays.size] }
@@ -72,7 +80,7 @@ pub fn Town.is_new(self, tile: Tile) -> Bool {
   not first_tiles.has(tile) and not @has_settled(bringer)
 }
 
-// Who has moved in or out since `before`. It's empty if nobody has.
+// Who has moved in or out since `before`, and which wonders are new. It may be empty.
 pub fn Town.news_since(self, before: Town) -> Text {
   var sentences = List<Text>()
   for resident in @residents() {
@@ -83,5 +91,7 @@ pub fn Town.news_since(self, before: Town) -> Text {
     }
   }
 
+  found = @wonders.filter(wonder => not before.wonders.has(wonder)).map(wonder => wonder.title)
+  if not found.is_empty() { sentences.push("New in Wonders: {found.join(", ")}.") }
   sentences.join(" ")
 }
