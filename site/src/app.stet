@@ -3,13 +3,18 @@ import widgets/tooltips
 import ./art/figure { Effects }
 import ./keys
 import ./views/album { AlbumButton }
+import ./views/hand { Hand }
 import ./views/map { TownMap }
 import ./views/reader { Reader }
 import ./views/tray { Tools, Tray }
 import ./views/wishes { Wishes }
 
 view Page() {
-  <main class="game light" on.keydown={keys.press(event)}>
+  <main
+    class="game light"
+    on.keydown={keys.press(event)}
+    on.touchmove={if hand.carried is not none { event.prevent_default() }}
+  >
     <TownMap/>
     <div class="sidebar">
       <header class="masthead">
@@ -26,6 +31,7 @@ view Page() {
       <Tools/>
       <Tray/>
     </div>
+    <Hand/>
     <Effects/>
     <toasts.ToastList/>
     <tooltips.Tooltips/>

@@ -1,4 +1,4 @@
-import test_tabs { css, open_tab }
+import test_tabs { BrowserTab, css, open_tab, wait }
 import ./helpers { built_on, labels, space, write }
 
 with test_tabs
@@ -132,4 +132,43 @@ test "a wonder is counted once, and stays in the album after it's gone" {
   tab.click("Undo")
   tab.click("Wonders 2/16")
   expect tab.texts(css(".album .found small")) == ["giant house", "giant cat"]
+}
+
+fn carry(tab: BrowserTab, from: Str, to: Str) {
+  tab.point_at(from, 12, 12)
+  tab.pointer_down()
+  tab.point_at(from, 24, 14)
+  tab.point_at(to, 20, 15)
+  wait(100ms)
+}
+
+test "a dragged tile shows what it would build, and only a drop builds it" {
+  tab = open_tab("/")
+  carry(tab, "Lay house", space("Comma Street", 8))
+  expect built_on(tab, "Comma Street") == ["a mansion for a duck"]
+  tab.press("backspace")
+  tab.press("escape")
+  tab.pointer_up()
+  expect built_on(tab, "Comma Street") == ["a giant duck"]
+  expect tab.is_visible("Wonders 0/16") and tab.is_disabled("Undo")
+
+  carry(tab, "Lay house", css("h1"))
+  tab.point_at("Lay house", 12, 12)
+  tab.pointer_up()
+  expect tab.is_disabled("Undo") and tab.count(css(".carried")) == 0
+
+  carry(tab, "Lay house", space("Comma Street", 8))
+  tab.pointer_up()
+  expect tab.texts(css(".wishes h2")) == ["1 of 16 at home"]
+}
+
+test "a laid tile is dragged along its street, or back to the tray" {
+  tab = open_tab("/")
+  write(tab, "Comma Street", 8, ", house")
+  carry(tab, space("Comma Street", 8), space("Comma Street", 7))
+  tab.pointer_up()
+  expect built_on(tab, "Comma Street") == ["a cottage for a duck"]
+  carry(tab, space("Comma Street", 7), "Lay cat")
+  tab.pointer_up()
+  expect built_on(tab, "Comma Street") == ["a mansion for a duck"]
 }

@@ -3,7 +3,7 @@ import storage
 import extra/undo
 import widgets/toasts
 import ./language/words { Tile }
-import ./town/editor { Editor }
+import ./town/editor { Carried, Editor }
 import ./town/opening { first_spot }
 import ./town/scenes { scenes_of }
 import ./town/streets { Cell, Spot }
@@ -21,7 +21,18 @@ var is_picked = false
 pub var history = undo.History<Editor>.new(max_steps: 200)
 
 pub live editor = Editor { board: @town.board, cursor: @cursor, is_picked: @is_picked }
-pub live board = @town.board
+
+// A tile that's being held over a cell. What's drawn is the town as that drop would leave it.
+var trial: (Carried, Cell)? = none
+
+pub live shown = if @trial is some((tile, cell)) {
+  @editor.dropping(tile, cell) catch _ { @editor }
+} else {
+  @editor
+}
+
+pub live shown_town = @town.rebuilt(@board)
+pub live board = @shown.board
 pub live readings = survey(@board)
 pub live scenes = scenes_of(@readings)
 
@@ -37,7 +48,7 @@ fn show(next: Editor) {
 }
 
 // Makes a move, as one step for Undo.
-pub fn commit(next: Editor) {
+fn commit(next: Editor) {
   if next.board != @editor.board { @history.record(@editor) }
   show(next)
 }
@@ -69,6 +80,12 @@ pub fn remove() { change(it => it.remove()) }
 pub fn pick(cell: Cell) { change(it => it.pick(cell)) }
 pub fn step(right: Int, down: Int) { change(it => it.step(right, down)) }
 pub fn visit(home: Spot) { show(Editor { ..@editor, cursor: home, is_picked: true }) }
+pub fn put_back(tile: Carried) { change(it => it.put_back(tile)) }
+pub fn try_out(drop: (Carried, Cell)?) { @trial = drop }
+
+pub fn drop_on(tile: Carried, cell: Cell) {
+  commit(@editor.dropping(tile, cell)) catch _ { toasts.show("That street is full.") }
+}
 
 pub fn undo_move() {
   var next = copy @editor

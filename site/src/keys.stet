@@ -1,5 +1,6 @@
 import widgets/shortcuts { Command }
 import ./game
+import ./views/hand
 import ./views/reader
 
 pub type Shortcut = step(right: Int, down: Int) | write | remove | brackets | undo | redo
@@ -19,6 +20,11 @@ pub const commands: List<Command<Shortcut>> = [
 var listener = shortcuts.Listener()
 
 pub fn press(event: KeyEvent) {
+  if hand.carried is not none {
+    if event.key == "Escape" { hand.let_go() }
+    return
+  }
+
   shortcut = @listener.press(event, commands) else return
   match shortcut {
     :step(right, down) => {

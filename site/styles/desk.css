@@ -45,3 +45,4 @@
 .tile:hover { translate: 0 -2px }
 .tile.new { position: relative; animation: drop 0.5s ease-out }
 .tile.new::after { content: ""; position: absolute; inset: -4px -3px auto auto; width: 10px; height: 10px; border-radius: 50%; background: var(--primary) }
+.carried { position: fixed; z-index: 10; translate: -50% -20%; rotate: -5deg; pointer-events: none }

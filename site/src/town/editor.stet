@@ -57,9 +57,22 @@ pub fn Editor.step(edit self, right: Int, down: Int) {
 // A tile that's being carried. It's from the tray, or else from a cell.
 pub data Carried { tile: Tile, from: Cell? = none }
 
+// Another tab may change the street while a tile is in the air.
+fn Editor.has_lost(self, carried: Carried) -> Bool {
+  carried.from is some(from) and @board.tile(from) != carried.tile
+}
+
+pub fn Editor.put_back(edit self, carried: Carried) {
+  from = carried.from else return
+  if @has_lost(carried) { return }
+  @cursor = spot_in(from, @cursor.street.is_across) else return
+  @is_picked = true
+  @remove()
+}
+
 // What there would be if the tile were dropped on this cell.
 pub fn Editor.dropping(self, carried: Carried, cell: Cell) -> Editor {
-  if carried.from == cell { return self }
+  if carried.from == cell or @has_lost(carried) { return self }
   var next = self, is_across = @cursor.street.is_across
   if carried.from is some(from) {
     if from.row == cell.row { is_across = true }

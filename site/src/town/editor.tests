@@ -54,3 +54,10 @@ test "a comma can be carried along its run, either way" {
   expect late.dropping(Carried { tile, from: on_high_street(2) }, on_high_street(1)).board
     == early.board
 }
+
+test "a tile that went while it was being carried is neither dropped nor put back" {
+  var editor = editor_of("duck house")
+  gone = Carried { tile: :noun(:cat), from: on_high_street(0) }
+  editor.put_back(gone)
+  expect editor.dropping(gone, on_high_street(5)) == editor_of("duck house")
+}

@@ -4,8 +4,10 @@ import ../game
 import ../language/words { Tile }
 import ../town/plots { cell_height, cell_width }
 import ../town/scenes { Scene }
-import ../town/streets { Cell, paved_cells }
+import ../town/streets { Cell, columns, paved_cells, rows }
 import ../town/survey { is_idle }
+import ../town/editor { Carried }
+import ./hand
 import ./landscape { Bunting, Fence, Landscape, corner_of }
 import ./reader { MapBrackets }
 
@@ -13,6 +15,12 @@ pub view TownMap() {
   <div class="map">
     <svg viewBox="-12 -6 1104 692" role="group" aria-label="The town">
       <Landscape/>
+      <rect
+        id="town-grid"
+        fill="none"
+        width={F64(columns) * cell_width}
+        height={F64(rows) * cell_height}
+      />
       if game.town.is_complete() { <Bunting/> }
       <g class="art">
         <Fences/>
@@ -66,7 +74,7 @@ view Residents() {
     for scene in game.scenes key (scene.street, scene.first) {
       left = scene.site.x - scene.picture.width * scene.site.scale / 2.0
       for index, resident in game.town.residents()
-            .filter(it => game.town.home(it) is some(home) and scene.covers(home))
+            .filter(it => game.shown_town.home(it) is some(home) and scene.covers(home))
           key resident {
         <g
           role="img"
@@ -92,6 +100,7 @@ view Space(cell: Cell) {
     transform={corner_of(cell)}
     id="space-{cell.column}-{cell.row}"
     tabindex={if cell == game.editor.cursor.cell() { 0 } else { -1 }}
+    on.pointerdown={if @tile is some(tile) { hand.grab(Carried { tile, from: cell }, event) }}
     on.click={game.pick(cell)}
     on.keydown.enter={game.pick(cell)}
   >
@@ -112,13 +121,13 @@ view LaidTile(tile: Tile, is_idle: Bool) {
 
 // A ring round an empty space, or a bar at the edge of a tile where the next will be slipped in.
 view Cursor() {
-  spot = game.editor.cursor
+  spot = game.shown.cursor
   is_across = spot.street.is_across
   is_empty = game.board.tile(spot.cell()) is none
   side = if spot.at == spot.street.length { 1.0 } else { 0.0 }
 
   <g class="cursor" transform={corner_of(spot.cell())}>
-    if is_empty or game.editor.is_picked {
+    if is_empty or game.shown.is_picked {
       <rect x="1" y="1" width={cell_width - 2.0} height={cell_height - 2.0} rx="8"/>
     }
     if is_empty {

@@ -13,7 +13,7 @@ pub fn toggle_brackets() { @shows_brackets = not @shows_brackets }
 
 // What the run at the cursor says.
 pub view Reader() {
-  live cursor = game.editor.cursor
+  live cursor = game.shown.cursor
   live reading = game.readings.first_where(it => it.covers(@cursor) or it.covers(@cursor.along(-1)))
 
   <div class="reader">
@@ -47,7 +47,7 @@ view Retelling(reading: Reading) {
 pub view MapBrackets() {
   if not @shows_brackets { return }
   for reading in game.readings key (reading.street, reading.start) {
-    if reading.street != game.editor.cursor.street { continue }
+    if reading.street != game.shown.cursor.street { continue }
     spans = reading.phrases.flat_map(spans_of)
     for span in spans key (span.first, span.last) {
       tiles = F64(span.last - span.first + 1)

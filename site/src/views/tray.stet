@@ -3,6 +3,8 @@ import icons { Icon }
 import widgets/toasts
 import ../game
 import ../language/words { Tile, all_tiles, spell }
+import ../town/editor { Carried }
+import ./hand
 
 pub view Tray() {
   <section class="tray" aria-label="Tiles">
@@ -17,7 +19,8 @@ view TrayTile(tile: Tile) {
     class="plain tile kind-{tile.kind()}"
     class.new={game.town.is_new(tile)}
     aria-label="Lay {tile.title()}"
-    on.click={game.lay([tile])}
+    on.pointerdown={hand.grab(Carried { tile }, event)}
+    on.click={if not hand.is_end_of_drag(event) { game.lay([tile]) }}
   >
     {tile.face()}
   </button>

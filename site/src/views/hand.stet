@@ -1,0 +1,84 @@
+// Dragging a tile. The town shows what a drop would build, but nothing changes until the drop.
+import page
+import extra/sortable/dragging { Point }
+import ../game
+import ../town/editor { Carried }
+import ../town/streets { Cell, columns, paved_cells, rows }
+
+pub var carried: Carried? = none
+var has_dragged = false
+
+live drag = dragging.drag<Carried>(
+  on.lift: lift(value),
+  on.follow: aim(),
+  on.drop: put_down(),
+  on.cancel: let_go(),
+)
+
+pub fn grab(tile: Carried, event: PointerEvent) {
+  @has_dragged = false
+  @drag.begin(tile, event.handle)
+}
+
+// A drag that ends where it began is reported as a click too.
+pub fn is_end_of_drag(click: PointerEvent) -> Bool { @has_dragged and click.click_count > 0 }
+
+fn lift(tile: Carried) {
+  @carried = tile
+  @has_dragged = true
+}
+
+fn is_within(point: Point, selector: Str) -> Bool {
+  box = page.rect(selector) else return false
+  0.0 <= point.x - box.x <= box.width and 0.0 <= point.y - box.y <= box.height
+}
+
+// The space under the pointer, or one that it has only just missed.
+fn cell_near(point: Point) -> Cell? {
+  if not is_within(point, ".map") { return none }
+  grid = try page.rect("#town-grid")
+  column = (point.x - grid.x) / grid.width * F64(columns) - 0.5
+  row = (point.y - grid.y) / grid.height * F64(rows) - 0.5
+  var nearest: Cell? = none, reach = 1.2
+  for cell in paved_cells {
+    distance = (F64(cell.column) - column).hypot(F64(cell.row) - row)
+    if distance < reach { (nearest, reach) = (cell, distance) }
+  }
+
+  nearest
+}
+
+fn aim() {
+  tile = @carried else return
+  game.try_out(cell_near(@drag.pointer).map(cell => (tile, cell)))
+}
+
+fn put_down() {
+  tile = @carried else return
+  if cell_near(@drag.pointer) is some(cell) {
+    game.drop_on(tile, cell)
+  } else if is_within(@drag.pointer, ".desk") {
+    game.put_back(tile)
+  }
+
+  let_go()
+}
+
+pub fn let_go() {
+  @drag.stop()
+  @carried = none
+  game.try_out(none)
+}
+
+pub view Hand() {
+  tile = @carried?.tile else return
+
+  <div
+    class="tile carried kind-{tile.kind()}"
+    aria-hidden="true"
+    style.left="{@drag.pointer.x}px"
+    style.top="{@drag.pointer.y}px"
+  >
+    {tile.face()}
+  </div>
+}
