@@ -22,8 +22,14 @@
 
 .game { display: grid; grid-template: minmax(0, 1fr) auto / minmax(0, 1fr) 19rem; height: 100dvh; color: var(--ink); background: var(--paper) }
 
-/* News goes in the sky, where it covers no tile. */
-.toasts { --toasts-inset: 0.5rem 19.5rem auto auto }
+.game button:not(.plain, .ghost, .danger, [aria-pressed=true]) { background: #fffdf6; box-shadow: inset 0 0 0 1px #dccba4 }
+.game button:not(.plain, .ghost, .danger, [aria-pressed=true], :disabled):hover { background: #fff0c9 }
+
+/* Only the latest news is shown, and in the sky, so that it never gets in the way of a move. */
+.toasts { --toasts-inset: 0.25rem 19rem auto 0; width: min(40rem, 100vw); margin-inline: auto }
+.toasts, .toast { pointer-events: none }
+.toast ~ .toast { display: none }
+.toast button { pointer-events: auto }
 
 @media (prefers-reduced-motion: reduce) {
   * { animation: none !important; transition: none !important }

@@ -1,8 +1,10 @@
+import widgets/dialog
 import widgets/toasts
 import widgets/tooltips
 import ./art/figure { Effects }
 import ./keys
 import ./views/album { AlbumButton }
+import ./views/guide { GuideButton }
 import ./views/hand { Hand }
 import ./views/map { TownMap }
 import ./views/reader { Reader }
@@ -21,6 +23,7 @@ view Page() {
         <h1>"Comma Street" <span aria-hidden="true">","</span></h1>
         <p>"The town builds whatever you say."</p>
         <div>
+          <GuideButton/>
           <AlbumButton/>
         </div>
       </header>
@@ -33,6 +36,7 @@ view Page() {
     </div>
     <Hand/>
     <Effects/>
+    <dialog.ConfirmDialog/>
     <toasts.ToastList/>
     <tooltips.Tooltips/>
   </main>

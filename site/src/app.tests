@@ -1,5 +1,6 @@
 import test_tabs { BrowserTab, css, open_tab, wait }
 import ./helpers { built_on, labels, space, write }
+import ./town/samples { solution }
 
 with test_tabs
 
@@ -171,4 +172,25 @@ test "a laid tile is dragged along its street, or back to the tray" {
   carry(tab, space("Comma Street", 7), "Lay cat")
   tab.pointer_up()
   expect built_on(tab, "Comma Street") == ["a mansion for a duck"]
+}
+
+test "clearing the streets can be undone, and a new town has to be confirmed" {
+  tab = open_tab("/")
+  for label in ["Lay house", "Guide", "Clear the streets"] { tab.click(label) }
+  expect tab.count(css(".scene")) == 0 and tab.is_visible("0 of 16 at home")
+  for label in ["Undo", "Guide", "New town", "Cancel", "Close"] { tab.click(label) }
+  expect tab.is_visible("1 of 16 at home")
+  for label in ["Guide", "New town", "Start over"] { tab.click(label) }
+  expect built_on(tab, "Comma Street") == ["a giant duck"]
+  expect tab.is_visible("Wonders 0/16") and tab.is_disabled("Redo")
+}
+
+test "the town celebrates for as long as everyone is at home" {
+  tab = open_tab("/")
+  for label in ["Guide", "Give me every tile now", "Clear the streets"] { tab.click(label) }
+  for (street, at, text) in solution { write(tab, street.title, at + 1, text) }
+  expect tab.is_visible("16 of 16 at home") and tab.is_visible("Happily ever after.")
+  expect tab.count(css(".resident")) == 16 and tab.count(css(".bunting")) == 1
+  tab.click("Remove cloud")
+  expect tab.texts(css(".wish header")) == ["Fern"] and not tab.is_visible("Happily ever after.")
 }

@@ -3,6 +3,7 @@ import storage
 import extra/undo
 import widgets/toasts
 import ./language/words { Tile }
+import ./town/board { Board }
 import ./town/editor { Carried, Editor }
 import ./town/opening { first_spot }
 import ./town/scenes { scenes_of }
@@ -95,4 +96,14 @@ pub fn undo_move() {
 pub fn redo_move() {
   var next = copy @editor
   if @history.redo(edit next) { show(next) }
+}
+
+pub fn clear_streets() { change(it => it.board = Board()) }
+pub fn set_all_tiles(is_on: Bool) { @saved.change(it => it.has_all_tiles = is_on) }
+
+pub fn start_over() {
+  @saved.set(Town())
+  @history.clear()
+  @cursor = first_spot
+  @is_picked = false
 }

@@ -61,18 +61,24 @@ pub fn Board.lay(edit self, spot: Spot, tiles: [Tile]) -> Spot {
   Spot { ..spot, at: next }
 }
 
-// Takes a tile away. If it had tiles on both sides, those after it close up.
+// Takes a tile away. If it had tiles on both sides, those after it close up, as far as a crossing
+// whose tile the other street is using.
 pub fn Board.remove(edit self, spot: Spot) {
   var line = @line(spot.street)
   line[spot.at] = none
   if spot.at > 0 and line[spot.at - 1] is not none {
     for at in spot.at + 1..line.size {
-      if line[at] is none { break }
+      if line[at] is none or @is_shared(Spot { ..spot, at }) { break }
       line.swap(at - 1, at)
     }
   }
 
   @set_line(spot.street, line)
+}
+
+fn Board.is_shared(self, spot: Spot) -> Bool {
+  other = spot.cell().spots().first_where(it => it.street != spot.street) else return false
+  [other.along(-1), other.along(1)].any(next => next != other and @tile(next.cell()) is not none)
 }
 
 fn Board.set_line(edit self, street: Street, line: [Tile?]) {

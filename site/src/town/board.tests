@@ -1,5 +1,5 @@
 import ../language/words { spell }
-import ./helpers { board_of }
+import ./samples { board_of }
 
 fn written(board: Board, street: Street) -> Text {
   board.line(street).map(space => space?.face() else "_").join(" ")
@@ -36,4 +36,14 @@ test "the runs hold every tile in its place, and never touch" (line: List<Tile?>
   }
 
   expect rebuilt == line
+}
+
+test "closing up moves a tile off a crossing, unless the other street is using it" {
+  var alone = board_of([(:high, 2, "tiny red boat")])
+  alone.remove(Spot { street: :high, at: 3 })
+  expect alone == board_of([(:high, 2, "tiny boat")])
+
+  var crossed = board_of([(:high, 2, "tiny red boat"), (:lane, 3, "house")])
+  crossed.remove(Spot { street: :high, at: 3 })
+  expect crossed == board_of([(:high, 2, "tiny"), (:lane, 2, "boat house")])
 }

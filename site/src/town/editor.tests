@@ -1,5 +1,5 @@
 import ../language/words { spell }
-import ./helpers { board_of }
+import ./samples { board_of }
 
 fn editor_of(text: Str) -> Editor {
   var editor = Editor { board: Board(), cursor: Spot { street: :high, at: 0 } }

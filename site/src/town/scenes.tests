@@ -1,6 +1,6 @@
 import ../language/words { Tile }
 import ./board { Board }
-import ./helpers { board_of }
+import ./samples { board_of }
 import ./streets { paved_cells }
 import ./survey { survey }
 

@@ -1,4 +1,4 @@
-import ./helpers { board_of }
+import ./samples { board_of }
 
 test "the same tiles read alike on any street, laid in either order" (
   drawn: List<Tile>,

@@ -18,6 +18,7 @@ pub type Town {
   pub readonly stays: List<Stay>,
   // Every wonder that has ever stood here.
   pub readonly wonders: List<Wonder> = [],
+  pub has_all_tiles: Bool = false,
 } where stays.size <= Resident.all.size
 
 Stay is Json
@@ -71,7 +72,9 @@ pub fn Town.is_complete(self) -> Bool { Resident.all.all(resident => @home(resid
 
 // Each resident brings the tiles that their wish needs.
 pub fn Town.has_tile(self, tile: Tile) -> Bool {
-  first_tiles.has(tile) or @residents().any(resident => resident.tiles().has(tile))
+  @has_all_tiles
+    or first_tiles.has(tile)
+    or @residents().any(resident => resident.tiles().has(tile))
 }
 
 // Whether it was brought by someone who has yet to find a first home.

@@ -1,5 +1,5 @@
 import ../language/words { all_tiles }
-import ./helpers { board_of, solution }
+import ./samples { board_of, solution }
 
 fn homes(town: Town) -> List<Spot?> { town.stays.map(stay => stay.home) }
 

@@ -1,10 +1,10 @@
 // The wonders that have been built, and the silhouettes of those that haven't.
 import icons { Icon }
-import widgets/dialog
 import ../art/drawing { Sketch }
 import ../art/pictures { picture_of }
 import ../game
 import ../language/wonders { Wonder }
+import ./booklet { Booklet }
 
 pub view AlbumButton() {
   var is_open = false
@@ -13,18 +13,12 @@ pub view AlbumButton() {
     <Icon name={icons.sparkles}/>"Wonders {game.town.wonders.size}/{Wonder.all.size}"
   </button>
   if @is_open {
-    <dialog.Dialog class="booklet" aria-label="Wonders" on.close={@is_open = false}>
-      <header>
-        <h2>"Wonders"</h2>
-        <button class="icon ghost" aria-label="Close" on.click={@is_open = false}>
-          <Icon name={icons.x}/>
-        </button>
-      </header>
+    <Booklet title="Wonders" on.close={@is_open = false}>
       <p>"None of these has a tile. Each is one adjective and one noun."</p>
       <ul class="album">
         for wonder in Wonder.all { <Entry wonder={wonder}/> }
       </ul>
-    </dialog.Dialog>
+    </Booklet>
   }
 }
 

@@ -1,0 +1,14 @@
+import icons { Icon }
+import widgets/dialog
+
+pub view Booklet(title: Str, children: view(), on.close) {
+  <dialog.Dialog class="booklet" aria-label={title} on.close={on.close()}>
+    <header>
+      <h2>{title}</h2>
+      <button class="icon ghost" aria-label="Close" on.click={on.close()}>
+        <Icon name={icons.x}/>
+      </button>
+    </header>
+    children()
+  </dialog.Dialog>
+}
