@@ -20,7 +20,7 @@
 .kind-link { --face: #d3ebf2; --edge: #679fb3; --letters: #1d4c5e }
 .kind-mark { --face: #5a4552; --edge: #32242d; --letters: #fff4d6 }
 
-.game { display: grid; grid-template: minmax(0, 1fr) auto / minmax(0, 1fr) 19rem; height: 100dvh; color: var(--ink); background: var(--paper) }
+.game { display: grid; grid-template: minmax(0, 1fr) auto / minmax(0, 1fr) 19rem; height: 100dvh; min-height: 34rem; color: var(--ink); background: var(--paper) }
 
 .game button:not(.plain, .ghost, .danger, [aria-pressed=true]) { background: #fffdf6; box-shadow: inset 0 0 0 1px #dccba4 }
 .game button:not(.plain, .ghost, .danger, [aria-pressed=true], :disabled):hover { background: #fff0c9 }
@@ -30,6 +30,29 @@
 .toasts, .toast { pointer-events: none }
 .toast ~ .toast { display: none }
 .toast button { pointer-events: auto }
+
+/* On a phone, the wishes are a strip above the map. */
+@media (max-width: 760px) {
+  .game { grid-template: auto minmax(15rem, 1fr) auto / minmax(0, 1fr) }
+  .toasts { --toasts-inset: 0 0 auto 0 }
+
+  .sidebar { order: -1; grid-template-columns: minmax(0, 1fr); min-height: auto; border: 0; border-bottom: 2px solid #cbb88f }
+  .masthead { display: flex; gap: 6px; align-items: center; justify-content: space-between; padding: 6px 10px 2px }
+  .masthead h1 { font-size: 1.25rem }
+  .masthead > p { display: none }
+  .wishes { display: grid; grid-template-columns: auto 1fr; gap: 0 8px; align-items: center; overflow: visible; padding: 0 10px 6px }
+  .wishes progress { margin: 8px 0 }
+  .wishes .housed { display: none }
+  .wishes .waiting { grid-column: 1 / -1; grid-auto-flow: column; grid-auto-columns: min(19rem, 86%); height: 7.6rem; overflow-x: auto }
+  .wish { grid-template-columns: 1fr 48px; gap: 0 8px; padding: 6px 10px }
+  .wishes strong { font-size: 1rem }
+
+  .desk { grid-template-columns: minmax(0, 1fr); gap: 4px; padding: 2px 10px 6px }
+  .tools form { flex: 1; min-width: 0 }
+  .tools input { width: 100% }
+  .tools .remove { width: 8.5rem }
+  .tray { align-content: start; max-height: 9.3rem; padding: 5px 3px 5px 0; overflow-y: auto }
+}
 
 @media (prefers-reduced-motion: reduce) {
   * { animation: none !important; transition: none !important }

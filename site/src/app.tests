@@ -1,4 +1,4 @@
-import test_tabs { BrowserTab, css, open_tab, wait }
+import test_tabs { BrowserTab, css, open_blank_tab, open_tab, wait }
 import ./helpers { built_on, labels, space, write }
 import ./town/samples { solution }
 
@@ -193,4 +193,41 @@ test "the town celebrates for as long as everyone is at home" {
   expect tab.count(css(".resident")) == 16 and tab.count(css(".bunting")) == 1
   tab.click("Remove cloud")
   expect tab.texts(css(".wish header")) == ["Fern"] and not tab.is_visible("Happily ever after.")
+}
+
+test "zoomed in, picking and dragging leave the map still, and it follows the arrow keys" {
+  tab = open_tab("/")
+  tab.click("Zoom in")
+  wait(1s)
+  before = tab.bounding_box(css("#town-grid"))
+  tab.double_click(space("Comma Street", 11))
+  carry(tab, space("Comma Street", 6), space("Comma Street", 9))
+  tab.pointer_up()
+  wait(1s)
+  expect built_on(tab, "Comma Street") == ["a duck"]
+  expect tab.bounding_box(css("#town-grid")) == before
+
+  tab.press("down")
+  wait(1s)
+  (ring, frame) = (tab.bounding_box(space("Question Quay", 10)), tab.bounding_box(css(".map")))
+  expect frame.y <= ring.y and ring.y + ring.height <= frame.y + frame.height
+}
+
+test "on a phone, a finger taps tiles, and rests on one to carry it" {
+  tab = open_blank_tab()
+  tab.add_touch_screen()
+  tab.resize(390, 800)
+  tab.visit("/")
+  for target in ["Lay house", space("Comma Street", 7), "Lay comma"] { tab.tap(target) }
+  expect built_on(tab, "Comma Street") == ["a cottage for a duck"]
+
+  before = tab.bounding_box(css("#town-grid"))
+  tab.finger_down(space("Comma Street", 7), 20, 15)
+  wait(1s)
+  tab.finger_move(space("Comma Street", 8), 20, 15)
+  tab.finger_up()
+  wait(1s)
+  expect built_on(tab, "Comma Street") == ["a cottage", "a giant duck"]
+  expect tab.bounding_box(css("#town-grid")).x == before.x
+  expect not tab.overflows_horizontally(css("html"))
 }

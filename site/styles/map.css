@@ -1,5 +1,7 @@
 .map { position: relative; min-height: 0; overflow: hidden; background: #c4dc9b }
 .map svg[role=group] { display: block; width: 100%; height: 100%; overflow: visible; user-select: none }
+/* The zoom buttons go in the sky, where they cover no street. */
+.map :has(> button) { inset: 8px 8px auto auto }
 
 .sky { fill: #cfe9ee }
 .wisp { fill: #fff; opacity: 0.8 }

@@ -1,3 +1,5 @@
+import page
+import extra/zoomable { Zoom, Zoomable }
 import ../art/drawing { Drawing }
 import ../art/people { Person }
 import ../game
@@ -12,28 +14,49 @@ import ./landscape { Bunting, Fence, Landscape, corner_of }
 import ./reader { MapBrackets }
 
 pub view TownMap() {
+  var zoom = Zoom(scale: if Window.matches_media("(max-width: 760px)") { 2.3 } else { 1.0 })
+
+  // When it's zoomed in, the view keeps up with the cursor.
+  task follow_cursor {
+    restart on game.editor.cursor
+
+    if @zoom.scale == 1.0 { return }
+    await next_draw()
+    frame = page.rect(".map") else return
+    ring = page.rect(".space[tabindex='0']") else return
+    is_in_view = 0.0 <= ring.x - frame.x <= frame.width - ring.width
+      and 0.0 <= ring.y - frame.y <= frame.height - ring.height
+    if is_in_view { return }
+    cell = game.editor.cursor.cell()
+    @zoom = Zoom(@zoom.scale, (F64(cell.column) + 0.5) / F64(columns), F64(cell.row) / F64(rows))
+  }
+
   <div class="map">
-    <svg viewBox="-12 -6 1104 692" role="group" aria-label="The town">
-      <Landscape/>
-      <rect
-        id="town-grid"
-        fill="none"
-        width={F64(columns) * cell_width}
-        height={F64(rows) * cell_height}
-      />
-      if game.town.is_complete() { <Bunting/> }
-      <g class="art">
-        <Fences/>
-        for scene in game.scenes key (scene.street, scene.first, scene.caption) {
-          <Building scene={scene}/>
-        }
-      </g>
-      for cell in paved_cells key (cell.column, cell.row) { <Space cell={cell}/> }
-      <Residents/>
-      <MapBrackets/>
-      <Cursor/>
-    </svg>
+    <Zoomable label="Map" zoom={edit @zoom} most={4.0} fills={true}><TownPlan/></Zoomable>
   </div>
+}
+
+view TownPlan() {
+  <svg viewBox="-12 -6 1104 692" role="group" aria-label="The town">
+    <Landscape/>
+    <rect
+      id="town-grid"
+      fill="none"
+      width={F64(columns) * cell_width}
+      height={F64(rows) * cell_height}
+    />
+    if game.town.is_complete() { <Bunting/> }
+    <g class="art">
+      <Fences/>
+      for scene in game.scenes key (scene.street, scene.first, scene.caption) {
+        <Building scene={scene}/>
+      }
+    </g>
+    for cell in paved_cells key (cell.column, cell.row) { <Space cell={cell}/> }
+    <Residents/>
+    <MapBrackets/>
+    <Cursor/>
+  </svg>
 }
 
 view Fences() {
@@ -93,6 +116,13 @@ view Space(cell: Cell) {
   live tile = game.board.tile(cell)
   live address = cell.spots().map(spot => "{spot.street.title} {spot.at + 1}, ").join("")
 
+  // Dragging a tile mustn't pan the map, and picking a crossing twice mustn't zoom it. Elsewhere a
+  // finger may still pan or pinch, since it lifts a tile only by resting on it.
+  fn press(event: PointerEvent) {
+    if not event.touch or cell.spots().size > 1 { event.stop_propagation() }
+    if @tile is some(tile) { hand.grab(Carried { tile, from: cell }, event) }
+  }
+
   <g
     class="space"
     role="button"
@@ -100,7 +130,8 @@ view Space(cell: Cell) {
     transform={corner_of(cell)}
     id="space-{cell.column}-{cell.row}"
     tabindex={if cell == game.editor.cursor.cell() { 0 } else { -1 }}
-    on.pointerdown={if @tile is some(tile) { hand.grab(Carried { tile, from: cell }, event) }}
+    on.pointerdown={press(event)}
+    on.pointermove={if hand.carried is not none { event.stop_propagation() }}
     on.click={game.pick(cell)}
     on.keydown.enter={game.pick(cell)}
   >
