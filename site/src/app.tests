@@ -102,6 +102,7 @@ test "a wish is granted in other words than its hint's, once its tiles have come
   tab.click("Remove comma")
   expect tab.texts(css(".wishes h2")) == ["3 of 16 at home"]
   tab.click("Visit Otto")
+  expect labels(tab, ".scene.current") == ["a giant duck, on Comma Street"]
   expect tab.texts(css(".reader p")) == ["a mansion for a duck · a giant duck"]
 }
 

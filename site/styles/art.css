@@ -63,7 +63,7 @@
 
 .snowy > .body { filter: url(#snow) }
 .wonky { transform: skewX(-12deg) rotate(2deg) }
-.mood-ghostly { opacity: 0.6; stroke: #4a4fa8; stroke-dasharray: 3 3.5 }
+.mood-ghostly { opacity: 0.75; stroke: #4a4fa8; stroke-dasharray: 3 3.5 }
 .figure.mood-ghostly.paint-none { --paint: #eef0ff; --roof: #c3c6f5; --rock: #dcdffb }
 
 .spin { animation: spin 14s linear infinite }

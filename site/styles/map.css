@@ -40,6 +40,7 @@
 .fence-question { fill: #dcdffb; stroke: #6d72bd; stroke-dasharray: 2 3 }
 
 .shadow { fill: #5f8a3c; opacity: 0.22 }
+.current > .shadow { fill: #fff6b8; stroke: #fff6b8; stroke-width: 10; opacity: 0.9 }
 .rising { animation: rise 0.45s cubic-bezier(0.3, 1.6, 0.5, 1) }
 .floating { animation: rise 0.45s ease-out, bob 2.6s ease-in-out infinite alternate }
 

@@ -34,8 +34,10 @@ view Trestle(width: F64, height: F64) {
 
 // A picture by itself, as large as its box allows.
 pub view Sketch(picture: Picture, label: Str) {
-  side = max(max(picture.width, picture.height - picture.air), 50.0) + 16.0
-  top = -(picture.height + picture.air + side) / 2.0
+  // Half of the air beneath is kept, for flames and lightning.
+  bottom = picture.air / 2.0
+  side = max(max(picture.width, picture.height - bottom), 50.0) + 16.0
+  top = -(picture.height + bottom + side) / 2.0
 
   <svg class="art sketch" viewBox="{-side / 2.0} {top} {side} {side}" role="img" aria-label={label}>
     <Drawing picture={picture}/>

@@ -43,10 +43,11 @@ fn air_under(thing: Thing) -> F64 {
 fn alone(thing: Thing, scale: F64, opening: Opening = Opening {}) -> Picture {
   shape = shape_of(thing)
   air = air_under(thing)
+  balloons = if thing.mood == :festive { 22.0 } else { 0.0 }
   Picture {
     pieces: [Piece { part: :figure(thing, opening), y: air, scale }],
     width: (shape.width + opening.span - Opening {}.span) * scale,
-    height: (shape.height + opening.rise - Opening {}.rise) * scale + air,
+    height: (shape.height + balloons + opening.rise - Opening {}.rise) * scale + air,
     air,
   }
 }
@@ -117,11 +118,12 @@ fn over(top: Picture, below: Picture) -> Picture {
   on_trestle(top, below)
 }
 
-// A host swells a little, and its guest may shrink. A guest that's still too big bursts out on top.
+// A host swells, and its guest may shrink. A guest that's still too big bursts out on top.
 fn inside(guest: Picture, hosts: Picture) -> Picture {
   host = hosts.only_thing() else return peeping(guest, hosts, (0.0, hosts.height * 0.7))
-  scale = hosts.pieces[0].scale * 1.3
   shape = shape_of(host)
+  most = if shape.hold is :rim(_) and not host.is_tiny() { 2.8 } else { 1.3 }
+  scale = hosts.pieces[0].scale * (0.85 * guest.width / hosts.width).clamp(1.3, most)
   var both = alone(host, scale)
   match shape.hold {
     :cutaway(width, height, sill)

@@ -79,6 +79,7 @@ view Building(scene: Scene) {
 
   <g
     class="scene"
+    class.current={game.shown.removable() is some(spot) and scene.covers(spot)}
     role="img"
     aria-label="{scene.caption}, on {scene.street.title}"
     transform="translate({site.x} {site.y}) scale({site.scale})"
