@@ -1,0 +1,80 @@
+import test_tabs { BrowserTab, css, open_blank_tab, open_tab, wait }
+import ../helpers { built_on, space, write }
+
+with test_tabs
+
+fn carry(tab: BrowserTab, from: Str, to: Str) {
+  tab.point_at(from, 12, 12)
+  tab.pointer_down()
+  tab.point_at(from, 24, 14)
+  tab.point_at(to, 20, 15)
+  wait(100ms)
+}
+
+test "a dragged tile shows what it would build, and only a drop builds it" {
+  tab = open_tab("/")
+  carry(tab, "Lay house", space("Comma Street", 8))
+  expect built_on(tab, "Comma Street") == ["a mansion for a duck"]
+  tab.press("backspace")
+  tab.press("escape")
+  tab.pointer_up()
+  expect built_on(tab, "Comma Street") == ["a giant duck"]
+  expect tab.is_visible("Wonders 0/16") and tab.is_disabled("Undo")
+
+  carry(tab, "Lay house", css("h1"))
+  tab.point_at("Lay house", 12, 12)
+  tab.pointer_up()
+  expect tab.is_disabled("Undo") and tab.count(css(".carried")) == 0
+
+  carry(tab, "Lay house", space("Comma Street", 8))
+  tab.pointer_up()
+  expect tab.texts(css(".wishes h2")) == ["1 of 16 at home"]
+}
+
+test "a laid tile is dragged along its street, or back to the tray" {
+  tab = open_tab("/")
+  write(tab, "Comma Street", 8, ", house")
+  carry(tab, space("Comma Street", 8), space("Comma Street", 7))
+  tab.pointer_up()
+  expect built_on(tab, "Comma Street") == ["a cottage for a duck"]
+  carry(tab, space("Comma Street", 7), "Lay cat")
+  tab.pointer_up()
+  expect built_on(tab, "Comma Street") == ["a mansion for a duck"]
+}
+
+test "zoomed in, picking and dragging leave the map still, and it follows the arrow keys" {
+  tab = open_tab("/")
+  tab.click("Zoom in")
+  wait(1s)
+  before = tab.bounding_box(css("#town-grid"))
+  tab.double_click(space("Comma Street", 11))
+  carry(tab, space("Comma Street", 6), space("Comma Street", 9))
+  tab.pointer_up()
+  wait(1s)
+  expect built_on(tab, "Comma Street") == ["a duck"]
+  expect tab.bounding_box(css("#town-grid")) == before
+
+  tab.press("down")
+  wait(1s)
+  (ring, frame) = (tab.bounding_box(space("Question Quay", 10)), tab.bounding_box(css(".map")))
+  expect frame.y <= ring.y and ring.y + ring.height <= frame.y + frame.height
+}
+
+test "on a phone, a finger taps tiles, and rests on one to carry it" {
+  tab = open_blank_tab()
+  tab.add_touch_screen()
+  tab.resize(390, 800)
+  tab.visit("/")
+  for target in ["Lay house", space("Comma Street", 7), "Lay comma"] { tab.tap(target) }
+  expect built_on(tab, "Comma Street") == ["a cottage for a duck"]
+
+  before = tab.bounding_box(css("#town-grid"))
+  tab.finger_down(space("Comma Street", 7), 20, 15)
+  wait(1s)
+  tab.finger_move(space("Comma Street", 8), 20, 15)
+  tab.finger_up()
+  wait(1s)
+  expect built_on(tab, "Comma Street") == ["a cottage", "a giant duck"]
+  expect tab.bounding_box(css("#town-grid")).x == before.x
+  expect not tab.overflows_horizontally(css("html"))
+}
