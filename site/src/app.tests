@@ -33,6 +33,9 @@ test "moves are removed, undone and redone, by buttons or keys" {
   for key in ["left", "left", "backspace"] { tab.press(key) }
   expect built_on(tab, "Comma Street") == ["a duck"]
   expect tab.is_disabled("Redo") and tab.is_disabled("Remove")
+  for key in ["right", "delete", "/"] { tab.press(key) }
+  expect built_on(tab, "Comma Street").is_empty() and tab.is_focused("Type words")
+  expect tab.value("Type words") == ""
 }
 
 test "typed words are all laid, or else are kept for correcting" {

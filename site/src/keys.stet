@@ -12,6 +12,7 @@ pub const commands: List<Command<Shortcut>> = [
   Command { id: :step(0, 1), label: "Move down", keys: "down" },
   Command { id: :write, label: "Type words", keys: "/" },
   Command { id: :remove, label: "Remove a tile", keys: "backspace" },
+  Command { id: :remove, label: "Remove a tile", keys: "delete" },
   Command { id: :brackets, label: "Show or hide brackets", keys: "b" },
   Command { id: :undo, label: "Undo", keys: "mod+z" },
   Command { id: :redo, label: "Redo", keys: "mod+shift+z" },
