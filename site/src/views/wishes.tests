@@ -13,6 +13,7 @@ test "the first two residents' lessons work as they say" {
 
   tab.click("Comma Street 8, house")
   tab.click("Lay comma")
+  expect tab.has_text(css(".toasts"), "Mrs. Mallard has moved out. Otto has settled")
   expect labels(tab, ".residents > g") == ["Otto, by a giant duck"]
   expect tab.texts(css(".housed small")) == ["Otto, Comma Street"]
   expect tab.texts(css(".wishes h2")) == ["1 of 16 at home"]
