@@ -17,6 +17,13 @@ pub data Entity {
 }
 
 pub fn meaning_of(phrases: [Phrase]) -> List<Entity> {
+  // Each thing is just as the grammar read it, so no adjective can cross a comma here either.
+  claim every entity in result {
+    entity.phrase < phrases.size and any term in phrases[entity.phrase].terms {
+      entity.thing == term.thing and entity.at == phrases[entity.phrase].start + term.head
+    }
+  }
+
   var entities = List<Entity>()
   for index, phrase in phrases {
     var group = 0, link = Link.beside
