@@ -88,6 +88,8 @@ pub fn parse(tiles: [Tile]) -> List<Phrase> {
   var phrases = List<Phrase>(), start = 0
   for end in 0..=tiles.size {
     invariant every at in start..end { tiles[at] is not :mark(_) }
+
+    // A phrase that has been closed is never touched again.
     invariant every phrase in phrases { is_fenced(phrase, tiles) }
 
     mark = mark_at(tiles, end)

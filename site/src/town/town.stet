@@ -42,6 +42,8 @@ pub fn Town.rebuilt(self, board: Board) -> Town {
   var stays = List<Stay>()
   for index, resident in Resident.all {
     invariant stays.size == index
+
+    // Everyone who has been seen to so far is where they should be.
     invariant every i in 0..index {
       is_right_home(stays[i].home, Resident.all[i].meaning(), readings)
     }
