@@ -31,8 +31,8 @@
 .toast ~ .toast { display: none }
 .toast button { pointer-events: auto }
 
-/* On a phone, the wishes are a strip above the map. */
-@media (max-width: 760px) {
+/* On a phone or an upright tablet, the wishes are a strip above the map. */
+@media (max-width: 760px), (orientation: portrait) {
   .game { grid-template: auto minmax(15rem, 1fr) auto / minmax(0, 1fr) }
   .toasts { --toasts-inset: 0 0 auto 0 }
 
