@@ -16,6 +16,9 @@ fn index_of(cell: Cell) -> Int { cell.row * columns + cell.column }
 pub fn Board.tile(self, cell: Cell) -> Tile? { @cells[index_of(cell)] }
 
 pub fn Board.line(self, street: Street) -> List<Tile?> {
+  claim result.size == street.length
+  claim every at in 0..street.length { result[at] == @tile(street.cell(at)) }
+
   List.filled_by(street.length, at => @tile(street.cell(at)))
 }
 
@@ -85,12 +88,40 @@ fn Board.set_line(edit self, street: Street, line: [Tile?]) {
   for at, space in line { @cells[index_of(street.cell(at))] = space }
 }
 
-// Tiles with no gap between them, and a gap or the street's end on each side.
 pub data Run { start: Int, tiles: List<Tile> }
 
+// A run is tiles with no gap between them, and a gap or the street's end on each side.
+pub spec fn is_run(line: [Tile?], start: Int, tiles: [Tile]) -> Bool {
+  end = start + tiles.size
+  0 <= start < end <= line.size
+    and (every offset, tile in tiles { line[start + offset] == some(tile) })
+    and (start == 0 or line[start - 1] is none)
+    and (end == line.size or line[end] is none)
+}
+
 pub fn runs_of(line: [Tile?]) -> List<Run> {
+  // These are all of the line's runs, once each and in order.
+  claim every run in result { is_run(line, run.start, run.tiles) }
+  claim every run: Run {
+    if is_run(line, run.start, run.tiles) { result.has(run) }
+  }
+
+  claim every i in 1..result.size { result[i - 1].start < result[i].start }
+
   var runs = List<Run>()
   for at, space in line {
+    invariant every run in runs { is_run(line[..at], run.start, run.tiles) }
+    invariant if at > 0 and line[at - 1] is not none {
+      runs.size > 0 and runs[runs.size - 1].start + runs[runs.size - 1].tiles.size == at
+    }
+
+    invariant every i in 0..runs.size - 1 { runs[i].start + runs[i].tiles.size < at }
+    invariant every start in 0..at {
+      if line[start] is not none and (start == 0 or line[start - 1] is none) {
+        any run in runs { run.start == start }
+      }
+    }
+
     tile = space else continue
     if at == 0 or line[at - 1] is none { runs.push(Run { start: at, tiles: [] }) }
     runs[runs.size - 1].tiles.push(tile)

@@ -1,9 +1,42 @@
 // Where a wish comes true.
-import ../language/meaning { Entity, comes_true }
-import ./streets { Spot }
-import ./survey { Reading }
+import ../language/grammar { parse }
+import ../language/meaning { Entity, comes_true, meaning_of }
+import ./board { Board, Run, is_run }
+import ./streets { Spot, Street }
+import ./survey { Reading, is_survey }
 
-// Someone with this wish lives where it's true, and is without a home only if it's true nowhere.
+// Someone with this wish lives in a run that grants it, at the noun for the first thing wished for.
+// They're without a home only if no run on any street grants it.
+pub spec fn is_right_home_on(board: Board, home: Spot?, wish: [Entity]) -> Bool {
+  match home {
+    some(spot) => any run: Run {
+      built = meaning_of(parse(run.tiles))
+      is_run(board.line(spot.street), run.start, run.tiles) and any lead in 0..built.size {
+        comes_true(wish, built, lead) and spot.at == run.start + built[lead].at
+      }
+    }
+    none => every street: Street {
+      every run: Run {
+        built = meaning_of(parse(run.tiles))
+        if is_run(board.line(street), run.start, run.tiles) {
+          every lead in 0..built.size { not comes_true(wish, built, lead) }
+        }
+      }
+    }
+  }
+}
+
+pub proof fn a_survey_misses_no_home(
+  board: Board,
+  readings: [Reading],
+  home: Spot?,
+  wish: [Entity],
+) {
+  require is_survey(readings, board) and is_right_home(home, wish, readings)
+  claim is_right_home_on(board, home, wish)
+}
+
+// The same rule, over the readings that the search is given.
 pub spec fn is_right_home(home: Spot?, wish: [Entity], readings: [Reading]) -> Bool {
   match home {
     some(spot) => any reading in readings {

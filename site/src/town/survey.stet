@@ -2,7 +2,7 @@
 import ../language/grammar { Phrase, parse }
 import ../language/meaning { Entity, meaning_of }
 import ../language/words { Tile }
-import ./board { Board, runs_of }
+import ./board { Board, Run, is_run, runs_of }
 import ./streets { Cell, Spot, Street }
 
 // A run of tiles, where it lies, and what it says.
@@ -22,13 +22,46 @@ fn Reading.new(street: Street, start: Int, take tiles: List<Tile>) -> Reading {
   Reading { street, start, tiles, phrases, meaning }
 }
 
+// Each reading is of a run on the board, and each run on any street has a reading.
+pub spec fn is_survey(readings: [Reading], board: Board) -> Bool {
+  (every reading in readings {
+    is_run(board.line(reading.street), reading.start, reading.tiles)
+  }) and every street: Street { reads_all_of(street, readings, board) }
+}
+
+spec fn reads_all_of(street: Street, readings: [Reading], board: Board) -> Bool {
+  every run: Run {
+    if is_run(board.line(street), run.start, run.tiles) {
+      any reading in readings {
+        reading.street == street and reading.start == run.start and reading.tiles == run.tiles
+      }
+    }
+  }
+}
+
 pub fn survey(board: Board) -> List<Reading> {
+  claim is_survey(result, board)
+
   var readings = List<Reading>()
-  for street in Street.all {
-    for run in runs_of(board.line(street)) { readings.push(Reading(street, run.start, run.tiles)) }
+  for index, street in Street.all {
+    invariant every done: Street {
+      if Int(done) < index { reads_all_of(done, readings, board) }
+    }
+
+    readings.append(survey_street(board, street))
   }
 
   readings
+}
+
+fn survey_street(board: Board, street: Street) -> List<Reading> {
+  claim every reading in result {
+    reading.street == street and is_run(board.line(street), reading.start, reading.tiles)
+  }
+
+  claim reads_all_of(street, result, board)
+
+  runs_of(board.line(street)).map(run => Reading(street, run.start, run.tiles))
 }
 
 pub fn Reading.spot(self, offset: Int) -> Spot { Spot { street: @street, at: @start + offset } }

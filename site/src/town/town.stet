@@ -3,7 +3,7 @@ import json { Json }
 import ../language/wonders { Wonder, wonders_of }
 import ../language/words { Tile }
 import ./board { Board }
-import ./homes { find_home, is_right_home }
+import ./homes { a_survey_misses_no_home, find_home, is_right_home_on }
 import ./opening { first_board, first_tiles }
 import ./residents { Resident }
 import ./streets { Spot }
@@ -35,7 +35,7 @@ fn has_room_in_queue(stays: [Stay]) -> Bool {
 pub fn Town.rebuilt(self, board: Board) -> Town {
   claim result.board == board and result.stays.size >= @stays.size
   claim every i in 0..result.stays.size {
-    is_right_home(result.stays[i].home, Resident.all[i].meaning(), survey(board))
+    is_right_home_on(board, result.stays[i].home, Resident.all[i].meaning())
   }
 
   readings = survey(board)
@@ -45,12 +45,13 @@ pub fn Town.rebuilt(self, board: Board) -> Town {
 
     // Everyone who has been seen to so far is where they should be.
     invariant every i in 0..index {
-      is_right_home(stays[i].home, Resident.all[i].meaning(), readings)
+      is_right_home_on(board, stays[i].home, Resident.all[i].meaning())
     }
 
     if index >= @stays.size and not has_room_in_queue(stays) { break }
     before = @stays.get(index) else Stay { home: none, has_settled: false }
     home = find_home(resident.meaning(), readings, before.home)
+    proof a_survey_misses_no_home(board, readings, home, resident.meaning())
     stays.push(Stay { home, has_settled: before.has_settled or home is not none })
   }
 

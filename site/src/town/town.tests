@@ -1,5 +1,6 @@
 import ../language/words { all_tiles }
 import ./samples { board_of, solution }
+import ./streets { Street }
 
 fn homes(town: Town) -> List<Spot?> { town.stays.map(stay => stay.home) }
 
@@ -33,4 +34,16 @@ test "every wish can be true at once, and by then every tile has come" {
   town = Town().rebuilt(board_of(solution))
   expect Resident.all.filter(resident => town.home(resident) is none).is_empty()
   expect all_tiles.all(tile => town.has_tile(tile))
+}
+
+test "every resident's own words house them, at either end of any street" {
+  everyone = Town().rebuilt(board_of(solution))
+  for resident in Resident.all {
+    for street in Street.all {
+      for start in [0, street.length - resident.tiles().size] {
+        town = everyone.rebuilt(board_of([(street, start, resident.wording)]))
+        expect town.home(resident) == Spot { street, at: start + resident.meaning()[0].at }
+      }
+    }
+  }
 }
