@@ -18,3 +18,21 @@ test "brackets nest, and never hold a mark" (tiles: List<Tile>) {
     expect not spans.any(other => span.first < other.first <= span.last < other.last)
   }
 }
+
+test "an adjective's closest brackets hold just the things that it describes" (
+  left: List<Tile>,
+  right: List<Tile>,
+) {
+  red = Tile.adjective(:red)
+  before = left.filter(tile => tile != red)
+  phrases = parse(before + [red] + right.filter(tile => tile != red))
+  if phrases.any(phrase => phrase.is_idle(before.size)) { return }
+
+  around = phrases.flat_map(spans_of).filter(span => span.first <= before.size <= span.last)
+  closest = around.min_by(span => span.last - span.first) else panic("it has no brackets")
+  for phrase in phrases {
+    for term in phrase.terms {
+      expect term.thing.has(:red) == (closest.first <= phrase.start + term.head <= closest.last)
+    }
+  }
+}

@@ -26,7 +26,57 @@ pub data Phrase { start: Int, end: Int, terms: List<Term>, mark: Mark? }
 // In "red cat and dog", the dog has no adjectives of its own, and so it shares the cat's.
 pub fn Term.shares_adjectives(self) -> Bool { @link == :plus and @start == @first_noun }
 
+spec fn is_noun_at(tiles: [Tile], at: Int) -> Bool {
+  0 <= at < tiles.size and tiles[at] is :noun(_)
+}
+
+// The term is a whole row of nouns, and all the adjectives that lead straight up to it. The last
+// noun is built, and the others say who it's for.
+spec fn has_its_words(term: Term, tiles: [Tile]) -> Bool {
+  0 <= term.start <= term.first_noun <= term.head < tiles.size
+    and (term.start == 0 or tiles[term.start - 1] is not :adjective(_))
+    and (every at in term.start..term.first_noun { tiles[at] is :adjective(_) })
+    and not is_noun_at(tiles, term.first_noun - 1)
+    and not is_noun_at(tiles, term.head + 1)
+    and tiles[term.head] == :noun(term.thing.noun)
+    and term.thing.purposes.size == term.head - term.first_noun
+    and every at in term.first_noun..term.head {
+      tiles[at] == :noun(term.thing.purposes[at - term.first_noun])
+    }
+}
+
+// Its link is the last one laid since the term before, and is "beside" if there's none.
+spec fn has_its_link(term: Term, before: Term?, tiles: [Tile]) -> Bool {
+  from = before?.head else return term.link == :beside and term.link_at is none
+  0 <= from < term.start <= tiles.size and match term.link_at {
+    some(link_at) => from < link_at < term.start
+      and tiles[link_at] == :link(term.link)
+      and every at in link_at + 1..term.start { tiles[at] is not :link(_) }
+    none => term.link == :beside and every at in from..term.start { tiles[at] is not :link(_) }
+  }
+}
+
+// It has just its own adjectives. If there are none after an "and", it has those of the term
+// before.
+spec fn has_its_adjectives(term: Term, before: Term?, tiles: [Tile]) -> Bool {
+  if term.link == :plus and term.start == term.first_noun {
+    return before is some(other) and term.thing.adjectives == other.thing.adjectives
+  }
+
+  0 <= term.start <= term.first_noun <= tiles.size
+    and term.thing.adjectives.size == term.first_noun - term.start
+    and every at in term.start..term.first_noun {
+      tiles[at] == :adjective(term.thing.adjectives[at - term.start])
+    }
+}
+
+spec fn term_before(terms: [Term], i: Int) -> Term? {
+  if 0 < i <= terms.size { terms[i - 1] } else { none }
+}
+
 fn read_terms(tiles: [Tile], mood: Mood) -> List<Term> {
+  proved require every tile in tiles { tile is not :mark(_) }
+
   // Nothing is built that wasn't laid, and nothing has an adjective that wasn't laid before it.
   claim every term in result {
     0 <= term.head < tiles.size
@@ -36,9 +86,47 @@ fn read_terms(tiles: [Tile], mood: Mood) -> List<Term> {
       }
   }
 
+  // No noun is dropped, and each term is just what the grammar says.
+  claim every at in 0..tiles.size {
+    if tiles[at] is :noun(_) {
+      any term in result { term.first_noun <= at <= term.head }
+    }
+  }
+
+  claim every term in result { has_its_words(term, tiles) and term.thing.mood == mood }
+  claim every i, term in result { has_its_link(term, term_before(result, i), tiles) }
+  claim every i, term in result { has_its_adjectives(term, term_before(result, i), tiles) }
+
   var terms = List<Term>(), waiting = List<Adjective>()
   var link = Link.beside, link_at: Int? = none
   for at, tile in tiles {
+    invariant waiting.size <= at and every k in at - waiting.size..at {
+      tiles[k] == :adjective(waiting[k - (at - waiting.size)])
+    }
+
+    invariant waiting.size == at or tiles[at - waiting.size - 1] is not :adjective(_)
+    invariant every term in terms { term.head < at - waiting.size }
+    invariant is_noun_at(tiles, at - 1) == (terms.size > 0 and terms[terms.size - 1].head == at - 1)
+    invariant if terms.is_empty() { link_at is none }
+    invariant match link_at {
+      some(k) => terms[terms.size - 1].head < k < at - waiting.size
+        and tiles[k] == :link(link)
+        and every j in k + 1..at { tiles[j] is not :link(_) }
+      none => link == :beside
+        and (terms.is_empty()
+          or every j in terms[terms.size - 1].head..at { tiles[j] is not :link(_) })
+    }
+
+    invariant every k in 0..at {
+      if tiles[k] is :noun(_) {
+        any term in terms { term.first_noun <= k <= term.head }
+      }
+    }
+
+    invariant every term in terms { has_its_words(term, tiles[..at]) and term.thing.mood == mood }
+    invariant every i, term in terms { has_its_link(term, term_before(terms, i), tiles) }
+    invariant every i, term in terms { has_its_adjectives(term, term_before(terms, i), tiles) }
+
     match tile {
       :adjective(adjective) => waiting.push(adjective)
       :link(word) => {
@@ -77,6 +165,10 @@ fn mark_at(tiles: [Tile], at: Int) -> Mark? {
 }
 
 pub fn parse(tiles: [Tile]) -> List<Phrase> {
+  // Every run has a reading.
+  claim never panics
+  claim terminates
+
   // The phrases are exactly the stretches between the marks.
   claim result.size > 0 and result[0].start == 0 and result[result.size - 1].end == tiles.size
   claim every i in 1..result.size {

@@ -47,3 +47,16 @@ test "every noun is built, or says what something is for" (tiles: List<Tile>) {
   nouns = things_of(tiles).flat_map(thing => thing.purposes + [thing.noun])
   expect nouns.map(noun => Tile.noun(noun)) == tiles.filter(tile => tile is :noun(_))
 }
+
+test "taking out the idle words changes nothing that's built" (tiles: List<Tile>) {
+  phrases = parse(tiles)
+  var working = List<Tile>()
+  for at, tile in tiles {
+    if not phrases.any(phrase => phrase.is_idle(at)) { working.push(tile) }
+  }
+
+  tidied = parse(working)
+  expect tidied.map(phrase => phrase.terms.map(term => (term.link, term.thing)))
+    == phrases.map(phrase => phrase.terms.map(term => (term.link, term.thing)))
+  for at in 0..working.size { expect not tidied.any(phrase => phrase.is_idle(at)) }
+}
