@@ -1,6 +1,6 @@
 // What a run of tiles means: which things there are, and how they stand to each other. A wish is a
 // meaning too, so granting one never compares words.
-import ./grammar { Phrase }
+import ./grammar { Phrase, Term }
 import ./things { Thing }
 import ./words { Link }
 
@@ -16,6 +16,37 @@ pub data Entity {
   is_before_comma: Bool,
 }
 
+spec fn count_terms(phrases: [Phrase]) -> Int { phrases.sum(phrase => phrase.terms.size) }
+
+// The link that leads to the last of these terms, looking back past any "and".
+spec fn last_link(terms: [Term]) -> Link {
+  last = terms.last() else return :beside
+  if last.link == :plus { last_link(terms[..terms.size - 1]) } else { last.link }
+}
+
+// The entity is the term at this place in its phrase, with nothing added or left out.
+spec fn stands_for(entity: Entity, phrases: [Phrase], place: Int) -> Bool {
+  phrase = phrases.get(entity.phrase) else return false
+  term = phrase.terms.get(place) else return false
+  entity.thing == term.thing
+    and entity.at == phrase.start + term.head
+    and entity.group == phrase.terms[..place + 1].count(it => it.link != :plus)
+    and entity.link == last_link(phrase.terms[..place + 1])
+    and entity.is_before_comma == (phrase.mark == :comma)
+}
+
+spec fn has_term(entities: [Entity], phrases: [Phrase], index: Int, place: Int) -> Bool {
+  0 <= index < phrases.size
+    and entities.get(count_terms(phrases[..index]) + place) is some(entity)
+    and entity.phrase == index
+    and stands_for(entity, phrases, place)
+}
+
+spec fn has_phrase(entities: [Entity], phrases: [Phrase], index: Int) -> Bool {
+  0 <= index < phrases.size
+    and every place in 0..phrases[index].terms.size { has_term(entities, phrases, index, place) }
+}
+
 pub fn meaning_of(phrases: [Phrase]) -> List<Entity> {
   // Each thing is just as the grammar read it, so no adjective can cross a comma here either.
   claim every entity in result {
@@ -24,10 +55,23 @@ pub fn meaning_of(phrases: [Phrase]) -> List<Entity> {
     }
   }
 
+  // Every term is here, once and in its order.
+  claim result.size == count_terms(phrases)
+  claim every index in 0..phrases.size { has_phrase(result, phrases, index) }
+
   var entities = List<Entity>()
   for index, phrase in phrases {
+    invariant entities.size == count_terms(phrases[..index])
+    invariant every done in 0..index { has_phrase(entities, phrases, done) }
+
     var group = 0, link = Link.beside
-    for term in phrase.terms {
+    for place, term in phrase.terms {
+      invariant entities.size == count_terms(phrases[..index]) + place
+      invariant every done in 0..index { has_phrase(entities, phrases, done) }
+      invariant every done in 0..place { has_term(entities, phrases, index, done) }
+      invariant group == phrase.terms[..place].count(it => it.link != :plus)
+      invariant link == last_link(phrase.terms[..place])
+
       if term.link != :plus {
         group += 1
         link = term.link
@@ -70,10 +114,44 @@ pub fn holds(a: Entity, link: Link, b: Entity) -> Bool {
 pub proof fn links_agree(a: Entity, b: Entity) {
   claim holds(a, :under, b) == holds(b, :over, a)
   claim holds(a, :beside, b) == holds(b, :beside, a)
+  claim holds(a, :plus, b) == holds(a, :beside, b)
   claim not (holds(a, :under, b) and holds(a, :over, b))
   claim every link: Link {
     if a.phrase != b.phrase and holds(a, link, b) { link is :beside | :plus }
   }
+}
+
+// Within a phrase, a thing stands to a later one as the last link between them says, leaving out
+// "and". With no such link they're side by side. Nothing else is true of the two.
+pub proof fn links_in_a_phrase(phrases: [Phrase], a: Entity, i: Int, b: Entity, j: Int) {
+  require stands_for(a, phrases, i) and stands_for(b, phrases, j) and a.phrase == b.phrase and i < j
+
+  spec said = last_link(phrases[a.phrase].terms[i + 1..j + 1])
+  claim holds(a, :upon, b) == (said == :upon) and not holds(b, :upon, a)
+  claim holds(a, :inside, b) == (said == :inside) and not holds(b, :inside, a)
+  claim holds(a, :over, b) == (said is :over | :upon) and holds(b, :over, a) == (said == :under)
+  claim holds(a, :beside, b) == (said == :beside)
+
+  terms = phrases[a.phrase].terms
+  prove terms[..j + 1] == terms[..i + 1] + terms[i + 1..j + 1]
+  count_join(terms[..i + 1], terms[i + 1..j + 1], it => it.link != :plus)
+  last_link_of_joined(terms[..i + 1], terms[i + 1..j + 1])
+}
+
+proof fn last_link_of_joined(early: [Term], late: [Term]) {
+  claim if late.count(it => it.link != :plus) == 0 {
+    last_link(late) == :beside
+  } else {
+    last_link(early + late) == last_link(late)
+  }
+
+  if late.size > 0 { last_link_of_joined(early, late[..late.size - 1]) }
+}
+
+// Things in different phrases are neighbors exactly when a single comma parts them.
+pub proof fn only_a_comma_makes_neighbors(phrases: [Phrase], a: Entity, i: Int, b: Entity, j: Int) {
+  require stands_for(a, phrases, i) and stands_for(b, phrases, j) and a.phrase < b.phrase
+  claim holds(a, :beside, b) == (b.phrase == a.phrase + 1 and phrases[a.phrase].mark == :comma)
 }
 
 // A cast gives each of the wish's first few things a built thing of its own to play it, so that

@@ -74,3 +74,25 @@ test "a wish's own words grant it, whatever lies beyond a comma" (
     meaning_of(parse(left)).size,
   )
 }
+
+// Every word that would make "cat … dog" true of this street.
+fn cat_to_dog(street: Str) -> Text {
+  words: List<Text> = ["on", "in", "under", "over", "beside"]
+  words.filter(word => grants(street, "cat {word} dog")).join(" ")
+}
+
+test cat_to_dog {
+  "cat on dog"               => "on over"
+  "dog on cat"               => "under"
+  "dog in cat"               => ""
+  "cat red dog"              => "beside"
+  "cat in boat under dog"    => "under"
+  "cat in boat and dog"      => "in"
+  "cat in boat red dog"      => "beside"
+  "boat under cat and dog"   => "beside"
+  "cat under over dog"       => "over"
+  "cat on hill, boat in dog" => "beside"
+  "cat on, dog"              => "beside"
+  "cat, , dog"               => ""
+  "cat? dog"                 => ""
+}
