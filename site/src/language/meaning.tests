@@ -96,3 +96,17 @@ test cat_to_dog {
   "cat, , dog"               => ""
   "cat? dog"                 => ""
 }
+
+test "a wish stays granted when its things gain a quality, and something is built over them" (
+  wish: List<Tile>,
+) {
+  starts = parse(wish).flat_map(phrase => {
+    phrase.terms.filter(term => not term.shares_adjectives()).map(term => phrase.start + term.start)
+  })
+
+  if starts.is_empty() { return }
+
+  var street = wish
+  for start in reverse starts { street.insert(start, :adjective(:snowy)) }
+  expect tiles_grant(street + spell("under moon!"), wish)
+}
