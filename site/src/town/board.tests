@@ -47,3 +47,10 @@ test "closing up moves a tile off a crossing, unless the other street is using i
   crossed.remove(Spot { street: :high, at: 3 })
   expect crossed == board_of([(:high, 2, "tiny"), (:lane, 2, "boat house")])
 }
+
+test "closing up stops at a gap, and a run's first tile leaves one" {
+  var board = board_of([(:quay, 5, "tiny red boat"), (:quay, 9, "red cat")])
+  board.remove(Spot { street: :quay, at: 6 })
+  board.remove(Spot { street: :quay, at: 9 })
+  expect written(board, :quay) == "_ _ _ _ _ tiny boat _ _ _ cat _ _ _ _"
+}
