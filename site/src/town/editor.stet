@@ -1,6 +1,6 @@
 // The moves that a player makes, which work much as they do in a line of text.
 import ../language/words { Tile }
-import ./board { Board }
+import ./board { Board, is_lay, is_removal }
 import ./streets { Cell, Spot, columns }
 
 pub data Editor {
@@ -12,7 +12,9 @@ pub data Editor {
 }
 
 pub fn Editor.lay(edit self, tiles: [Tile]) {
+  claim fails == (old @board.gaps(@cursor.street) < tiles.size)
   claim if fails { identical(self, old self) }
+  claim if succeeds { is_lay(old @board, old @cursor, tiles, @board) }
 
   @cursor = @board.lay(@cursor, tiles)
   @is_picked = false
@@ -20,12 +22,23 @@ pub fn Editor.lay(edit self, tiles: [Tile]) {
 
 // The tile that Remove would take: the one that was picked, or else the one behind the cursor.
 pub fn Editor.removable(self) -> Spot? {
+  claim if result is some(spot) {
+    @board.tile(spot.cell()) is not none
+      and spot.street == @cursor.street
+      and @cursor.at - 1 <= spot.at <= @cursor.at
+  }
+
   if @is_picked and @board.tile(@cursor.cell()) is not none { return @cursor }
   behind = @cursor.along(-1)
   if @board.tile(behind.cell()) is none { none } else { behind }
 }
 
 pub fn Editor.remove(edit self) {
+  claim match old @removable() {
+    some(spot) => is_removal(old @board, spot, @board)
+    none => identical(self, old self)
+  }
+
   @cursor = @removable() else return
   @board.remove(@cursor)
   @is_picked = false
@@ -33,11 +46,18 @@ pub fn Editor.remove(edit self) {
 
 // On a crossing, this prefers the street that runs the given way.
 fn spot_in(cell: Cell, is_across: Bool) -> Spot? {
+  claim match result {
+    some(spot) => spot.is_in(cell)
+    none => not cell.is_paved()
+  }
+
   cell.spots().min_by(spot => spot.street.is_across != is_across)
 }
 
 // Picking a crossing for a second time turns onto its other street.
 pub fn Editor.pick(edit self, cell: Cell) {
+  claim @board == old @board
+
   turns = @is_picked and cell == @cursor.cell()
   @cursor = spot_in(cell, @cursor.street.is_across != turns) else return
   @is_picked = true
@@ -45,6 +65,8 @@ pub fn Editor.pick(edit self, cell: Cell) {
 
 // Moves the cursor one space, or over the grass to the next street.
 pub fn Editor.step(edit self, right: Int, down: Int) {
+  claim @board == old @board
+
   from = @cursor.cell()
   for distance in 1..columns {
     cell = Cell { column: from.column + right * distance, row: from.row + down * distance }
@@ -62,7 +84,24 @@ fn Editor.has_lost(self, carried: Carried) -> Bool {
   carried.from is some(from) and @board.tile(from) != carried.tile
 }
 
+// The tile is from the tray, or is still where it was picked up.
+spec fn Carried.is_on_hand(self, board: Board) -> Bool {
+  if @from is some(from) { from.is_paved() and board.tile(from) == @tile } else { true }
+}
+
+// The board is as it was, but for the carried tile.
+spec fn is_lift(before: Board, carried: Carried, after: Board) -> Bool {
+  from = carried.from else return after == before
+  any spot: Spot { spot.is_in(from) and is_removal(before, spot, after) }
+}
+
 pub fn Editor.put_back(edit self, carried: Carried) {
+  claim if carried.is_on_hand(old @board) {
+    is_lift(old @board, carried, @board)
+  } else {
+    identical(self, old self)
+  }
+
   from = carried.from else return
   if @has_lost(carried) { return }
   @cursor = spot_in(from, @cursor.street.is_across) else return
@@ -72,6 +111,33 @@ pub fn Editor.put_back(edit self, carried: Carried) {
 
 // What there would be if the tile were dropped on this cell.
 pub fn Editor.dropping(self, carried: Carried, cell: Cell) -> Editor {
+  spec is_move = carried.is_on_hand(@board) and cell.is_paved() and carried.from != cell
+  claim if not is_move { succeeds and identical(result, self) }
+
+  // A move takes the tile away and lays it at this cell. Only a full street refuses it.
+  claim if is_move and succeeds {
+    any lifted: Board {
+      is_lift(@board, carried, lifted) and any spot: Spot {
+        spot.is_in(cell) and is_lay(lifted, spot, [carried.tile], result.board)
+      }
+    }
+  }
+
+  claim if fails {
+    any lifted: Board {
+      is_lift(@board, carried, lifted)
+        and any spot: Spot { spot.is_in(cell) and lifted.gaps(spot.street) == 0 }
+    }
+  }
+
+  // No tile is lost or doubled, and the town gains one only from the tray.
+  claim if succeeds {
+    every tile: Tile {
+      result.board.count(tile)
+        == @board.count(tile) + Int(is_move and carried.from is none and tile == carried.tile)
+    }
+  }
+
   if carried.from == cell or @has_lost(carried) { return self }
   var next = self, is_across = @cursor.street.is_across
   if carried.from is some(from) {

@@ -1,5 +1,7 @@
 import ../language/words { spell }
-import ./samples { board_of }
+import ./board { StreetFull }
+import ./samples { board_filled_with, board_of }
+import ./streets { paved_cells }
 
 fn editor_of(text: Str) -> Editor {
   var editor = Editor { board: Board(), cursor: Spot { street: :high, at: 0 } }
@@ -60,4 +62,67 @@ test "a tile that went while it was being carried is neither dropped nor put bac
   gone = Carried { tile: :noun(:cat), from: on_high_street(0) }
   editor.put_back(gone)
   expect editor.dropping(gone, on_high_street(5)) == editor_of("duck house")
+}
+
+test "a full street refuses a tile from another, but its own can still be moved" {
+  var editor = editor_of("cat " + "duck ".repeat(14))
+  from = Cell { column: 0, row: 9 }
+  editor.pick(from)
+  editor.lay(spell("dog"))
+  expect editor.dropping(Carried { tile: :noun(:dog), from }, on_high_street(3)) fails StreetFull {}
+
+  moved = editor.dropping(Carried { tile: :noun(:cat), from: on_high_street(0) }, on_high_street(3))
+  expect moved.board
+    == board_of([(:high, 0, "duck duck cat " + "duck ".repeat(12)), (:comma, 0, "dog")])
+}
+
+type Stride = Int where -1 <= it <= 1
+
+// A number chooses one of the paved cells.
+type Move = lay(Tile) | remove | pick(u8) | step(Stride, Stride) | drag(u8, u8) | put_back(u8)
+
+fn paved(number: u8) -> Cell { paved_cells[Int(number) % paved_cells.size] }
+
+fn faces_on(board: Board) -> List<Text> {
+  paved_cells.filter_map(cell => board.tile(cell)?.face()).sorted()
+}
+
+// The claims say nothing of a move that panics, as one might after the move before it.
+test "any moves, on any board, leave just the tiles that were laid and not removed" (
+  pattern: List<Tile?>,
+  moves: List<Move>,
+) {
+  var editor = Editor { board: board_filled_with(pattern), cursor: Spot { street: :high, at: 14 } }
+  var faces = faces_on(editor.board)
+  for move in moves {
+    var removed: Tile? = none
+    match move {
+      :lay(tile) => {
+        editor.lay([tile]) catch _ { continue }
+        faces.push(tile.face())
+      }
+      :remove => {
+        if editor.removable() is some(spot) { removed = editor.board.tile(spot.cell()) }
+        editor.remove()
+      }
+      :pick(number) => editor.pick(paved(number))
+      :step(right, down) => editor.step(right, down)
+      :drag(from, to) => {
+        tile = editor.board.tile(paved(from)) else continue
+        editor = editor.dropping(Carried { tile, from: paved(from) }, paved(to)) catch _ {
+          continue
+        }
+      }
+      :put_back(from) => {
+        removed = editor.board.tile(paved(from))
+        if removed is some(tile) { editor.put_back(Carried { tile, from: paved(from) }) }
+      }
+    }
+
+    if removed is some(tile) {
+      _ = faces.remove(faces.find(tile.face()) else panic("it was laid"))
+    }
+
+    expect faces_on(editor.board) == faces.sorted()
+  }
 }

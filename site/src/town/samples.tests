@@ -1,10 +1,21 @@
-import ../language/words { spell }
+import ../language/words { Tile, spell }
 import ./board { Board }
-import ./streets { Spot, Street }
+import ./streets { Spot, Street, paved_cells }
 
 pub fn board_of(lines: [(Street, Int, Text)]) -> Board {
   var board = Board()
   for (street, at, text) in lines { _ = board.lay(Spot { street, at }, spell(text)) }
+  board
+}
+
+// Covers every street with these tiles and gaps, over and over.
+pub fn board_filled_with(pattern: [Tile?]) -> Board {
+  var board = Board()
+  if pattern.is_empty() { return board }
+  for index, cell in paved_cells {
+    if pattern[index % pattern.size] is some(tile) { _ = board.lay(cell.spots()[0], [tile]) }
+  }
+
   board
 }
 

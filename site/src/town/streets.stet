@@ -42,7 +42,15 @@ pub fn Street.spot_at(self, cell: Cell) -> Spot? {
   if 0 <= at < @length and @cell(at) == cell { Spot { street: self, at } } else { none }
 }
 
-pub fn Cell.spots(self) -> List<Spot> { Street.all.filter_map(street => street.spot_at(self)) }
+pub spec fn Spot.is_in(self, cell: Cell) -> Bool { @at < @street.length and @cell() == cell }
+
+pub spec fn Cell.is_paved(self) -> Bool { any spot: Spot { spot.is_in(self) } }
+
+pub fn Cell.spots(self) -> List<Spot> {
+  claim every spot: Spot { result.has(spot) == spot.is_in(self) }
+
+  Street.all.filter_map(street => street.spot_at(self))
+}
 
 pub const paved_cells: List<Cell> = List
   .filled_by(columns * rows, n => Cell { column: n % columns, row: n / columns })
