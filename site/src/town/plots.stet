@@ -1,6 +1,6 @@
-// Shares out the land between the streets, so that each building is near its words and as close to
-// its full size as its neighbors allow.
-import ./streets { Cell, Street, columns, rows }
+// Shares out the land between the streets, so that each building is near its words, on their side
+// of every fence, and as close to its full size as its neighbors allow.
+import ./streets { Cell, Spot, Street, columns, rows }
 
 // The size of a cell on the map.
 pub const cell_width = 72.0
@@ -18,11 +18,28 @@ fn Plot.overlaps(self, other: Plot) -> Bool {
   @left < other.right and other.left < @right and @top < other.bottom and other.top < @bottom
 }
 
+spec fn Plot.has(self, cell: Cell) -> Bool {
+  @left <= cell.column < @right and @top <= cell.row < @bottom
+}
+
+// It's on the map, and has no part of a street in it.
+spec fn Plot.is_land(self) -> Bool {
+  0 <= @left < @right <= columns
+    and 0 <= @top < @bottom <= rows
+    and every spot: Spot { not @has(spot.cell()) }
+}
+
 // Every range in 0..size that has none of these in it.
 fn ranges_between(roads: [Int], size: Int) -> List<(Int, Int)> {
+  claim every (from, to) in result {
+    0 <= from < to <= size and every road in roads { not (from <= road < to) }
+  }
+
   var ranges = List<(Int, Int)>()
   for from in 0..size {
     for last in from..size {
+      invariant every road in roads { not (from <= road < last) }
+
       if roads.has(last) { break }
       ranges.push((from, last + 1))
     }
@@ -32,6 +49,8 @@ fn ranges_between(roads: [Int], size: Int) -> List<(Int, Int)> {
 }
 
 fn possible_plots() -> List<Plot> {
+  claim every plot in result { plot.is_land() }
+
   road_rows = Street.all.filter(street => street.is_across).map(street => street.row)
   road_columns = Street.all.filter(street => not street.is_across).map(street => street.column)
   var plots = List<Plot>()
@@ -59,8 +78,27 @@ fn Request.middle(self) -> (F64, F64) {
   )
 }
 
-fn Request.site_on(self, plot: Plot) -> Site {
-  (left, right) = (F64(plot.left) * cell_width, F64(plot.right) * cell_width)
+// Whether the plot is on the same side of this fence as the words. The land by a mark goes to the
+// phrase after it, or a lone word on a crossing between two marks would have none. Down a street,
+// only the foot counts, since a tall building may rise in front of a fence.
+fn Request.may_stand_on(self, plot: Plot, fence: Cell) -> Bool {
+  mark = @street.spot_at(fence) else return true
+  match (@street.is_across, mark.at < @first) {
+    (true, true) => fence.column <= plot.left
+    (true, false) => plot.right <= fence.column
+    (false, true) => fence.row < plot.bottom
+    (false, false) => plot.bottom <= fence.row
+  }
+}
+
+// Whether the plot's first column has one of this street's fences down its middle.
+fn Request.starts_at_fence(self, plot: Plot, fences: [Cell]) -> Bool {
+  @street.is_across and fences.has(Cell { column: plot.left, row: @street.row })
+}
+
+fn Request.site_on(self, plot: Plot, fences: [Cell]) -> Site {
+  inset = if @starts_at_fence(plot, fences) { 0.5 } else { 0.0 }
+  (left, right) = ((F64(plot.left) + inset) * cell_width, F64(plot.right) * cell_width)
   headroom = F64(plot.bottom - plot.top) * cell_height - 6.0
   scale = min(1.0, min((right - left - 4.0) / @width, headroom / @height))
   half = min(@width * scale / 2.0 + 14.0, (right - left) / 2.0)
@@ -74,7 +112,7 @@ fn Request.site_on(self, plot: Plot) -> Site {
 
 // How bad a plot is, counted as a distance on the map. Shrinking by half is as bad as moving 150.
 fn Request.drawback(self, plot: Plot, fences: [Cell]) -> Int {
-  site = @site_on(plot)
+  site = @site_on(plot, fences)
   (x, y) = @middle()
   distance = if @street.is_across {
     (site.x - x).abs() * 0.6 + F64((plot.bottom - @street.row).abs()) * 200.0
@@ -83,27 +121,84 @@ fn Request.drawback(self, plot: Plot, fences: [Cell]) -> Int {
     (site.y - y - cell_height).abs() * 0.9 + F64(setback) * 200.0
   }
 
-  trampled =
-    fences.count(fence => fence.row == plot.bottom and plot.left <= fence.column < plot.right)
+  // Standing right up against a fence hides less of it than standing on it does.
+  hugged = Int(@starts_at_fence(plot, fences))
+  trampled = fences.count(
+    fence => fence.row == plot.bottom and plot.left + hugged <= fence.column < plot.right
+  )
   (distance + (1.0 - site.scale) * 300.0).to_int_clamped(0, 100_000)
     + trampled * 150
+    + hugged * 60
     + plot.area() * 2
+}
+
+// Whether this mark's fence is between the words and some of the ground that their building is on.
+spec fn is_cut_off(request: Request, plot: Plot, mark: Spot) -> Bool {
+  street = request.street
+  (first, last) = if street.is_across {
+    (plot.left - street.column, plot.right - 1 - street.column)
+  } else {
+    (plot.bottom - 1 - street.row, plot.bottom - 1 - street.row)
+  }
+
+  mark.street == street and (first < mark.at < request.first or request.first <= mark.at <= last)
+}
+
+// The plots that a building could have, with the best first.
+fn Request.choices(self, possible: [Plot], fences: [Cell]) -> List<Plot> {
+  claim every plot in result {
+    possible.has(plot) and every fence in fences { @may_stand_on(plot, fence) }
+  }
+
+  possible
+    .filter(plot => fences.all(fence => @may_stand_on(plot, fence)))
+    .map(plot => (@drawback(plot, fences), plot))
+    .sorted_by(choice => choice.0)
+    .map(choice => choice.1)
+}
+
+// Whoever has a plot has one of their own choices, and it overlaps nobody else's.
+spec fn is_shared_out(plots: [Plot?], choices: [List<Plot>]) -> Bool {
+  plots.size == choices.size and every i, given in plots {
+    if given is some(plot) {
+      choices[i].has(plot) and every j in 0..i {
+        if plots[j] is some(other) { not other.overlaps(plot) }
+      }
+    }
+  }
 }
 
 // Gives each request a site. `fences` are the cells that have a mark on them.
 pub fn allot(requests: [Request], fences: [Cell]) -> List<Site> {
+  claim result.size == requests.size and every site in result { site.plot.is_land() }
+
+  // No two buildings share any land.
+  claim every i in 0..result.size {
+    every j in 0..i {
+      every cell: Cell { not (result[i].plot.has(cell) and result[j].plot.has(cell)) }
+    }
+  }
+
+  // No fence parts a building from its words.
+  claim every i, request in requests {
+    every mark: Spot {
+      if fences.has(mark.cell()) and mark.at < mark.street.length {
+        not is_cut_off(request, result[i].plot, mark)
+      }
+    }
+  }
+
   possible = possible_plots()
-  choices = requests.map(request => {
-    possible
-      .map(plot => (request.drawback(plot, fences), plot))
-      .sorted_by(choice => choice.0)
-      .map(choice => choice.1)
-  })
+  choices = requests.map(request => request.choices(possible, fences))
 
   // Everyone gets a small plot before anyone gets a large one.
   var plots: List<Plot?> = List.filled(requests.size, none)
   for limit in [1, 2, 4, 6, 9, 12, 20, 20] {
+    invariant is_shared_out(plots, choices)
+
     for index, ranked in choices {
+      invariant is_shared_out(plots, choices)
+
       plots[index] = none
       plots[index] = ranked.first_where(
         plot => plot.area() <= limit and not plots.any(other => other?.overlaps(plot) == true)
@@ -112,6 +207,7 @@ pub fn allot(requests: [Request], fences: [Cell]) -> List<Site> {
   }
 
   List.filled_by(requests.size, index => {
-    requests[index].site_on(plots[index] else panic("there's more land than there can be phrases"))
+    plot = plots[index] else panic("there's more land between two fences than there can be phrases")
+    requests[index].site_on(plot, fences)
   })
 }

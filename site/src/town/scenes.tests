@@ -1,7 +1,8 @@
+import random
 import ../language/words { Tile }
 import ./board { Board }
-import ./samples { board_of }
-import ./streets { paved_cells }
+import ./samples { board_filled_with, board_of, solution }
+import ./streets { Street, paved_cells }
 import ./survey { survey }
 
 data Bounds { left: F64, top: F64, right: F64, bottom: F64 }
@@ -33,6 +34,25 @@ fn expect_room_for_all(board: Board) {
   }
 }
 
+// A fence runs back from the middle of its mark, or on a street that reads down, out to its sides.
+// There it's a building's foot that counts, since a tall one may rise in front of the fence.
+fn expect_own_sides(board: Board) {
+  for scene in scenes_of(survey(board)) {
+    building = bounds(scene)
+    for at, space in board.line(scene.street) {
+      if space is not some(:mark(_)) { continue }
+      mark = scene.street.cell(at)
+      (x, y) = (F64(mark.column * 72 + 36), F64(mark.row * 44))
+      expect match (scene.street.is_across, at < scene.first) {
+        (true, true) => x < building.left
+        (true, false) => building.right < x
+        (false, true) => y + 31.0 < building.bottom
+        (false, false) => building.bottom < y - 2.0
+      }
+    }
+  }
+}
+
 test "with room to spare, a building is full size and right behind its words" {
   site = scenes_of(survey(board_of([(:comma, 6, "giant duck house")])))[0].site
   expect (site.x, site.y, site.scale) == (7.5 * 72.0, 9.0 * 44.0 - 6.0, 1.0)
@@ -43,14 +63,44 @@ test "buildings keep to their own sides of a comma" {
   expect bounds(scenes[0]).right < 8.5 * 72.0 < bounds(scenes[1]).left
 }
 
+test "the solution's giant duck stays between its fences, though there's more room beyond" {
+  expect_own_sides(board_of(solution))
+}
+
+test "one word between two marks is built between them, even on a crossing" {
+  for street in Street.all {
+    for at in 0..street.length - 2 {
+      board = board_of([(street, at, ", whale.")])
+      expect_own_sides(board)
+      expect_room_for_all(board)
+    }
+  }
+}
+
+// These make many short phrases, which leave each other the least land.
+const crowding: List<Tile?> = [
+  :noun(:whale), :noun(:duck), :adjective(:giant), :mark(:comma), :mark(:exclamation), none,
+]
+
+test "in a town full of fences, every building finds room on its own side" (seed: u32) {
+  set_time_limit(120s)
+  var rng = random.new(seed)
+  board =
+    board_filled_with(List.filled_by(paved_cells.size, _ => crowding[rng.below(crowding.size)]))
+  expect_own_sides(board)
+  expect_room_for_all(board)
+}
+
 test "the most crowded town has room for everything" {
+  parity = each(0, 1)
   var board = Board()
   for cell in paved_cells {
-    tile: Tile = if (cell.column + cell.row) % 2 == 0 { :noun(:whale) } else { :mark(:comma) }
+    tile: Tile = if (cell.column + cell.row) % 2 == parity { :noun(:whale) } else { :mark(:comma) }
     _ = board.lay(cell.spots()[0], [tile])
   }
 
   expect_room_for_all(board)
+  expect_own_sides(board)
 }
 
 test "in a full town, no building covers a street or another building" (tiles: List<Tile>) {
@@ -59,4 +109,5 @@ test "in a full town, no building covers a street or another building" (tiles: L
   var board = Board()
   for index, cell in paved_cells { _ = board.lay(cell.spots()[0], [tiles[index % tiles.size]]) }
   expect_room_for_all(board)
+  expect_own_sides(board)
 }

@@ -44,7 +44,9 @@ pub fn Street.spot_at(self, cell: Cell) -> Spot? {
 
 pub spec fn Spot.is_in(self, cell: Cell) -> Bool { @at < @street.length and @cell() == cell }
 
-pub spec fn Cell.is_paved(self) -> Bool { any spot: Spot { spot.is_in(self) } }
+pub spec fn Cell.is_paved(self) -> Bool {
+  any spot: Spot { spot.is_in(self) }
+}
 
 pub fn Cell.spots(self) -> List<Spot> {
   claim every spot: Spot { result.has(spot) == spot.is_in(self) }
