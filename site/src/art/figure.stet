@@ -1,10 +1,11 @@
-// Draws one thing: its noun, and then a part for each thing that's said about it.
+// Draws one thing: its noun, and then a part for each thing that's said about it. A part that
+// sticks out needs a line in extents.stet too.
 import ../language/things { Thing }
 import ../language/words { Noun }
 import ./animals
 import ./buildings
 import ./nature
-import ./shapes { Opening, Shape, is_pet, shape_of }
+import ./shapes { Opening, Shape, SignPlace, has_wings, shape_of, sign_place, sign_radius }
 
 pub view Figure(thing: Thing, opening: Opening = Opening {}) {
   shape = shape_of(thing)
@@ -19,19 +20,14 @@ pub view Figure(thing: Thing, opening: Opening = Opening {}) {
           ry={shape.height * 0.85}
         />
       }
-      if thing.has(:flying) and thing.noun is not :tower | :boat { <Wings shape={shape}/> }
+      if has_wings(thing) { <Wings shape={shape}/> }
       if thing.mood == :festive { <Balloons shape={shape}/> }
     </g>
     <Body thing={thing} opening={opening}/>
     <g transform="translate(0 {Opening {}.rise - opening.rise})">
       if thing.has(:snowy) { <Snowfall shape={shape}/> }
       for index, purpose in thing.purposes.reversed() key index {
-        <Sign
-          noun={purpose}
-          x={F64(index).sqrt() * 21.0}
-          y={if is_pet(thing) { -12.0 } else { -max(shape.height * 0.74, 34.0) }}
-          scale={if is_pet(thing) or index > 0 { 0.7 } else { 1.0 }}
-        />
+        <Sign noun={purpose} place={sign_place(thing, index)}/>
       }
     </g>
   </Coat>
@@ -80,12 +76,12 @@ view Body(thing: Thing, opening: Opening = Opening {}) {
 }
 
 // A gilt portrait of whoever the thing is for.
-view Sign(noun: Noun, x: F64, y: F64, scale: F64) {
+view Sign(noun: Noun, place: SignPlace) {
   owner = Thing { noun }
   shape = shape_of(owner)
 
-  <g class="sign" transform="translate({x} {y}) scale({scale})">
-    <circle class="gold" r="15"/>
+  <g class="sign" transform="translate({place.x} {-place.y}) scale({place.scale})">
+    <circle class="gold" r={sign_radius}/>
     <circle class="white fine" r="12.5"/>
     <g transform="scale({19.0 / max(shape.width, shape.height)}) translate(0 {shape.height / 2.0})">
       <Coat thing={owner}><Body thing={owner}/></Coat>

@@ -8,7 +8,7 @@ const hover_height = 26.0
 const gap = 4.0
 
 // How far a wonky thing leans for each unit of its height. styles/art.css does the leaning.
-const lean = 0.25
+pub const lean = 0.25
 
 pub type Part =
   | figure(thing: Thing, opening: Opening)

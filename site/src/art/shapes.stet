@@ -29,10 +29,11 @@ table measure(noun: Noun, is_giant: Bool, is_glowing: Bool, is_flying: Bool) -> 
   :hill   | false | false | _     => Shape(100, 40, 38, :cutaway(44, 28, 3))
   :hill   | _     | true  | _     => Shape(100, 78, 62, :cutaway(40, 28, 3))
   :hill   | _     | _     | _     => Shape(104, 68, 68, :cutaway(40, 28, 3))
-  :pond   | _     | _     | _     => Shape(92, 34, 11, :rim(12))
+  :pond   | _     | _     | _     => Shape(92, 37, 11, :rim(12))
   :duck   | _     | _     | _     => Shape(54, 45, 42, :cutaway(26, 16, 7))
+  :cat    | true  | _     | _     => Shape(52, 52, 44, :cutaway(22, 17, 2))
   :cat    | _     | _     | _     => Shape(52, 50, 44, :cutaway(22, 17, 2))
-  :dog    | _     | _     | _     => Shape(58, 45, 26, :cutaway(26, 15, 10))
+  :dog    | _     | _     | _     => Shape(59, 45, 26, :cutaway(26, 15, 10))
   :whale  | _     | _     | _     => Shape(90, 52, 37, :cutaway(36, 26, 4))
   :teapot | _     | _     | _     => Shape(78, 55, 52, :cutaway(42, 30, 6))
   :cloud  | _     | _     | _     => Shape(80, 40, 35, :top)
@@ -59,6 +60,22 @@ pub fn scale_of(thing: Thing) -> F64 {
 pub fn is_pet(thing: Thing) -> Bool { thing.noun is :duck | :cat | :dog }
 
 pub fn floats(thing: Thing) -> Bool { thing.has(:flying) or thing.noun is :cloud | :moon }
+
+// A rocket and an airship have their own ways to fly.
+pub fn has_wings(thing: Thing) -> Bool { thing.has(:flying) and thing.noun is not :tower | :boat }
+
+pub const sign_radius = 15.0
+
+// The middle of a sign that says who a thing is for, with y up from its foot.
+pub data SignPlace { x: F64, y: F64, scale: F64 }
+
+pub fn sign_place(thing: Thing, index: Int) -> SignPlace {
+  SignPlace {
+    x: F64(index).sqrt() * 21.0,
+    y: if is_pet(thing) { 12.0 } else { max(shape_of(thing).height * 0.74, 34.0) },
+    scale: if is_pet(thing) or index > 0 { 0.7 } else { 1.0 },
+  }
+}
 
 // The room beneath a bridge's arch or a tree's leaves.
 pub data Opening { span: F64 = 48.0, rise: F64 = 24.0 }

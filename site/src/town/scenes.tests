@@ -9,10 +9,10 @@ data Bounds { left: F64, top: F64, right: F64, bottom: F64 }
 
 fn bounds(scene: Scene) -> Bounds {
   Site { x, y, scale, .. } = scene.site
-  half = scene.picture.width * scale / 2.0
+  half = scene.extent.width() * scale / 2.0
   Bounds {
     left: x - half,
-    top: y - scene.picture.height * scale + 0.01,
+    top: y - scene.extent.height() * scale + 0.01,
     right: x + half,
     bottom: y,
   }

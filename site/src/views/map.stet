@@ -72,14 +72,14 @@ view Fences() {
 }
 
 view Building(scene: Scene) {
-  site = scene.site
+  (x, y) = scene.origin()
 
   <g
     class="scene"
     class.current={game.shown.removable() is some(spot) and scene.covers(spot)}
     role="img"
     aria-label="{scene.caption}, on {scene.street.title}"
-    transform="translate({site.x} {site.y}) scale({site.scale})"
+    transform="translate({x} {y}) scale({scene.site.scale})"
   >
     <title>{scene.caption}</title>
     <ellipse class="shadow flat" cy="-1" rx={scene.picture.width * 0.55} ry="6"/>
@@ -93,7 +93,7 @@ view Building(scene: Scene) {
 view Residents() {
   <g class="art residents">
     for scene in game.scenes key (scene.street, scene.first) {
-      left = scene.site.x - scene.picture.width * scene.site.scale / 2.0
+      left = scene.site.x - scene.extent.width() * scene.site.scale / 2.0
       household = game.town.residents()
         .filter(it => game.shown_town.home(it) is some(home) and scene.covers(home))
       for index, resident in household key resident {

@@ -1,0 +1,89 @@
+// Measures what the browser draws, since the tests of the plots take each building's size on trust.
+import json
+import random
+import test_tabs { BoundingBox, BrowserTab, css, open_tab }
+import ../language/words { Noun, all_tiles }
+import ../town/board { Board }
+import ../town/samples { board_filled_with, board_of, solution }
+import ../town/scenes { Scene, scenes_of }
+import ../town/streets { paved_cells }
+import ../town/survey { survey }
+import ../town/town { Town }
+
+with test_tabs
+
+fn open_still_tab() -> BrowserTab {
+  tab = open_tab("/")
+  tab.set_reduced_motion(true)
+  tab
+}
+
+// Every shape in a building, but for its light, smoke and shadow.
+fn shapes_in(tab: BrowserTab, index: Int) -> List<BoundingBox> {
+  solid = ":is(path, rect, circle, ellipse):not(.halo, .beam, .smoke, .shadow)"
+  tab.bounding_boxes(css(":nth-child({index + 1} of .scene) {solid}"))
+}
+
+// The part of the screen that a building was given. It may go past that by the width of an outline.
+fn room_for(scene: Scene, grid: BoundingBox) -> BoundingBox {
+  (unit, outline) = (grid.width / 1080.0, 1.5)
+  (width, height) =
+    (scene.extent.width() * scene.site.scale, scene.extent.height() * scene.site.scale)
+  BoundingBox {
+    x: grid.x + (scene.site.x - width / 2.0 - outline) * unit,
+    y: grid.y + (scene.site.y - height - outline) * unit,
+    width: (width + 2.0 * outline) * unit,
+    height: (height + 2.0 * outline) * unit,
+  }
+}
+
+fn expect_drawn_on_plots(tab: BrowserTab, board: Board) {
+  tab.store(:local, "town", json.encode(Town().rebuilt(board)))
+  scenes = scenes_of(survey(board))
+  expect tab.count(css(".scene")) == scenes.size
+
+  spaces = tab.bounding_boxes(css(".paving"))
+  expect spaces.size == paved_cells.size
+  grid = tab.bounding_box(css("#town-grid"))
+  for index, scene in scenes {
+    shapes = shapes_in(tab, index)
+    expect not shapes.is_empty()
+    room = room_for(scene, grid)
+    for shape in shapes {
+      expect not spaces.any(space => space.overlaps(shape))
+      expect room.x <= shape.x and shape.x + shape.width <= room.x + room.width
+      expect room.y <= shape.y and shape.y + shape.height <= room.y + room.height
+    }
+  }
+}
+
+test "a long row of signs keeps off Linking Lane" {
+  board = board_of([(:comma, 0, "cat dog duck whale cat dog duck house")])
+  expect_drawn_on_plots(open_still_tab(), board)
+}
+
+test "the solution's balloons keep off High Street" {
+  expect_drawn_on_plots(open_still_tab(), board_of(solution))
+}
+
+test "every noun keeps to its plot, whatever is added to it" {
+  set_time_limit(120s)
+  tab = open_still_tab()
+  for noun in Noun.all.map(it => it.name) {
+    expect_drawn_on_plots(tab, board_of([
+      (:high, 0, "flying {noun}, {noun}! snowy {noun}, glowing {noun}, giant glowing {noun}"),
+      (:comma, 0, "giant flying {noun}, wonky {noun}, giant {noun}, tiny {noun}, green {noun}"),
+      (:quay, 0, "{noun} over whale, {"dog ".repeat(10)} {noun}"),
+    ]))
+  }
+}
+
+test "so does whatever a town of random tiles builds" {
+  set_time_limit(120s)
+  tab = open_still_tab()
+  var rng = random.new(1)
+  for _ in 0..12 {
+    pattern = paved_cells.map(_ => some(all_tiles[rng.below(all_tiles.size)]))
+    expect_drawn_on_plots(tab, board_filled_with(pattern))
+  }
+}
