@@ -43,3 +43,11 @@ test "clearing the streets can be undone, and a new town has to be confirmed" {
   expect built_on(tab, "Comma Street") == ["a giant duck"]
   expect tab.is_visible("Wonders 0/16") and tab.is_disabled("Redo")
 }
+
+test "Undo takes back a home, but not the resident who came next, or their tiles" {
+  tab = open_tab("/")
+  expect not tab.is_visible("Lay beside")
+  for label in ["Lay house", "Undo"] { tab.click(label) }
+  expect tab.texts(css(".wish header")) == ["Mrs. Mallard", "Otto"]
+  expect tab.texts(css(".wishes h2")) == ["0 of 16 at home"] and tab.is_visible("Lay beside")
+}

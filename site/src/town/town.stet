@@ -38,6 +38,15 @@ pub fn Town.rebuilt(self, board: Board) -> Town {
     is_right_home_on(board, result.stays[i].home, Resident.all[i].meaning())
   }
 
+  // No change of tiles takes back a wonder, or that someone has had a home.
+  claim every wonder in @wonders { result.wonders.has(wonder) }
+  claim every i, stay in result.stays {
+    stay.has_settled == (stay.home is not none or (i < @stays.size and @stays[i].has_settled))
+  }
+
+  // Until everyone has come, there's always a newcomer with a wish to grant.
+  claim result.stays.size == Resident.all.size or any stay in result.stays { not stay.has_settled }
+
   readings = survey(board)
   var stays = List<Stay>()
   for index, resident in Resident.all {
