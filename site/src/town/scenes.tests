@@ -111,3 +111,18 @@ test "in a full town, no building covers a street or another building" (tiles: L
   expect_room_for_all(board)
   expect_own_sides(board)
 }
+
+test "each street builds each of its nouns once, and no building's words hold a mark or a gap" (
+  pattern: List<Tile?>,
+) {
+  set_time_limit(120s)
+  board = board_filled_with(pattern)
+  scenes = scenes_of(survey(board))
+  for street in Street.all {
+    for at, space in board.line(street) {
+      buildings = scenes.count(scene => scene.covers(Spot { street, at }))
+      if space is some(:noun(_)) { expect buildings == 1 }
+      if space is none | some(:mark(_)) { expect buildings == 0 }
+    }
+  }
+}
