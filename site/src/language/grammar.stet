@@ -100,14 +100,13 @@ fn read_terms(tiles: [Tile], mood: Mood) -> List<Term> {
   var terms = List<Term>(), waiting = List<Adjective>()
   var link = Link.beside, link_at: Int? = none
   for at, tile in tiles {
+    // What's waiting is the adjectives just read, and the last link since the last noun.
     invariant waiting.size <= at and every k in at - waiting.size..at {
       tiles[k] == :adjective(waiting[k - (at - waiting.size)])
     }
 
     invariant waiting.size == at or tiles[at - waiting.size - 1] is not :adjective(_)
-    invariant every term in terms { term.head < at - waiting.size }
     invariant is_noun_at(tiles, at - 1) == (terms.size > 0 and terms[terms.size - 1].head == at - 1)
-    invariant if terms.is_empty() { link_at is none }
     invariant match link_at {
       some(k) => terms[terms.size - 1].head < k < at - waiting.size
         and tiles[k] == :link(link)
@@ -117,15 +116,9 @@ fn read_terms(tiles: [Tile], mood: Mood) -> List<Term> {
           or every j in terms[terms.size - 1].head..at { tiles[j] is not :link(_) })
     }
 
-    invariant every k in 0..at {
-      if tiles[k] is :noun(_) {
-        any term in terms { term.first_noun <= k <= term.head }
-      }
-    }
-
+    // The terms are right for the tiles so far, though the last may yet gain a noun.
     invariant every term in terms { has_its_words(term, tiles[..at]) and term.thing.mood == mood }
     invariant every i, term in terms { has_its_link(term, term_before(terms, i), tiles) }
-    invariant every i, term in terms { has_its_adjectives(term, term_before(terms, i), tiles) }
 
     match tile {
       :adjective(adjective) => waiting.push(adjective)
@@ -179,8 +172,6 @@ pub fn parse(tiles: [Tile]) -> List<Phrase> {
 
   var phrases = List<Phrase>(), start = 0
   for end in 0..=tiles.size {
-    invariant every at in start..end { tiles[at] is not :mark(_) }
-
     // A phrase that has been closed is never touched again.
     invariant every phrase in phrases { is_fenced(phrase, tiles) }
 

@@ -62,12 +62,12 @@ pub fn meaning_of(phrases: [Phrase]) -> List<Entity> {
   var entities = List<Entity>()
   for index, phrase in phrases {
     invariant entities.size == count_terms(phrases[..index])
+
+    // The phrases that are done stay where they were put.
     invariant every done in 0..index { has_phrase(entities, phrases, done) }
 
     var group = 0, link = Link.beside
     for place, term in phrase.terms {
-      invariant entities.size == count_terms(phrases[..index]) + place
-      invariant every done in 0..index { has_phrase(entities, phrases, done) }
       invariant every done in 0..place { has_term(entities, phrases, index, done) }
       invariant group == phrase.terms[..place].count(it => it.link != :plus)
       invariant link == last_link(phrase.terms[..place])
@@ -133,8 +133,6 @@ pub proof fn links_in_a_phrase(phrases: [Phrase], a: Entity, i: Int, b: Entity, 
   claim holds(a, :beside, b) == (said == :beside)
 
   terms = phrases[a.phrase].terms
-  prove terms[..j + 1] == terms[..i + 1] + terms[i + 1..j + 1]
-  count_join(terms[..i + 1], terms[i + 1..j + 1], it => it.link != :plus)
   last_link_of_joined(terms[..i + 1], terms[i + 1..j + 1])
 }
 

@@ -97,8 +97,6 @@ fn slip_in(edit line: List<Tile?>, at: Int, tile: Tile) -> Int {
 proof fn a_gap_holds_no_tile(line: [Tile?], gap: Int) {
   require if 0 <= gap < line.size { line[gap] is none }
   claim without_gaps(without(line, gap)) == without_gaps(line)
-
-  prove if 0 <= gap < line.size { line == line[..gap] + [none] + line[gap + 1..] }
 }
 
 spec fn without(line: [Tile?], at: Int) -> [Tile?] {
@@ -168,6 +166,7 @@ pub fn Board.remove(edit self, spot: Spot) {
   line[spot.at] = none
   if spot.at > 0 and line[spot.at - 1] is not none {
     for at in spot.at + 1..line.size {
+      // The gap moves along, and the tiles that it passes step back.
       invariant line == first[..spot.at] + first[spot.at + 1..at] + [none] + first[at..]
       invariant every passed in spot.at + 1..at { not @is_shared(Spot { ..spot, at: passed }) }
 
@@ -208,6 +207,7 @@ fn Board.set_line(edit self, street: Street, line: [Tile?]) {
       @tile(street.cell(k)) == if k < at { line[k] } else { (old self).tile(street.cell(k)) }
     }
 
+    // The town gains and loses just what the street does.
     invariant every tile: Tile {
       @count(tile) - line[..at].count(it => it == tile)
         == (old self).count(tile) - (old self).line(street)[..at].count(it => it == tile)
@@ -239,17 +239,13 @@ pub fn runs_of(line: [Tile?]) -> List<Run> {
 
   var runs = List<Run>()
   for at, space in line {
+    // They're the runs that there would be if the line ended here.
     invariant every run in runs { is_run(line[..at], run.start, run.tiles) }
     invariant if at > 0 and line[at - 1] is not none {
       runs.size > 0 and runs[runs.size - 1].start + runs[runs.size - 1].tiles.size == at
     }
 
     invariant every i in 0..runs.size - 1 { runs[i].start + runs[i].tiles.size < at }
-    invariant every start in 0..at {
-      if line[start] is not none and (start == 0 or line[start - 1] is none) {
-        any run in runs { run.start == start }
-      }
-    }
 
     tile = space else continue
     if at == 0 or line[at - 1] is none { runs.push(Run { start: at, tiles: [] }) }

@@ -38,8 +38,6 @@ fn ranges_between(roads: [Int], size: Int) -> List<(Int, Int)> {
   var ranges = List<(Int, Int)>()
   for from in 0..size {
     for last in from..size {
-      invariant every road in roads { not (from <= road < last) }
-
       if roads.has(last) { break }
       ranges.push((from, last + 1))
     }
@@ -197,8 +195,6 @@ pub fn allot(requests: [Request], fences: [Cell]) -> List<Site> {
     invariant is_shared_out(plots, choices)
 
     for index, ranked in choices {
-      invariant is_shared_out(plots, choices)
-
       plots[index] = none
       plots[index] = ranked.first_where(
         plot => plot.area() <= limit and not plots.any(other => other?.overlaps(plot) == true)
