@@ -33,8 +33,11 @@ The brief leaves the grammar open, and these are the choices made.
   link between them stand side by side. A word that fits nowhere is idle, and is drawn faded.
 - Every mark is a fence. Things on the two sides of a comma count as beside each other. `!` gives
   its phrase a party, and `?` makes it ghostly.
+- A building stays on its words' side of every mark on its street, and shrinks if it must. On a street
+  that reads down, it's the foot that counts, so a tall building may rise in front of a fence.
 - A wish has to come true within one run. Extra detail does no harm: a tiny red boat is a red boat,
-  and so is a ghostly one. What's on a thing is also over it.
+  and so is a ghostly one. But it's the result that counts, so a red blue boat is purple and not red.
+  What's on a thing is also over it.
 - A resident whose wish is undone moves out until it's true again. Undo takes back tiles, but not
   arrivals or wonders.
 - Slipping a tile in pushes the others along, even through a crossing. Removing one from the middle
@@ -42,24 +45,51 @@ The brief leaves the grammar open, and these are the choices made.
 
 ## The rules that it keeps
 
-These are proved, for calls that end without a panic.
+These are proved, for calls that end without a panic. Each ends with where its proof stops.
 
-- **The same run of tiles always gets the same reading,** wherever it lies. Cutting a street into
-  runs is only tested, as are the brackets and the English.
+- **The same run of tiles always gets the same reading,** wherever it lies. Every run on every street
+  is read, and nothing else is. The grammar never panics or hangs. The brackets, the English and
+  which words are idle are only tested.
+- **A reading drops no noun, and gives each adjective to the right thing.** The last of a row of nouns
+  is built, and the rest say who it's for. A thing has just the adjectives that lead up to it, or if
+  there are none after an `and`, those of the thing before. Its mood is its closing mark's. The
+  meaning that wishes are judged by has each such thing once. Drawing them is only tested.
 - **An adjective never reaches across a comma.** Each adjective that a thing has was laid before its
   noun, with no comma between. More than that, a phrase is read from its own tiles and its closing
-  mark alone. Which thing an adjective goes to within a phrase is only tested.
+  mark alone. That the adjective shows on that thing alone is only tested.
 - **A wish is judged by meaning.** It comes true exactly when each wished-for thing can be matched
-  with a different built thing that counts as it, keeping every wished-for link. "A under B" is the
-  same as "B over A", `beside` goes both ways, and no other link crosses a mark. Which links a phrase
-  states is only tested, and so is most of what counts as what, such as how colors mix.
-- **Residents settle where their wishes are true,** and one who has arrived is without a home only
-  if no run grants the wish.
-- **Slipping a tile into a line loses no tile,** keeps their order, and is refused only if the line
-  has no gap. A refused lay changes nothing. Copying that line to and from the board is only tested.
+  with a different built thing that counts as it, keeping every wished-for link.
+  - Within a phrase, two things stand as the last link between them says, leaving out `and` and idle
+    links. A missing link counts as `beside`, and so does `and` alone. "A under B" is the same as
+    "B over A", `on` is a kind of `over`, and `beside` goes both ways.
+  - Things in different phrases are neighbors exactly when a single comma parts them, and no other
+    link crosses a mark.
+  - A thing counts as another exactly when it has the same noun, and whatever owner, size, color,
+    mood and other adjectives were asked for. Colors mix and sizes cancel, in any order. So extra
+    detail does no harm, unless it changes something that was asked for.
+  - Turning a resident's wording into tiles is only tested. Nothing checks that the wording means
+    what the English on their card says.
+- **Residents settle where their wishes are true,** in a run that's on the board. One who has arrived
+  is without a home only if no run on any street grants the wish. No change of tiles takes back an
+  arrival or a wonder, and until all have come there's always a newcomer waiting. Which of several
+  homes is chosen, how many wait at once, and finding a wonder are only tested.
+- **No move loses or doubles a tile,** on any board.
+  - Laying puts the new tiles among a street's old ones, which keep their order. It's refused exactly
+    when the street has too few gaps, and then changes nothing.
+  - Removing takes just one tile. The rest keep their order, and any that a crossing street is using
+    stays put. Neither move changes a cell off its street.
+  - Dragging a laid tile is a removal and then a lay, or just the removal if it's back to the tray.
+    Only a full street refuses a drop. Moving the cursor changes no tile.
+  - Which tile Remove chooses, which street a crossing's move goes by, how far the other tiles
+    shuffle, and which cell the pointer is over are only tested.
+- **A building's plot covers no street or other plot, and is on its words' side of each fence** that was
+  found on its street. Finding the fences and the words, and fitting the building to its plot, are
+  only tested. Tests in Chromium measure each shape at rest, with signs, wings and balloons. They
+  leave out light, smoke and shadows, which may fall on a street, and the residents.
 
-The rest is only tested: that all sixteen wishes can be true at once, that buildings keep off the
-streets and each other, the drawings, the cursor, dragging, Undo, saving and the phone layout.
+No proof covers game.stet or the views. So Undo, saving, the drawings and the phone layout are only
+tested, as is that all sixteen wishes can be true at once. That every building finds a plot is tested,
+and checked on every call. A saved town's sizes and positions are checked when it's read.
 
 ## The code
 
@@ -67,7 +97,7 @@ streets and each other, the drawings, the cursor, dragging, Undo, saving and the
 |-|-|
 | language/ | Tiles, the grammar, meanings, brackets and English. It has no vars or views. |
 | town/ | Streets, moves, residents and plots of land. It has none either. |
-| art/ | The drawn parts, and how they're fitted together. |
+| art/ | The drawn parts, how they're fitted together, and how far they reach. |
 | game.stet | The page's state. |
 | views/ | The map, the tray, the wishes and the dialogs. |
 
