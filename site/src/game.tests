@@ -1,5 +1,7 @@
+import json
 import test_tabs { css, open_tab }
 import ./helpers { built_on, write }
+import ./town/samples { board_of, solution }
 
 with test_tabs
 
@@ -11,6 +13,14 @@ test "the town outlasts a reload, and Undo leaves another tab's work alone" {
   expect built_on(tab, "Adjective Alley") == ["a cat"] and tab.is_disabled("Undo")
   tab.reload()
   expect tab.texts(css(".housed small")) == ["Mrs. Mallard, Comma Street"]
+}
+
+test "a tab that slept while the town was finished in another doesn't save over it" {
+  tab = open_tab("/")
+  tab.store(:local, "town", json.encode(Town().rebuilt(board_of(solution))), is_heard: false)
+  tab.click("Lay house")
+  tab.reload()
+  expect tab.texts(css(".wishes h2")) == ["16 of 16 at home"]
 }
 
 test "the game goes on if its save can't be read, or can't be written" {
