@@ -1,6 +1,6 @@
 import json
 import test_tabs { css, open_tab }
-import ./helpers { built_on, write }
+import ./helpers { built_on, carry, space, write }
 import ./town/samples { board_of, solution }
 
 with test_tabs
@@ -21,6 +21,41 @@ test "a tab that slept while the town was finished in another doesn't save over 
   tab.click("Lay house")
   tab.reload()
   expect tab.texts(css(".wishes h2")) == ["16 of 16 at home"]
+}
+
+type Move = lay | write | remove | undo | redo | drop | drag | put_back | clear | take_every_tile
+
+test "whatever is done in a tab that has fallen behind, it catches up and loses nothing" {
+  set_time_limit(120s)
+  move = each(Move.all)
+  tab = open_tab("/")
+  for label in ["Lay house", "Lay cat", "Undo"] { tab.click(label) }
+  var newest = Town().rebuilt(board_of(solution))
+  tab.store(:local, "town", json.encode(newest), is_heard: false)
+
+  match move {
+    :lay => tab.click("Lay tree")
+    :write => write(tab, "Comma Street", 1, "tree")
+    :remove => tab.click("Remove house")
+    :undo => tab.click("Undo")
+    :redo => tab.click("Redo")
+    :drop => carry(tab, "Lay tree", space("Comma Street", 1))
+    :drag => carry(tab, space("Comma Street", 7), space("Comma Street", 1))
+    :put_back => carry(tab, space("Comma Street", 7), "Lay cat")
+    :clear => for label in ["Guide", "Clear the streets"] { tab.click(label) }
+    :take_every_tile => for label in ["Guide", "Give me every tile now", "Close"] {
+      tab.click(label)
+    }
+  }
+
+  if move is :drop | :drag | :put_back { tab.pointer_up() }
+
+  newest.has_all_tiles = move == :take_every_tile
+  expect json.decode<Town>(tab.stored(:local, "town") else "") == newest
+  expect tab.texts(css(".wishes h2")) == ["16 of 16 at home"]
+  expect tab.is_disabled("Undo") and tab.is_disabled("Redo")
+  expect tab.has_text(css(".toasts"), "another tab") == (move != :take_every_tile)
+  if move == :write { expect tab.value("Type words") == "tree" }
 }
 
 test "the game goes on if its save can't be read, or can't be written" {

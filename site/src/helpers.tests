@@ -1,4 +1,4 @@
-import test_tabs { BrowserTab, css }
+import test_tabs { BrowserTab, css, wait }
 
 // Spaces are numbered from 1, as the page does aloud.
 pub fn space(street: Str, number: Int) -> Text { css(".space[aria-label*='{street} {number},']") }
@@ -7,6 +7,15 @@ pub fn write(tab: BrowserTab, street: Str, number: Int, text: Str) {
   tab.click(space(street, number))
   tab.type("Type words", text)
   tab.press("enter")
+}
+
+// Leaves the pointer down.
+pub fn carry(tab: BrowserTab, from: Str, to: Str) {
+  tab.point_at(from, 12, 12)
+  tab.pointer_down()
+  tab.point_at(from, 24, 14)
+  tab.point_at(to, 20, 15)
+  wait(100ms)
 }
 
 // What's drawn on a street, in alphabetical order.

@@ -1,15 +1,7 @@
-import test_tabs { BrowserTab, css, open_blank_tab, open_tab, wait }
-import ../helpers { built_on, space, write }
+import test_tabs { css, open_blank_tab, open_tab, wait }
+import ../helpers { built_on, carry, space, write }
 
 with test_tabs
-
-fn carry(tab: BrowserTab, from: Str, to: Str) {
-  tab.point_at(from, 12, 12)
-  tab.pointer_down()
-  tab.point_at(from, 24, 14)
-  tab.point_at(to, 20, 15)
-  wait(100ms)
-}
 
 test "a dragged tile shows what it would build, and only a drop builds it" {
   tab = open_tab("/")
