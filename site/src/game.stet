@@ -37,19 +37,32 @@ pub live board = @shown.board
 pub live readings = survey(@board)
 pub live scenes = scenes_of(@readings)
 
-fn show(next: Editor) {
-  @cursor = next.cursor
-  @is_picked = next.is_picked
-  if next.board == @town.board { return }
+// A tab that was asleep hasn't heard what the others saved. Its move was meant for streets that
+// are gone, so it catches up instead, and this returns false.
+fn save(board: Board) -> Bool {
+  seen = copy @town.board
+  @saved.read_again()
+  if @town.board != seen {
+    toasts.show("The town was changed in another tab. Have a look, and then try again.")
+    return false
+  }
 
   before = copy @town
-  @saved.set(before.rebuilt(next.board))
+  @saved.set(before.rebuilt(board))
   news = @town.news_since(before)
   if not news.is_empty() { toasts.show(news) }
+  true
+}
+
+fn show(next: Editor) -> ignorable Bool {
+  if next.board != @town.board and not save(next.board) { return false }
+  @cursor = next.cursor
+  @is_picked = next.is_picked
+  true
 }
 
 // Makes a move, as one step for Undo.
-fn commit(next: Editor) {
+fn commit(next: Editor) -> ignorable Bool {
   if next.board != @editor.board { @history.record(@editor) }
   show(next)
 }
@@ -68,7 +81,6 @@ pub fn lay(tiles: [Tile]) -> ignorable Bool {
   }
 
   commit(next)
-  true
 }
 
 fn change(move: fn(edit Editor)) {

@@ -1,6 +1,6 @@
 import json
 import test_tabs { css, open_tab }
-import ./helpers { built_on, carry, space, write }
+import ./helpers { built_on, carry, open_still_tab, space, write }
 import ./town/samples { board_of, solution }
 
 with test_tabs
@@ -28,7 +28,7 @@ type Move = lay | write | remove | undo | redo | drop | drag | put_back | clear 
 test "whatever is done in a tab that has fallen behind, it catches up and loses nothing" {
   set_time_limit(120s)
   move = each(Move.all)
-  tab = open_tab("/")
+  tab = open_still_tab()
   for label in ["Lay house", "Lay cat", "Undo"] { tab.click(label) }
   var newest = Town().rebuilt(board_of(solution))
   tab.store(:local, "town", json.encode(newest), is_heard: false)
@@ -66,6 +66,18 @@ test "the game goes on if its save can't be read, or can't be written" {
   tab.set_storage_full(true)
   tab.click("Lay house")
   expect built_on(tab, "Comma Street") == ["a mansion for a duck"]
+}
+
+test "moves that can't be saved are kept, and are saved once there's room" {
+  tab = open_tab("/")
+  tab.click("Lay house")
+  tab.set_storage_full(true)
+  for label in ["Lay on", "Lay hill"] { tab.click(label) }
+  expect tab.is_visible("Your changes couldn't be saved on this device.")
+  tab.set_storage_full(false)
+  tab.click("Lay comma")
+  tab.reload()
+  expect built_on(tab, "Comma Street") == ["a mansion for a duck on a hill"]
 }
 
 test "a wonder is counted once, and stays in the album after it's gone" {

@@ -1,4 +1,10 @@
-import test_tabs { BrowserTab, css, wait }
+import test_tabs { BrowserTab, css, open_tab, wait }
+
+pub fn open_still_tab() -> BrowserTab {
+  tab = open_tab("/")
+  tab.set_reduced_motion(true)
+  tab
+}
 
 // Spaces are numbered from 1, as the page does aloud.
 pub fn space(street: Str, number: Int) -> Text { css(".space[aria-label*='{street} {number},']") }

@@ -1,7 +1,8 @@
 // Measures what the browser draws, since the tests of the plots take each building's size on trust.
 import json
 import random
-import test_tabs { BoundingBox, BrowserTab, css, open_tab }
+import test_tabs { BoundingBox, BrowserTab, css }
+import ../helpers { open_still_tab }
 import ../language/words { Noun, all_tiles }
 import ../town/board { Board }
 import ../town/samples { board_filled_with, board_of, solution }
@@ -11,12 +12,6 @@ import ../town/survey { survey }
 import ../town/town { Town }
 
 with test_tabs
-
-fn open_still_tab() -> BrowserTab {
-  tab = open_tab("/")
-  tab.set_reduced_motion(true)
-  tab
-}
 
 // Every shape in a building, but for its light, smoke and shadow.
 fn shapes_in(tab: BrowserTab, index: Int) -> List<BoundingBox> {
