@@ -34,6 +34,14 @@ test "a laid tile is dragged along its street, or back to the tray" {
   expect built_on(tab, "Comma Street") == ["a mansion for a duck"]
 }
 
+test "after a drag, Remove takes the tile that was dragged" {
+  tab = open_tab("/")
+  tab.click("Lay house")
+  carry(tab, space("Comma Street", 7), space("Question Quay", 2))
+  tab.pointer_up()
+  expect tab.texts(css(".remove")) == ["Remove duck"]
+}
+
 test "zoomed in, picking and dragging leave the map still, and it follows the arrow keys" {
   tab = open_tab("/")
   tab.click("Zoom in")
