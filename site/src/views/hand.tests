@@ -1,5 +1,5 @@
-import test_tabs { css, open_blank_tab, open_tab, wait }
-import ../helpers { built_on, carry, space, write }
+import test_tabs { BrowserTab, css, open_blank_tab, open_tab, wait }
+import ../helpers { built_on, carry, labels, open_still_tab, space, write }
 
 with test_tabs
 
@@ -40,6 +40,45 @@ test "after a drag, Remove takes the tile that was dragged" {
   carry(tab, space("Comma Street", 7), space("Question Quay", 2))
   tab.pointer_up()
   expect tab.texts(css(".remove")) == ["Remove duck"]
+}
+
+// The tiles, and where the cursor is, which way it points and whether it's ringed.
+fn streets_shown(tab: BrowserTab) -> (List<Text>, Text?, Text?, Int) {
+  (
+    labels(tab, ".space:has(.laid)"),
+    tab.attribute(css(".cursor"), "transform"),
+    tab.attribute(css(".cursor path"), "d"),
+    tab.count(css(".cursor rect")),
+  )
+}
+
+test "any drag leaves just what it showed, or after Escape, what was there before" {
+  set_time_limit(120s)
+  tab = open_still_tab()
+  for from in ["Lay cat", space("High Street", 3), space("High Street", 5)] {
+    for to in [space("Comma Street", 7), space("Question Quay", 5), css("h1")] {
+      before = streets_shown(tab)
+      carry(tab, from, to)
+      tab.press("escape")
+      tab.pointer_up()
+      expect streets_shown(tab) == before
+
+      carry(tab, from, to)
+      preview = streets_shown(tab)
+      tab.pointer_up()
+      expect streets_shown(tab) == preview
+      tab.press("ctrl+z")
+    }
+  }
+}
+
+test "a click that slips still picks its tile, and the next click is heard" {
+  tab = open_tab("/")
+  carry(tab, space("High Street", 4), space("High Street", 4))
+  tab.pointer_up()
+  expect tab.texts(css(".remove")) == ["Remove red"]
+  tab.click(space("Question Quay", 1))
+  expect tab.texts(css(".reader small")) == ["Question Quay"]
 }
 
 test "zoomed in, picking and dragging leave the map still, and it follows the arrow keys" {
