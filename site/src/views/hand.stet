@@ -15,12 +15,13 @@ live drag = dragging.drag<Carried>(
   on.cancel: let_go(),
 )
 
-pub fn grab(tile: Carried, event: PointerEvent) {
+// Every press on a space or a tile comes here, even if there's nothing to pick up.
+pub fn grab(pressed: Carried?, event: PointerEvent) {
   @has_dragged = false
-  @drag.begin(tile, event.handle)
+  if pressed is some(tile) { @drag.begin(tile, event.handle) }
 }
 
-// A drag that ends where it began is reported as a click too.
+// Wherever a drag ends, the browser also reports a click where it began.
 pub fn is_end_of_drag(click: PointerEvent) -> Bool { @has_dragged and click.click_count > 0 }
 
 fn lift(tile: Carried) {
@@ -56,7 +57,7 @@ fn aim() {
 fn put_down() {
   tile = @carried else return
   if cell_near(@drag.pointer) is some(cell) {
-    game.drop_on(tile, cell)
+    if tile.from == cell { game.pick(cell) } else { game.drop_on(tile, cell) }
   } else if is_within(@drag.pointer, ".desk") {
     game.put_back(tile)
   }

@@ -16,7 +16,7 @@ pub view Space(cell: Cell) {
   // finger may still pan or pinch, since it lifts a tile only by resting on it.
   fn press(event: PointerEvent) {
     if not event.touch or cell.spots().size > 1 { event.stop_propagation() }
-    if @tile is some(tile) { hand.grab(Carried { tile, from: cell }, event) }
+    hand.grab(@tile.map(tile => Carried { tile, from: cell }), event)
   }
 
   <g
@@ -28,7 +28,7 @@ pub view Space(cell: Cell) {
     tabindex={if cell == game.editor.cursor.cell() { 0 } else { -1 }}
     on.pointerdown={press(event)}
     on.pointermove={if hand.carried is not none { event.stop_propagation() }}
-    on.click={game.pick(cell)}
+    on.click={if not hand.is_end_of_drag(event) { game.pick(cell) }}
     on.keydown.enter={game.pick(cell)}
   >
     <rect class="paving" x="3" y="3" width={cell_width - 6.0} height={cell_height - 6.0} rx="7"/>
