@@ -57,6 +57,21 @@ test "a comma can be carried along its run, either way" {
     == early.board
 }
 
+test "a comma goes in and out of a run that reads down, at a crossing that only it uses" {
+  (one, two) =
+    (board_of([(:lane, 0, "giant duck house")]), board_of([(:lane, 0, "giant duck, house")]))
+  (crossing, tile) = (on_high_street(4), Tile.mark(:comma))
+  var editor = Editor { ..editor_of(""), board: one }
+  expect editor.dropping(Carried { tile }, crossing).board == two
+  editor.pick(crossing)
+  editor.lay([tile])
+  expect editor.board == two
+
+  editor = Editor { ..editor_of(""), board: two }
+  editor.put_back(Carried { tile, from: crossing })
+  expect editor.board == one
+}
+
 test "a tile that went while it was being carried is neither dropped nor put back" {
   var editor = editor_of("duck house")
   gone = Carried { tile: :noun(:cat), from: on_high_street(0) }
