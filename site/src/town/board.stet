@@ -193,6 +193,13 @@ fn Board.is_shared(self, spot: Spot) -> Bool {
   [other.along(-1), other.along(1)].any(next => next != other and @tile(next.cell()) is not none)
 }
 
+// The tile here stands alone on this street, but is part of a run on the one that crosses it.
+pub spec fn Board.is_sideways(self, spot: Spot) -> Bool {
+  @tile(spot.cell()) is not none
+    and @is_shared(spot)
+    and every step in [-1, 1] { @line(spot.street).get(spot.at + step) is not some(some(_)) }
+}
+
 fn Board.set_line(edit self, street: Street, line: [Tile?]) {
   proved require line.size == street.length
   claim @line(street) == line and is_same_off(street, old self, self)

@@ -54,9 +54,17 @@ fn spot_in(cell: Cell, is_across: Bool) -> Spot? {
   cell.spots().min_by(spot => spot.street.is_across != is_across)
 }
 
+// A move at this cell may go by this spot. If just one street has a run through the tile there,
+// it has to go by that one.
+spec fn is_way_in(board: Board, cell: Cell, spot: Spot) -> Bool {
+  spot.is_in(cell) and not board.is_sideways(spot)
+}
+
 // Picking a crossing for a second time turns onto its other street.
 pub fn Editor.pick(edit self, cell: Cell) {
   claim @board == old @board
+  claim if cell.is_paved() { @is_picked and @cursor.is_in(cell) }
+  claim if cell.is_paved() and cell != old @cursor.cell() { is_way_in(@board, cell, @cursor) }
 
   turns = @is_picked and cell == @cursor.cell()
   @cursor = spot_in(cell, @cursor.street.is_across != turns) else return
@@ -92,7 +100,9 @@ spec fn Carried.is_on_hand(self, board: Board) -> Bool {
 // The board is as it was, but for the carried tile.
 spec fn is_lift(before: Board, carried: Carried, after: Board) -> Bool {
   from = carried.from else return after == before
-  any spot: Spot { spot.is_in(from) and is_removal(before, spot, after) }
+  any spot: Spot {
+    is_way_in(before, from, spot) and is_removal(before, spot, after)
+  }
 }
 
 pub fn Editor.put_back(edit self, carried: Carried) {
@@ -118,15 +128,16 @@ pub fn Editor.dropping(self, carried: Carried, cell: Cell) -> Editor {
   claim if is_move and succeeds {
     any lifted: Board {
       is_lift(@board, carried, lifted) and any spot: Spot {
-        spot.is_in(cell) and is_lay(lifted, spot, [carried.tile], result.board)
+        is_way_in(lifted, cell, spot) and is_lay(lifted, spot, [carried.tile], result.board)
       }
     }
   }
 
   claim if fails {
     any lifted: Board {
-      is_lift(@board, carried, lifted)
-        and any spot: Spot { spot.is_in(cell) and lifted.gaps(spot.street) == 0 }
+      is_lift(@board, carried, lifted) and any spot: Spot {
+        is_way_in(lifted, cell, spot) and lifted.gaps(spot.street) == 0
+      }
     }
   }
 
