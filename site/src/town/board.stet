@@ -194,10 +194,10 @@ fn Board.is_shared(self, spot: Spot) -> Bool {
 }
 
 // The tile here stands alone on this street, but is part of a run on the one that crosses it.
-pub spec fn Board.is_sideways(self, spot: Spot) -> Bool {
+pub fn Board.is_sideways(self, spot: Spot) -> Bool {
   @tile(spot.cell()) is not none
     and @is_shared(spot)
-    and every step in [-1, 1] { @line(spot.street).get(spot.at + step) is not some(some(_)) }
+    and [-1, 1].all(step => @line(spot.street).get(spot.at + step) is not some(some(_)))
 }
 
 fn Board.set_line(edit self, street: Street, line: [Tile?]) {

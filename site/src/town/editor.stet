@@ -60,14 +60,26 @@ spec fn is_way_in(board: Board, cell: Cell, spot: Spot) -> Bool {
   spot.is_in(cell) and not board.is_sideways(spot)
 }
 
+// As `spot_in`, but it won't push a tile sideways out of its run.
+fn way_in(board: Board, cell: Cell, is_across: Bool) -> Spot? {
+  claim match result {
+    some(spot) => is_way_in(board, cell, spot)
+    none => not cell.is_paved()
+  }
+
+  preferred = try spot_in(cell, is_across)
+  if board.is_sideways(preferred) { spot_in(cell, not is_across) } else { preferred }
+}
+
 // Picking a crossing for a second time turns onto its other street.
 pub fn Editor.pick(edit self, cell: Cell) {
   claim @board == old @board
   claim if cell.is_paved() { @is_picked and @cursor.is_in(cell) }
   claim if cell.is_paved() and cell != old @cursor.cell() { is_way_in(@board, cell, @cursor) }
 
-  turns = @is_picked and cell == @cursor.cell()
-  @cursor = spot_in(cell, @cursor.street.is_across != turns) else return
+  (turns, is_across) = (@is_picked and cell == @cursor.cell(), @cursor.street.is_across)
+  spot = if turns { spot_in(cell, not is_across) } else { way_in(@board, cell, is_across) }
+  @cursor = spot else return
   @is_picked = true
 }
 
@@ -114,7 +126,7 @@ pub fn Editor.put_back(edit self, carried: Carried) {
 
   from = carried.from else return
   if @has_lost(carried) { return }
-  @cursor = spot_in(from, @cursor.street.is_across) else return
+  @cursor = way_in(@board, from, @cursor.street.is_across) else return
   @is_picked = true
   @remove()
 }
@@ -154,10 +166,10 @@ pub fn Editor.dropping(self, carried: Carried, cell: Cell) -> Editor {
   if carried.from is some(from) {
     if from.row == cell.row { is_across = true }
     if from.column == cell.column { is_across = false }
-    next.board.remove(spot_in(from, is_across) else return self)
+    next.board.remove(way_in(@board, from, is_across) else return self)
   }
 
-  next.cursor = spot_in(cell, is_across) else return self
+  next.cursor = way_in(next.board, cell, is_across) else return self
   next.lay([carried.tile])
   next
 }
