@@ -37,7 +37,7 @@ The brief leaves the grammar open, and these are the choices made.
   that reads down, it's the foot that counts, so a tall building may rise in front of a fence.
 - A wish has to come true within one run. Extra detail does no harm: a tiny red boat is a red boat,
   and so is a ghostly one. But it's the result that counts, so a red blue boat is purple and not red.
-  What's on a thing is also over it.
+  What's on a thing is also over it. A wish for a cat and a dog asks for both, however they stand.
 - A resident whose wish is undone moves out until it's true again. Undo takes back tiles, but not
   arrivals or wonders.
 - Slipping a tile in pushes the others along, even through a crossing. Removing one from the middle
@@ -67,8 +67,8 @@ These are proved, for calls that end without a panic. Each ends with where its p
   - A thing counts as another exactly when it has the same noun, and whatever owner, size, color,
     mood and other adjectives were asked for. Colors mix and sizes cancel, in any order. So extra
     detail does no harm, unless it changes something that was asked for.
-  - Turning a resident's wording into tiles is only tested. Nothing checks that the wording means
-    what the English on their card says.
+  - A wish asks for every link that its words state, except between things that only `and` joins.
+  - That a resident's wording means what the English on their card says is only tested.
 - **Residents settle where their wishes are true,** in a run that's on the board. One who has arrived
   is without a home only if no run on any street grants the wish. No change of tiles takes back an
   arrival or a wonder, and until all have come there's always a newcomer waiting. Which of several

@@ -152,8 +152,33 @@ pub proof fn only_a_comma_makes_neighbors(phrases: [Phrase], a: Entity, i: Int, 
   claim holds(a, :beside, b) == (b.phrase == a.phrase + 1 and phrases[a.phrase].mark == :comma)
 }
 
+// Whether a wish asks for "a link b". One for "cat and dog" asks for both, however they stand.
+fn asks(a: Entity, link: Link, b: Entity) -> Bool {
+  holds(a, link, b) and not (a.phrase == b.phrase and a.group == b.group)
+}
+
+// A wish asks for every link that its words state, but between things that only "and" joins.
+pub proof fn links_asked_for(phrases: [Phrase], a: Entity, i: Int, b: Entity, j: Int) {
+  require stands_for(a, phrases, i)
+    and stands_for(b, phrases, j)
+    and (a.phrase != b.phrase or i < j)
+
+  spec is_list =
+    a.phrase == b.phrase and phrases[a.phrase].terms[i + 1..j + 1].all(it => it.link == :plus)
+  claim every link: Link {
+    asks(a, link, b) == (holds(a, link, b) and not is_list)
+      and asks(b, link, a) == (holds(b, link, a) and not is_list)
+  }
+
+  // Each link but "and" starts a group.
+  if a.phrase == b.phrase {
+    prove b.group - a.group == phrases[a.phrase].terms[i + 1..j + 1].count(it => it.link != :plus)
+    prove is_list == (a.group == b.group)
+  }
+}
+
 // A cast gives each of the wish's first few things a built thing of its own to play it, so that
-// all that the wish says about them is true.
+// all that the wish asks of them is true.
 spec fn is_cast(cast: [Int], wish: [Entity], built: [Entity]) -> Bool {
   cast.size <= wish.size
     and (every actor in cast { 0 <= actor < built.size })
@@ -164,15 +189,15 @@ spec fn is_cast(cast: [Int], wish: [Entity], built: [Entity]) -> Bool {
     }
 }
 
-// Whether a and b stand to each other in every way that their parts do.
+// Whether a and b stand to each other in every way that's asked of their parts.
 fn keeps_links(part_a: Entity, part_b: Entity, a: Entity, b: Entity) -> Bool {
   claim result == every link: Link {
-    (holds(a, link, b) or not holds(part_a, link, part_b))
-      and (holds(b, link, a) or not holds(part_b, link, part_a))
+    (holds(a, link, b) or not asks(part_a, link, part_b))
+      and (holds(b, link, a) or not asks(part_b, link, part_a))
   }
 
-  Link.all.all(link => holds(a, link, b) or not holds(part_a, link, part_b))
-    and Link.all.all(link => holds(b, link, a) or not holds(part_b, link, part_a))
+  Link.all.all(link => holds(a, link, b) or not asks(part_a, link, part_b))
+    and Link.all.all(link => holds(b, link, a) or not asks(part_b, link, part_a))
 }
 
 fn can_play_next(actor: Int, cast: [Int], wish: [Entity], built: [Entity]) -> Bool {
