@@ -28,6 +28,12 @@ test "a cat fits in a cottage, but a giant duck bursts out" {
   expect figure_in("giant duck in house", :duck).scale == 2.5
 }
 
+test "a kitten peeps out of a row of trees, and a duckling over the side of a crowded boat" {
+  expect figure_in("tiny cat in tree and tree and tree", :cat).y > 60.0
+  crowded = "giant tower and tiny duck in boat"
+  expect figure_in(crowded, :duck).y + 14.0 > 17.0 * figure_in(crowded, :boat).scale
+}
+
 test "every thing is drawn once, within its picture" (tiles: List<Tile>) {
   meaning = meaning_of(parse(tiles.filter(tile => tile is not :mark(_))))
   picture = compose(meaning)
