@@ -1,6 +1,7 @@
+import random
 import ../language/grammar { parse }
 import ../language/meaning { meaning_of }
-import ../language/words { Noun, Tile, spell }
+import ../language/words { Link, Noun, Tile, spell }
 
 fn figure_in(text: Str, noun: Noun) -> Piece {
   pieces = compose(meaning_of(parse(spell(text)))).pieces
@@ -46,5 +47,45 @@ test "every thing is drawn once, within its picture" (tiles: List<Tile>) {
     expect piece.scale > 0.0
       and piece.x.abs() < picture.width / 2.0
       and -0.01 < piece.y < picture.height
+  }
+}
+
+// A figure is taken to be solid across its width, as far up as things stand on it.
+fn covers(piece: Piece, x: F64, y: F64) -> Bool {
+  shape = match piece.part {
+    :figure(thing, _) | :rim(thing) => shape_of(thing)
+    else => return false
+  }
+
+  (x - piece.x).abs() < shape.width * piece.scale / 2.0
+    and 0.0 < y - piece.y < shape.perch * piece.scale
+}
+
+// How much of a figure has nothing drawn in front of it.
+fn percent_in_sight(picture: Picture, index: Int, thing: Thing) -> Int {
+  (piece, shape) = (picture.pieces[index], shape_of(thing))
+  in_front = picture.pieces[index + 1..].filter(other => other.part != :rim(thing))
+  var percent = 0
+  for point in 0..100 {
+    x = piece.x + (F64(point % 10) - 4.5) / 10.0 * shape.width * piece.scale
+    y = piece.y + (F64(point / 10) + 0.5) / 10.0 * shape.perch * piece.scale
+    if not in_front.any(other => covers(other, x, y)) { percent += 1 }
+  }
+
+  percent
+}
+
+const sizes: List<Text> = ["", "", "tiny", "tiny tiny", "giant", "giant giant", "flying"]
+
+test "at least a third of every thing is in sight, whatever it's in, on or under" (seed: u32) {
+  var rng = random.new(seed), text = ""
+  for _ in 0..5 {
+    text += " {sizes[rng.below(sizes.size)]} {Noun.all[rng.below(Noun.all.size)].name} "
+    picture = compose(meaning_of(parse(spell(text))))
+    for index, piece in picture.pieces {
+      if piece.part is :figure(thing, _) { expect percent_in_sight(picture, index, thing) > 33 }
+    }
+
+    text += Link.all[rng.below(Link.all.size)].word
   }
 }
