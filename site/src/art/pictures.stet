@@ -118,12 +118,36 @@ fn over(top: Picture, below: Picture) -> Picture {
   on_trestle(top, below)
 }
 
+// What's in several things is drawn in the widest of them.
+fn inside(guest: Picture, hosts: [Entity]) -> Picture {
+  widest = hosts.max_by(host => picture_of(host.thing).width) else panic("a group has a thing")
+  var row = Picture {}
+  for host in hosts {
+    row = beside(
+      row,
+      if widest == host { held_by(guest, host.thing) } else { picture_of(host.thing) },
+    )
+  }
+
+  row
+}
+
+// How far it can sink behind something, and still leave most of each figure in sight.
+fn Picture.safe_depth(self) -> F64 {
+  var depth = @height
+  for piece in @pieces {
+    :figure(thing, _) = piece.part else continue
+    depth = min(depth, piece.y + shape_of(thing).perch * piece.scale * 0.3)
+  }
+
+  depth - @air
+}
+
 // A host swells, and its guest may shrink. A guest that's still too big bursts out on top.
-fn inside(guest: Picture, hosts: Picture) -> Picture {
-  host = hosts.only_thing() else return peeping(guest, hosts, (0.0, hosts.height * 0.7))
+fn held_by(guest: Picture, host: Thing) -> Picture {
   shape = shape_of(host)
   most = if shape.hold is :rim(_) and not host.is_tiny() { 2.8 } else { 1.3 }
-  scale = hosts.pieces[0].scale * (0.85 * guest.width / hosts.width).clamp(1.3, most)
+  scale = scale_of(host) * (0.85 * guest.width / picture_of(host).width).clamp(1.3, most)
   var both = alone(host, scale)
   match shape.hold {
     :cutaway(width, height, sill)
@@ -137,21 +161,22 @@ fn inside(guest: Picture, hosts: Picture) -> Picture {
     :rim(height) => {
       (x, y) = point_on(host, scale, height)
       fit = (both.width * 0.8 / guest.width).clamp(0.7, 1.0)
-      depth = min(height * scale * 0.7, (guest.height - guest.air) * fit * 0.25)
+      depth = min(height * scale * 0.7, guest.safe_depth() * fit)
       both.add(guest, x, y - depth - guest.air * fit, fit)
       both.pieces.push(Piece { part: :rim(host), y: both.air, scale })
     }
-    else => return peeping(guest, hosts, point_on(host, hosts.pieces[0].scale, shape.perch))
+    else => return peeping(guest, host)
   }
 
   both
 }
 
-fn peeping(guest: Picture, host: Picture, brim: (F64, F64)) -> Picture {
-  depth = min((guest.height - guest.air) * 0.3, (brim.1 - host.air) * 0.6)
-  var both = Picture { air: host.air }
-  both.add(guest, brim.0, brim.1 - depth - guest.air)
-  both.add(host, 0.0, 0.0)
+fn peeping(guest: Picture, host: Thing) -> Picture {
+  (x, y) = point_on(host, scale_of(host), shape_of(host).perch)
+  var both = Picture { air: air_under(host) }
+  depth = min(guest.safe_depth(), (y - both.air) * 0.6)
+  both.add(guest, x, y - depth - guest.air)
+  both.add(picture_of(host), 0.0, 0.0)
   both
 }
 
@@ -177,7 +202,7 @@ pub fn compose(phrase: [Entity]) -> Picture {
     row = row_of(group)
     picture = match group[0].link {
       :upon => upon(picture, row)
-      :inside => inside(picture, row)
+      :inside => inside(picture, group)
       :over => over(picture, row)
       :under => over(row, picture)
       :beside | :plus => beside(picture, row)

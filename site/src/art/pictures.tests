@@ -50,26 +50,33 @@ test "every thing is drawn once, within its picture" (tiles: List<Tile>) {
   }
 }
 
-// A figure is taken to be solid across its width, as far up as things stand on it.
-fn covers(piece: Piece, x: F64, y: F64) -> Bool {
-  shape = match piece.part {
-    :figure(thing, _) | :rim(thing) => shape_of(thing)
-    else => return false
+data Solid { middle: F64, bottom: F64, width: F64, height: F64 }
+
+// A figure is taken to be solid across its width, as far up as things stand on it. A bridge or a
+// tree that shelters something is raised and widened.
+fn solid_of(piece: Piece) -> Solid? {
+  (shape, opening) = match piece.part {
+    :figure(thing, stretched) => (shape_of(thing), stretched)
+    :rim(thing) => (shape_of(thing), Opening {})
+    else => return none
   }
 
-  (x - piece.x).abs() < shape.width * piece.scale / 2.0
-    and 0.0 < y - piece.y < shape.perch * piece.scale
+  Solid {
+    middle: piece.x,
+    bottom: piece.y + (opening.rise - Opening {}.rise) * piece.scale,
+    width: (shape.width + opening.span - Opening {}.span) * piece.scale,
+    height: shape.perch * piece.scale,
+  }
 }
 
-// How much of a figure has nothing drawn in front of it.
-fn percent_in_sight(picture: Picture, index: Int, thing: Thing) -> Int {
-  (piece, shape) = (picture.pieces[index], shape_of(thing))
-  in_front = picture.pieces[index + 1..].filter(other => other.part != :rim(thing))
+fn percent_in_sight(solid: Solid, in_front: [Solid]) -> Int {
   var percent = 0
   for point in 0..100 {
-    x = piece.x + (F64(point % 10) - 4.5) / 10.0 * shape.width * piece.scale
-    y = piece.y + (F64(point / 10) + 0.5) / 10.0 * shape.perch * piece.scale
-    if not in_front.any(other => covers(other, x, y)) { percent += 1 }
+    x = solid.middle + (F64(point % 10) - 4.5) / 10.0 * solid.width
+    y = solid.bottom + (F64(point / 10) + 0.5) / 10.0 * solid.height
+    is_covered =
+      in_front.any(it => (x - it.middle).abs() < it.width / 2.0 and 0.0 < y - it.bottom < it.height)
+    if not is_covered { percent += 1 }
   }
 
   percent
@@ -83,7 +90,14 @@ test "at least a third of every thing is in sight, whatever it's in, on or under
     text += " {sizes[rng.below(sizes.size)]} {Noun.all[rng.below(Noun.all.size)].name} "
     picture = compose(meaning_of(parse(spell(text))))
     for index, piece in picture.pieces {
-      if piece.part is :figure(thing, _) { expect percent_in_sight(picture, index, thing) > 33 }
+      later = picture.pieces[index + 1..]
+
+      // A boat or a pond that holds something is seen by its rim.
+      if piece.part is :figure(thing, _) and later.has(Piece { ..piece, part: :rim(thing) }) {
+        continue
+      }
+
+      expect percent_in_sight(solid_of(piece) else continue, later.filter_map(solid_of)) > 33
     }
 
     text += Link.all[rng.below(Link.all.size)].word

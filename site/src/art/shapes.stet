@@ -22,9 +22,9 @@ table measure(noun: Noun, is_giant: Bool, is_glowing: Bool, is_flying: Bool) -> 
   :tower  | _     | _     | _     => Shape(56, 90, 88, :cutaway(28, 32, 22))
   :mill   | _     | _     | _     => Shape(70, 88, 68, :cutaway(30, 28, 3))
   :bridge | _     | _     | _     => Shape(88, 42, 40, :top)
-  :boat   | _     | _     | true  => Shape(84, 76, 17, :rim(17))
-  :boat   | true  | _     | _     => Shape(76, 72, 17, :rim(17))
-  :boat   | _     | _     | _     => Shape(74, 60, 17, :rim(17))
+  :boat   | _     | _     | true  => Shape(84, 76, 17, :rim(19))
+  :boat   | true  | _     | _     => Shape(76, 72, 17, :rim(19))
+  :boat   | _     | _     | _     => Shape(74, 60, 17, :rim(19))
   :tree   | _     | _     | _     => Shape(68, 74, 71, :top)
   :hill   | false | false | _     => Shape(100, 40, 38, :cutaway(44, 28, 3))
   :hill   | _     | true  | _     => Shape(100, 78, 62, :cutaway(40, 28, 3))
