@@ -1,5 +1,6 @@
 import test_tabs { BrowserTab, css }
 import ../helpers { open_still_tab, write }
+import ../town/streets { Street }
 
 with test_tabs
 
@@ -18,4 +19,14 @@ test "a long phrase's brackets aren't cut off below Question Quay" {
   write(tab, "Question Quay", 1, "red cat duck house on hill in pond over tree on")
   tab.click("Brackets")
   expect_brackets_on_map(tab, 8)
+}
+
+test "every street has room for the deepest brackets that it can hold" {
+  tab = open_still_tab()
+  tab.click("Brackets")
+  for street in Street.all {
+    for label in ["Guide", "Clear the streets"] { tab.click(label) }
+    write(tab, street.title, 1, "cat ".repeat(street.length))
+    expect_brackets_on_map(tab, street.length - 1)
+  }
 }
