@@ -56,7 +56,9 @@ pub view MapBrackets() {
         class="bracket"
         transform={corner_of(reading.spot(span.first).cell())}
         d={
-          if reading.street.is_across {
+          if reading.street == :quay {
+            "M5 0 v{-depth} h{tiles * cell_width - 10.0} v{depth}"  // The map ends just below it.
+          } else if reading.street.is_across {
             "M5 {cell_height} v{depth} h{tiles * cell_width - 10.0} v{-depth}"
           } else {
             "M0 4 h{-depth} v{tiles * cell_height - 8.0} h{depth}"
