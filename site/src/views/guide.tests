@@ -1,4 +1,5 @@
 import test_tabs { css }
+import ../art/shapes { Opening, shape_of }
 import ../helpers { open_still_tab }
 
 with test_tabs
@@ -8,4 +9,24 @@ test "in the Guide, the giant duck towers over its cottage" {
   tab.click("Guide")
   duck = tab.bounding_box(css(".examples li:nth-child(2) .a-duck"))
   expect duck.height > 1.5 * tab.bounding_box(css(".examples li:nth-child(2) .a-house")).height
+}
+
+test "all of an example's things are drawn to one scale" {
+  tab = open_still_tab()
+  tab.click("Guide")
+  for index, (_, tiles) in examples {
+    var first_scale: F64? = none
+    for piece in parse(tiles).flat_map(phrase => compose(meaning_of([phrase])).pieces) {
+      :figure(thing, opening) = piece.part else continue
+      drawn =
+        tab.bounding_box(css(".examples li:nth-child({index + 1}) .a-{thing.noun.name} > .body"))
+      height = shape_of(thing).height + opening.rise - Opening {}.rise
+      scale = drawn.height / (height * piece.scale)
+      if first_scale is some(first) {
+        expect 0.85 < scale / first < 1.15
+      } else {
+        first_scale = scale
+      }
+    }
+  }
 }
