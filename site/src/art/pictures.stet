@@ -121,15 +121,9 @@ fn over(top: Picture, below: Picture) -> Picture {
 // What's in several things is drawn in the widest of them.
 fn inside(guest: Picture, hosts: [Entity]) -> Picture {
   widest = hosts.max_by(host => picture_of(host.thing).width) else panic("a group has a thing")
-  var row = Picture {}
-  for host in hosts {
-    row = beside(
-      row,
-      if widest == host { held_by(guest, host.thing) } else { picture_of(host.thing) },
-    )
-  }
-
-  row
+  row_of(hosts.map(host => {
+    if host == widest { held_by(guest, host.thing) } else { picture_of(host.thing) }
+  }))
 }
 
 // How far it can sink behind something, and still leave most of each figure in sight.
@@ -187,9 +181,9 @@ pub fn Picture.scale_to_fit(self, width: F64, height: F64) -> F64 {
 
 pub fn picture_of(thing: Thing) -> Picture { alone(thing, scale_of(thing)) }
 
-fn row_of(group: [Entity]) -> Picture {
+pub fn row_of(pictures: [Picture]) -> Picture {
   var row = Picture {}
-  for entity in group { row = beside(row, picture_of(entity.thing)) }
+  for picture in pictures { row = beside(row, picture) }
 
   row
 }
@@ -199,7 +193,7 @@ pub fn compose(phrase: [Entity]) -> Picture {
   var picture = Picture {}
   for number in Set.of(phrase.map(entity => entity.group)) {
     group = phrase.filter(entity => entity.group == number)
-    row = row_of(group)
+    row = row_of(group.map(entity => picture_of(entity.thing)))
     picture = match group[0].link {
       :upon => upon(picture, row)
       :inside => inside(picture, group)

@@ -3,7 +3,7 @@ import icons { Icon }
 import widgets/dialog
 import widgets/shortcuts
 import ../art/drawing { Sketch }
-import ../art/pictures { compose }
+import ../art/pictures { compose, row_of }
 import ../game
 import ../keys
 import ../language/brackets { bracketed }
@@ -94,11 +94,13 @@ pub view GuideButton() {
 }
 
 view Example(rule: Str, tiles: [Tile]) {
+  phrases = parse(tiles).filter(phrase => not phrase.terms.is_empty())
+
   <li>
     <p>{rule} <code>{bracketed(tiles)}</code></p>
-    for phrase in parse(tiles) key phrase.start {
-      if phrase.terms.is_empty() { continue }
-      <Sketch picture={compose(meaning_of([phrase]))} label={retell(phrase)}/>
-    }
+    <Sketch
+      picture={row_of(phrases.map(phrase => compose(meaning_of([phrase]))))}
+      label={phrases.map(retell).join(" · ")}
+    />
   </li>
 }
