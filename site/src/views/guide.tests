@@ -8,7 +8,8 @@ test "in the Guide, the giant duck towers over its cottage" {
   tab = open_still_tab()
   tab.click("Guide")
   duck = tab.bounding_box(css(".examples li:nth-child(2) .a-duck"))
-  expect duck.height > 1.5 * tab.bounding_box(css(".examples li:nth-child(2) .a-house")).height
+  cottage = tab.bounding_boxes(css(".examples li:nth-child(2) .a-house .body > :not(.smoke)"))
+  for part in cottage { expect duck.height > 1.5 * (duck.y + duck.height - part.y) }
 }
 
 test "all of an example's things are drawn to one scale" {
