@@ -2,6 +2,7 @@ import widgets/shortcuts { Command }
 import ./game
 import ./views/hand
 import ./views/reader
+import ./views/spaces
 
 pub type Shortcut = step(right: Int, down: Int) | write | remove | brackets | undo | redo
 
@@ -30,8 +31,7 @@ pub fn press(event: KeyEvent) {
   match shortcut {
     :step(right, down) => {
       game.step(right, down)
-      cell = game.editor.cursor.cell()
-      Window.focus("space-{cell.column}-{cell.row}")
+      spaces.focus_cursor()
     }
     :write => Window.focus("typewriter")
     :remove => game.remove()

@@ -8,6 +8,17 @@ import ../town/survey { is_idle }
 import ./hand
 import ./landscape { corner_of }
 
+fn id_of(cell: Cell) -> HtmlName { "space-{cell.column}-{cell.row}" }
+
+pub fn focus_cursor() { Window.focus(id_of(game.editor.cursor.cell())) }
+
+// On the map the cursor is the only sign of the focus, so the two have to move together.
+task keep_focus_on_cursor {
+  restart on game.editor.cursor
+
+  if not Window.find(".space:focus", "id").is_empty() { focus_cursor() }
+}
+
 pub view Space(cell: Cell) {
   live tile = game.board.tile(cell)
   live address = cell.spots().map(spot => "{spot.street.title} {spot.at + 1}, ").join("")
@@ -24,12 +35,13 @@ pub view Space(cell: Cell) {
     role="button"
     aria-label="{@address}{@tile?.title() else "empty"}"
     transform={corner_of(cell)}
-    id="space-{cell.column}-{cell.row}"
+    id={id_of(cell)}
     tabindex={if cell == game.editor.cursor.cell() { 0 } else { -1 }}
     on.pointerdown={press(event)}
     on.pointermove={if hand.carried is not none { event.stop_propagation() }}
     on.click={if not hand.is_end_of_drag(event) { game.pick(cell) }}
     on.keydown.enter={game.pick(cell)}
+    on.keydown.space.prevent={game.pick(cell)}
   >
     <rect class="paving" x="3" y="3" width={cell_width - 6.0} height={cell_height - 6.0} rx="7"/>
     if @tile is some(tile) {
