@@ -14,12 +14,27 @@ been tried only in Chromium.
     stet test           # some tests need Chromium
     stet release        # writes the site to site/dist
 
+## Questions for the owner
+
+The brief doesn't settle these.
+
+- **Should a giant thing look giant, even if it has to cross a fence?** Today it shrinks. With
+  `cat . giant duck , house` from Comma Street's third space, the duck is smaller than the cottage.
+  A lone word on a crossing between two marks gets half a cell, and looks tiny.
+- **Should a save that can't be read be reported?** Today a new town appears without a word, and the
+  old text is kept under the key `town.unread`, which the page never offers back.
+- **Should Clear the streets ask first,** as New town does? Undo restores them, but not after a reload
+  or a change in another tab.
+- **Must the last minute of play outlast a browser's crash?** Today it may not. Stet's `:unsent`
+  storage would keep it, but saved towns would have to be moved there.
+
 ## Playing
 
 Pick a space and then a tile, drag a tile there, or type the words. Pick a laid tile to slip another
 in before it, or to remove it. **Brackets** shows how the run at the cursor is read. **Wonders**
 collects things that have no tile, such as a lighthouse. **Guide** has examples, the keys, and a
-switch that gives you every tile at once. The town is saved in the browser.
+switch that gives you every tile at once. The town is saved in the browser. A tab that has missed
+another's changes to the streets refuses its next move, and catches up.
 
 ## How the town reads
 
@@ -42,6 +57,8 @@ The brief leaves the grammar open, and these are the choices made.
   arrivals or wonders.
 - Slipping a tile in pushes the others along, even through a crossing. Removing one from the middle
   of a run closes it up, but leaves a tile that a crossing street is using.
+- If just one street has a run through a crossing's tile, picking or dragging there goes by that street.
+- What's in several things, as in `cat in boat and tree`, counts as in each, and is drawn in the widest.
 
 ## The rules that it keeps
 
@@ -80,16 +97,19 @@ These are proved, for calls that end without a panic. Each ends with where its p
     stays put. Neither move changes a cell off its street.
   - Dragging a laid tile is a removal and then a lay, or just the removal if it's back to the tray.
     Only a full street refuses a drop. Moving the cursor changes no tile.
-  - Which tile Remove chooses, which street a crossing's move goes by, how far the other tiles
-    shuffle, and which cell the pointer is over are only tested.
+  - A drag or a first pick at a crossing never goes by a street on which the tile there stands alone,
+    if the other has a run through it.
+  - Which street is chosen otherwise, which tile Remove chooses, how far the other tiles shuffle, and
+    which cell the pointer is over are only tested.
 - **A building's plot covers no street or other plot, and is on its words' side of each fence** that was
-  found on its street. Finding the fences and the words, and fitting the building to its plot, are
-  only tested. Tests in Chromium measure each shape at rest, with signs, wings and balloons. They
-  leave out light, smoke and shadows, which may fall on a street, and the residents.
+  found on its street. Finding the fences and the words, choosing a plot near them, and fitting the
+  building to it are only tested. Tests in Chromium measure each shape at rest, with signs, wings and
+  balloons. They leave out light, smoke and shadows, which may fall on a street, and the residents.
 
 No proof covers game.stet or the views. So Undo, saving, the drawings and the phone layout are only
 tested, as is that all sixteen wishes can be true at once. That every building finds a plot is tested,
-and checked on every call. A saved town's sizes and positions are checked when it's read.
+and checked on every call. A saved town's sizes and positions are checked when it's read. That no
+thing is hidden behind another is tested with a box for each figure, and not its outline.
 
 ## The code
 
