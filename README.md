@@ -98,7 +98,7 @@ These are proved, for calls that end without a panic. Each ends with where its p
   - Dragging a laid tile is a removal and then a lay, or just the removal if it's back to the tray.
     Only a full street refuses a drop. Moving the cursor changes no tile.
   - A drag or a first pick at a crossing never goes by a street on which the tile there stands alone,
-    if the other has a run through it.
+    if the other has a run through it. Telling whether it stands alone is only tested.
   - Which street is chosen otherwise, which tile Remove chooses, how far the other tiles shuffle, and
     which cell the pointer is over are only tested.
 - **A building's plot covers no street or other plot, and is on its words' side of each fence** that was

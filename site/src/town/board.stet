@@ -209,6 +209,7 @@ fn Board.set_line(edit self, street: Street, line: [Tile?]) {
   }
 
   for at, space in line {
+    // Only this street's cells change, and only as far as `at`.
     invariant is_same_off(street, old self, self)
     invariant every k in 0..line.size {
       @tile(street.cell(k)) == if k < at { line[k] } else { (old self).tile(street.cell(k)) }

@@ -75,7 +75,8 @@ fn way_in(board: Board, cell: Cell, is_across: Bool) -> Spot? {
 pub fn Editor.pick(edit self, cell: Cell) {
   claim @board == old @board
   claim if cell.is_paved() { @is_picked and @cursor.is_in(cell) }
-  claim if cell.is_paved() and cell != old @cursor.cell() { is_way_in(@board, cell, @cursor) }
+  spec is_first = not (old @is_picked and cell == old @cursor.cell())
+  claim if cell.is_paved() and is_first { is_way_in(@board, cell, @cursor) }
 
   (turns, is_across) = (@is_picked and cell == @cursor.cell(), @cursor.street.is_across)
   spot = if turns { spot_in(cell, not is_across) } else { way_in(@board, cell, is_across) }
