@@ -14,27 +14,24 @@ been tried only in Chromium.
     stet test           # some tests need Chromium
     stet release        # writes the site to site/dist
 
-## Questions for the owner
-
-The brief doesn't settle these.
-
-- **Should a giant thing look giant, even if it has to cross a fence?** Today it shrinks. With
-  `cat . giant duck , house` from Comma Street's third space, the duck is smaller than the cottage.
-  A lone word on a crossing between two marks gets half a cell, and looks tiny.
-- **Should a save that can't be read be reported?** Today a new town appears without a word, and the
-  old text is kept under the key `town.unread`, which the page never offers back.
-- **Should Clear the streets ask first,** as New town does? Undo restores them, but not after a reload
-  or a change in another tab.
-- **Must the last minute of play outlast a browser's crash?** Today it may not. Stet's `:unsent`
-  storage would keep it, but saved towns would have to be moved there.
-
 ## Playing
 
 Pick a space and then a tile, drag a tile there, or type the words. Pick a laid tile to slip another
 in before it, or to remove it. **Brackets** shows how the run at the cursor is read. **Wonders**
 collects things that have no tile, such as a lighthouse. **Guide** has examples, the keys, and a
-switch that gives you every tile at once. The town is saved in the browser. A tab that has missed
-another's changes to the streets refuses its next move, and catches up.
+switch that gives you every tile at once.
+
+## Keeping a town
+
+A player's streets are never wiped without their being asked or told.
+
+- The town is saved in the browser. The last minute of play may not outlast a browser's crash.
+- If the save can't be read, the page says so and shows a new town. The message stays until it's
+  dismissed or the town is changed. That change moves the old text to the key `town.unread`, which
+  the page never offers back.
+- **Clear the streets** asks first, unless they're empty. Residents, wonders and the tray's tiles are
+  kept. Undo brings the streets back, but not after a reload or a change in another tab.
+- A tab that has missed another's changes to the streets refuses its next move, and catches up.
 
 ## How the town reads
 
@@ -50,6 +47,9 @@ The brief leaves the grammar open, and these are the choices made.
   its phrase a party, and `?` makes it ghostly.
 - A building stays on its words' side of every mark on its street, and shrinks if it must. On a street
   that reads down, it's the foot that counts, so a tall building may rise in front of a fence.
+- Where a comma parts a lone giant thing from a lone thing with no adjectives, and the giant is taller
+  at full size, it's taller on the map too. It's given free land first, and its neighbor shrinks only
+  as a last resort. A lone word on a crossing between two marks may stay small.
 - A wish has to come true within one run. Extra detail does no harm: a tiny red boat is a red boat,
   and so is a ghostly one. But it's the result that counts, so a red blue boat is purple and not red.
   What's on a thing is also over it. A wish for a cat and a dog asks for both, however they stand.
