@@ -126,3 +126,37 @@ test "each street builds each of its nouns once, and no building's words hold a 
     }
   }
 }
+
+fn scene_of(scenes: [Scene], street: Street, caption: Str) -> Scene {
+  scenes.first_where(it => it.street == street and it.caption == caption)
+    else panic("it isn't built")
+}
+
+fn Bounds.height(self) -> F64 { @bottom - @top }
+
+test "between two fences, the giant duck is taller than a full-size cottage, at all 46 places" {
+  text = each("cat . giant duck , house", "house , giant duck . cat")
+  var spoiled = List<Text>()
+  for street in Street.all {
+    for at in 0..=street.length - 6 {
+      board = board_of([(street, at, text)])
+      scenes = scenes_of(survey(board))
+      duck = scene_of(scenes, street, "a giant duck")
+      cottage = scene_of(scenes, street, "a cottage")
+      if bounds(duck).height() <= bounds(cottage).height() {
+        spoiled.push("{street.title} {at + 1}")
+      }
+
+      expect cottage.site.scale > 0.95  // One cell is that much of its width.
+      expect_own_sides(board)
+      expect_room_for_all(board)
+    }
+  }
+
+  expect spoiled == []
+}
+
+test "with room for both, neither the giant duck nor its cottage shrinks" {
+  scenes = scenes_of(survey(board_of([(:quay, 5, "giant duck , house")])))
+  expect scenes.map(scene => scene.site.scale) == [1.0, 1.0]
+}
