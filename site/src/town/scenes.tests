@@ -1,5 +1,7 @@
 import random
-import ../language/words { Tile }
+import ../art/shapes { shape_of }
+import ../language/things { Thing }
+import ../language/words { Noun, Tile, spell }
 import ./board { Board }
 import ./samples { board_filled_with, board_of, solution }
 import ./streets { Street, paved_cells }
@@ -159,4 +161,78 @@ test "between two fences, the giant duck is taller than a full-size cottage, at 
 test "with room for both, neither the giant duck nor its cottage shrinks" {
   scenes = scenes_of(survey(board_of([(:quay, 5, "giant duck , house")])))
   expect scenes.map(scene => scene.site.scale) == [1.0, 1.0]
+}
+
+// The one thing in a scene, and its full heights without and with its wings, balloons and so on.
+fn lone_thing(scene: Scene) -> (Thing, List<F64>)? {
+  [piece] = scene.picture.pieces else return none
+  :figure(thing, _) = piece.part else return none
+  (thing, [shape_of(thing).height * piece.scale, scene.extent.height()])
+}
+
+fn expect_giants_taller(board: Board) {
+  scenes = scenes_of(survey(board))
+  for giant in scenes {
+    (thing, heights) = lone_thing(giant) else continue
+    for neighbor in scenes {
+      (other, other_heights) = lone_thing(neighbor) else continue
+      if neighbor.street != giant.street or not thing.is_giant() or other.adjectives != [] {
+        continue
+      }
+
+      between =
+        board.line(giant.street)[min(giant.last, neighbor.last)..max(giant.first, neighbor.first)]
+      if between.filter(it => it is none | some(:mark(_))) != [some(:mark(:comma))] { continue }
+
+      for measure, height in heights {
+        if height > other_heights[measure] {
+          expect height * giant.site.scale > other_heights[measure] * neighbor.site.scale
+        }
+      }
+    }
+  }
+}
+
+test "any giant between two fences is taller than the plain things beyond them, at every place" {
+  set_time_limit(120s)
+  giant = each(Noun.all).name
+  for street in Street.all {
+    for at in 0..=street.length - 6 {
+      board = board_of([(street, at, "tower , giant {giant} , boat")])
+      expect_giants_taller(board)
+      expect_own_sides(board)
+      expect_room_for_all(board)
+    }
+  }
+}
+
+const giant_phrases: List<Text> = [
+  "_,", "_,", "_,", "_ _,", "_!", "giant _,", "giant _,", "giant _!", "giant _.", "giant _ _,",
+  "giant giant _,", "snowy giant _,", "giant flying _,", "giant _ on,",
+]
+
+// Streets that are full of giants and their neighbors, which compete for the land.
+fn town_of_giants(seed: u32) -> Board {
+  var rng = random.new(seed), board = Board()
+  for street in Street.all {
+    var tiles = List<Tile>()
+    while tiles.size < street.length {
+      noun = Noun.all[rng.below(Noun.all.size)]
+      tiles += spell(giant_phrases[rng.below(giant_phrases.size)].replace("_", noun.name))
+    }
+
+    for at in 0..street.length {
+      if board.tile(street.cell(at)) is none { _ = board.lay(Spot { street, at }, [tiles[at]]) }
+    }
+  }
+
+  board
+}
+
+test "giants stay the taller in a crowded town, and cross no fence to do it" (seed: u32) {
+  set_time_limit(120s)
+  board = town_of_giants(seed)
+  expect_giants_taller(board)
+  expect_own_sides(board)
+  expect_room_for_all(board)
 }
