@@ -9,25 +9,39 @@ pub const cell_height = 44.0
 // The rows above this one are sky, which a building may rise into but can't stand on.
 const first_ground_row = 2
 
-// A rectangle of cells, which stops short of `right` and `bottom`.
+// A rectangle of land, which stops short of `right` and `bottom`. It's measured down the map in
+// rows, and across it in strips. A strip is half a column, since a fence runs down a column's middle.
 pub data Plot { left: Int, top: Int, right: Int, bottom: Int }
 
-fn Plot.area(self) -> Int { (@right - @left) * (@bottom - @top) }
+const strip_width = cell_width / 2.0
+
+fn middle_of(cell: Cell) -> Int { 2 * cell.column + 1 }
+
+// How many cells it has a part of.
+fn Plot.area(self) -> Int { ((@right + 1) / 2 - @left / 2) * (@bottom - @top) }
+
+fn Plot.starts_at_fence(self) -> Bool { @left % 2 == 1 }
 
 fn Plot.overlaps(self, other: Plot) -> Bool {
   @left < other.right and other.left < @right and @top < other.bottom and other.top < @bottom
 }
 
-spec fn Plot.has(self, cell: Cell) -> Bool {
-  @left <= cell.column < @right and @top <= cell.row < @bottom
+spec fn Plot.has(self, strip: Int, row: Int) -> Bool {
+  @left <= strip < @right and @top <= row < @bottom
+}
+
+spec fn Plot.has_part_of(self, cell: Cell) -> Bool {
+  @has(2 * cell.column, cell.row) or @has(2 * cell.column + 1, cell.row)
 }
 
 // It's on the map, and has no part of a street in it.
 spec fn Plot.is_land(self) -> Bool {
-  0 <= @left < @right <= columns
+  0 <= @left < @right <= 2 * columns
     and 0 <= @top < @bottom <= rows
-    and every spot: Spot { not @has(spot.cell()) }
+    and every spot: Spot { not @has_part_of(spot.cell()) }
 }
+
+spec fn Plot.is_whole_cells(self) -> Bool { @left % 2 == 0 and @right % 2 == 0 }
 
 // Every range in 0..size that has none of these in it.
 fn ranges_between(roads: [Int], size: Int) -> List<(Int, Int)> {
@@ -47,7 +61,7 @@ fn ranges_between(roads: [Int], size: Int) -> List<(Int, Int)> {
 }
 
 fn possible_plots() -> List<Plot> {
-  claim every plot in result { plot.is_land() }
+  claim every plot in result { plot.is_land() and plot.is_whole_cells() }
 
   road_rows = Street.all.filter(street => street.is_across).map(street => street.row)
   road_columns = Street.all.filter(street => not street.is_across).map(street => street.column)
@@ -55,7 +69,7 @@ fn possible_plots() -> List<Plot> {
   for (top, bottom) in ranges_between(road_rows, rows) {
     if bottom <= first_ground_row { continue }
     for (left, right) in ranges_between(road_columns, columns) {
-      plots.push(Plot { left, top, right, bottom })
+      plots.push(Plot { left: 2 * left, top, right: 2 * right, bottom })
     }
   }
 
@@ -82,21 +96,22 @@ fn Request.middle(self) -> (F64, F64) {
 fn Request.may_stand_on(self, plot: Plot, fence: Cell) -> Bool {
   mark = @street.spot_at(fence) else return true
   match (@street.is_across, mark.at < @first) {
-    (true, true) => fence.column <= plot.left
-    (true, false) => plot.right <= fence.column
+    (true, true) => middle_of(fence) <= plot.left
+    (true, false) => plot.right < middle_of(fence)
     (false, true) => fence.row < plot.bottom
     (false, false) => plot.bottom <= fence.row
   }
 }
 
-// Whether the plot's first column has one of this street's fences down its middle.
-fn Request.starts_at_fence(self, plot: Plot, fences: [Cell]) -> Bool {
-  @street.is_across and fences.has(Cell { column: plot.left, row: @street.row })
+// If this street has a fence in the plot's first column, the plot starts there.
+fn Request.fenced_in(self, plot: Plot, fences: [Cell]) -> Plot {
+  if not @street.is_across { return plot }
+  is_fenced = fences.has(Cell { column: plot.left / 2, row: @street.row })
+  Plot { ..plot, left: plot.left + Int(is_fenced) }
 }
 
-fn Request.site_on(self, plot: Plot, fences: [Cell]) -> Site {
-  inset = if @starts_at_fence(plot, fences) { 0.5 } else { 0.0 }
-  (left, right) = ((F64(plot.left) + inset) * cell_width, F64(plot.right) * cell_width)
+fn Request.site_on(self, plot: Plot) -> Site {
+  (left, right) = (F64(plot.left) * strip_width, F64(plot.right) * strip_width)
   headroom = F64(plot.bottom - plot.top) * cell_height - 6.0
   scale = min(1.0, min((right - left - 4.0) / @width, headroom / @height))
   half = min(@width * scale / 2.0 + 14.0, (right - left) / 2.0)
@@ -110,19 +125,19 @@ fn Request.site_on(self, plot: Plot, fences: [Cell]) -> Site {
 
 // How bad a plot is, counted as a distance on the map. Shrinking by half is as bad as moving 150.
 fn Request.drawback(self, plot: Plot, fences: [Cell]) -> Int {
-  site = @site_on(plot, fences)
+  site = @site_on(plot)
   (x, y) = @middle()
   distance = if @street.is_across {
     (site.x - x).abs() * 0.6 + F64((plot.bottom - @street.row).abs()) * 200.0
   } else {
-    setback = min((plot.left - @street.column - 1).abs(), (@street.column - plot.right).abs())
+    setback = min((plot.left / 2 - @street.column - 1).abs(), (@street.column - plot.right / 2).abs())
     (site.y - y - cell_height).abs() * 0.9 + F64(setback) * 200.0
   }
 
   // Standing right up against a fence hides less of it than standing on it does.
-  hugged = Int(@starts_at_fence(plot, fences))
+  hugged = Int(plot.starts_at_fence())
   trampled = fences.count(
-    fence => fence.row == plot.bottom and plot.left + hugged <= fence.column < plot.right
+    fence => fence.row == plot.bottom and plot.left < middle_of(fence) < plot.right
   )
   (distance + (1.0 - site.scale) * 300.0).to_int_clamped(0, 100_000)
     + trampled * 150
@@ -133,22 +148,24 @@ fn Request.drawback(self, plot: Plot, fences: [Cell]) -> Int {
 // Whether this mark's fence is between the words and some of the ground that their building is on.
 spec fn is_cut_off(request: Request, plot: Plot, mark: Spot) -> Bool {
   street = request.street
-  (first, last) = if street.is_across {
-    (plot.left - street.column, plot.right - 1 - street.column)
+  (start, fence, end) = if street.is_across {
+    (plot.left, 2 * (street.column + mark.at) + 1, plot.right)
   } else {
-    (plot.bottom - 1 - street.row, plot.bottom - 1 - street.row)
+    (plot.bottom - 1, street.row + mark.at, plot.bottom)
   }
 
-  mark.street == street and (first < mark.at < request.first or request.first <= mark.at <= last)
+  mark.street == street and if mark.at < request.first { start < fence } else { fence < end }
 }
 
 // The plots that a building could have, with the best first.
 fn Request.choices(self, possible: [Plot], fences: [Cell]) -> List<Plot> {
+  proved require every plot in possible { plot.is_land() and plot.is_whole_cells() }
   claim every plot in result {
-    possible.has(plot) and every fence in fences { @may_stand_on(plot, fence) }
+    plot.is_land() and every fence in fences { @may_stand_on(plot, fence) }
   }
 
   possible
+    .map(plot => @fenced_in(plot, fences))
     .filter(plot => fences.all(fence => @may_stand_on(plot, fence)))
     .map(plot => (@drawback(plot, fences), plot))
     .sorted_by(choice => choice.0)
@@ -173,7 +190,9 @@ pub fn allot(requests: [Request], fences: [Cell]) -> List<Site> {
   // No two buildings share any land.
   claim every i in 0..result.size {
     every j in 0..i {
-      every cell: Cell { not (result[i].plot.has(cell) and result[j].plot.has(cell)) }
+      every strip: Int {
+        every row: Int { not (result[i].plot.has(strip, row) and result[j].plot.has(strip, row)) }
+      }
     }
   }
 
@@ -204,6 +223,6 @@ pub fn allot(requests: [Request], fences: [Cell]) -> List<Site> {
 
   List.filled_by(requests.size, index => {
     plot = plots[index] else panic("there's more land between two fences than there can be phrases")
-    requests[index].site_on(plot, fences)
+    requests[index].site_on(plot)
   })
 }
