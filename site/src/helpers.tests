@@ -1,9 +1,19 @@
-import test_tabs { BrowserTab, css, open_tab, wait }
+import json
+import test_tabs { BoundingBox, BrowserTab, css, open_tab, wait }
+import ./town/board { Board }
+import ./town/town { Town }
 
 pub fn open_still_tab() -> BrowserTab {
   tab = open_tab("/")
   tab.set_reduced_motion(true)
   tab
+}
+
+// Shows a town with these streets, and every tile in its tray.
+pub fn set_streets(tab: BrowserTab, board: Board) {
+  var town = Town().rebuilt(board)
+  town.has_all_tiles = true
+  tab.store(:local, "town", json.encode(town))
 }
 
 // Spaces are numbered from 1, as the page does aloud.
@@ -35,4 +45,17 @@ pub fn labels(tab: BrowserTab, selector: Str) -> List<Text> {
   List.filled_by(tab.count(css(selector)), index => {
     tab.attribute(css(":nth-child({index + 1} of {selector})"), "aria-label") else ""
   })
+}
+
+// The box around a building, but for its light, smoke and shadow.
+pub fn building_box(tab: BrowserTab, label: Str) -> BoundingBox {
+  solid = ":is(path, rect, circle, ellipse):not(.halo, .beam, .smoke, .shadow)"
+  shapes = tab.bounding_boxes(css(".scene[aria-label='{label}'] {solid}"))
+  var left = shapes[0].x, top = shapes[0].y, right = left, bottom = top
+  for shape in shapes {
+    (left, right) = (min(left, shape.x), max(right, shape.x + shape.width))
+    (top, bottom) = (min(top, shape.y), max(bottom, shape.y + shape.height))
+  }
+
+  BoundingBox { x: left, y: top, width: right - left, height: bottom - top }
 }

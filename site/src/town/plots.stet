@@ -21,6 +21,8 @@ fn middle_of(cell: Cell) -> Int { 2 * cell.column + 1 }
 fn Plot.area(self) -> Int { ((@right + 1) / 2 - @left / 2) * (@bottom - @top) }
 
 fn Plot.starts_at_fence(self) -> Bool { @left % 2 == 1 }
+fn Plot.ends_at_fence(self) -> Bool { @right % 2 == 1 }
+pub fn Plot.ends_at(self, fence: Cell) -> Bool { @right == middle_of(fence) }
 
 fn Plot.overlaps(self, other: Plot) -> Bool {
   @left < other.right and other.left < @right and @top < other.bottom and other.top < @bottom
@@ -90,30 +92,35 @@ fn Request.middle(self) -> (F64, F64) {
   )
 }
 
-// Whether the plot is on the same side of this fence as the words. The land by a mark goes to the
-// phrase after it, or a lone word on a crossing between two marks would have none. Down a street,
-// only the foot counts, since a tall building may rise in front of a fence.
+// Whether the plot is on the same side of this fence as the words. Down a street, only the foot
+// counts, since a tall building may rise in front of a fence.
 fn Request.may_stand_on(self, plot: Plot, fence: Cell) -> Bool {
   mark = @street.spot_at(fence) else return true
   match (@street.is_across, mark.at < @first) {
     (true, true) => middle_of(fence) <= plot.left
-    (true, false) => plot.right < middle_of(fence)
+    (true, false) => plot.right <= middle_of(fence)
     (false, true) => fence.row < plot.bottom
     (false, false) => plot.bottom <= fence.row
   }
 }
 
-// If this street has a fence in the plot's first column, the plot starts there.
-fn Request.fenced_in(self, plot: Plot, fences: [Cell]) -> Plot {
+// Cuts a plot back to any of this street's fences that are in its first or last column.
+fn Request.fenced_in(self, plot: Plot, own_fences: [Cell]) -> Plot {
+  claim if plot.is_land() and plot.is_whole_cells() { result.is_land() }
+
   if not @street.is_across { return plot }
-  is_fenced = fences.has(Cell { column: plot.left / 2, row: @street.row })
-  Plot { ..plot, left: plot.left + Int(is_fenced) }
+  words = middle_of(@street.cell(@first))
+  (left, right) = (plot.left + 1, plot.right - 1)
+  var part = plot
+  if left < words and own_fences.any(fence => middle_of(fence) == left) { part.left = left }
+  if words < right and own_fences.any(fence => middle_of(fence) == right) { part.right = right }
+  part
 }
 
-fn Request.site_on(self, plot: Plot) -> Site {
+fn Request.site_on(self, plot: Plot, most: F64 = 1.0) -> Site {
   (left, right) = (F64(plot.left) * strip_width, F64(plot.right) * strip_width)
   headroom = F64(plot.bottom - plot.top) * cell_height - 6.0
-  scale = min(1.0, min((right - left - 4.0) / @width, headroom / @height))
+  scale = min(most, min((right - left - 4.0) / @width, headroom / @height))
   half = min(@width * scale / 2.0 + 14.0, (right - left) / 2.0)
   Site {
     plot,
@@ -123,23 +130,29 @@ fn Request.site_on(self, plot: Plot) -> Site {
   }
 }
 
+// How far a site seems from the words. Each cell back from the street counts as 200.
+fn Request.distance_to(self, site: Site) -> F64 {
+  plot = site.plot
+  (x, y) = @middle()
+  if @street.is_across {
+    (site.x - x).abs() * 0.6 + F64((plot.bottom - @street.row).abs()) * 200.0
+  } else {
+    setback =
+      min((plot.left / 2 - @street.column - 1).abs(), (@street.column - plot.right / 2).abs())
+    (site.y - y - cell_height).abs() * 0.9 + F64(setback) * 200.0
+  }
+}
+
 // How bad a plot is, counted as a distance on the map. Shrinking by half is as bad as moving 150.
 fn Request.drawback(self, plot: Plot, fences: [Cell]) -> Int {
   site = @site_on(plot)
-  (x, y) = @middle()
-  distance = if @street.is_across {
-    (site.x - x).abs() * 0.6 + F64((plot.bottom - @street.row).abs()) * 200.0
-  } else {
-    setback = min((plot.left / 2 - @street.column - 1).abs(), (@street.column - plot.right / 2).abs())
-    (site.y - y - cell_height).abs() * 0.9 + F64(setback) * 200.0
-  }
 
   // Standing right up against a fence hides less of it than standing on it does.
   hugged = Int(plot.starts_at_fence())
   trampled = fences.count(
     fence => fence.row == plot.bottom and plot.left < middle_of(fence) < plot.right
   )
-  (distance + (1.0 - site.scale) * 300.0).to_int_clamped(0, 100_000)
+  (@distance_to(site) + (1.0 - site.scale) * 300.0).to_int_clamped(0, 100_000)
     + trampled * 150
     + hugged * 60
     + plot.area() * 2
@@ -164,9 +177,10 @@ fn Request.choices(self, possible: [Plot], fences: [Cell]) -> List<Plot> {
     plot.is_land() and every fence in fences { @may_stand_on(plot, fence) }
   }
 
+  own_fences = fences.filter(fence => @street.spot_at(fence) is not none)
   possible
-    .map(plot => @fenced_in(plot, fences))
-    .filter(plot => fences.all(fence => @may_stand_on(plot, fence)))
+    .map(plot => @fenced_in(plot, own_fences))
+    .filter(plot => own_fences.all(fence => @may_stand_on(plot, fence)))
     .map(plot => (@drawback(plot, fences), plot))
     .sorted_by(choice => choice.0)
     .map(choice => choice.1)
@@ -183,8 +197,99 @@ spec fn is_shared_out(plots: [Plot?], choices: [List<Plot>]) -> Bool {
   }
 }
 
+fn Plot.is_free(self, plots: [Plot?]) -> Bool { not plots.any(other => other?.overlaps(self) == true) }
+
+// Two requests, of which the giant is `ratio` times as tall at full size, and has to stay the taller.
+pub data Pair { giant: Int, neighbor: Int, ratio: F64 } where ratio > 1.0
+
+// A figure can be this much shorter than its shape, so a smaller lead might not show.
+const least_lead = 1.06
+
+// If a neighbor has to shrink at all, it leaves its giant a lead that's plain to see.
+const plain_lead = 1.15
+
+// The giant's scale over its neighbor's, if it's to have this lead or all that it has at full size.
+fn Pair.proportion(self, lead: F64) -> F64 { min(1.0, lead / @ratio) }
+
+// A giant may go about two cells back from its street, and whoever makes way for it about one. Any
+// further off, they'd seem to belong to other words.
+const furthest_move = 450.0
+const furthest_step_aside = 250.0
+
+// A fence runs two rows back from its street.
+fn Plot.stands_on(self, fence: Cell) -> Bool {
+  fence.row - 1 <= @bottom <= fence.row and @left < middle_of(fence) < @right
+}
+
+type Allotment { requests: [Request], fences: [Cell], choices: [List<Plot>], plots: List<Plot?> }
+  claim is_shared_out(@plots, @choices)
+
+fn Allotment.site(self, index: Int) -> Site {
+  plot = @plots[index] else panic("there's more land between two fences than there can be phrases")
+  @requests[index].site_on(plot)
+}
+
+// It's refused unless everyone in the way can step aside to free land, without shrinking.
+fn Allotment.move(edit self, giant: Int, plot: Plot) -> Bool {
+  proved require 0 <= giant < @choices.size and @choices[giant].has(plot)
+
+  var plots: List<Plot?> = @plots.map(other => if other?.overlaps(plot) == true { none } else { other })
+  plots[giant] = plot
+  for index, request in @requests {
+    invariant is_shared_out(plots, @choices)
+
+    if plots[index] is not none { continue }
+    scale = @site(index).scale
+    plots[index] = @choices[index].first_where(aside => {
+      site = request.site_on(aside)
+      site.scale >= scale
+        and request.distance_to(site) <= furthest_step_aside
+        and aside.is_free(plots)
+        and not @fences.any(fence => aside.stands_on(fence))
+    })
+
+    if plots[index] is none { return false }
+  }
+
+  @plots = plots
+  true
+}
+
+// The least scale at which the giant is the taller.
+fn Allotment.scale_needed(self, pair: Pair) -> F64 {
+  @site(pair.neighbor).scale * pair.proportion(least_lead)
+}
+
+// Moves a giant that's too short to the best plot on which it isn't, or else to the largest that it
+// can have. It returns whether the giant grew.
+fn Allotment.make_room(edit self, pair: Pair) -> Bool {
+  (scale, needed) = (@site(pair.giant).scale, @scale_needed(pair))
+  if scale >= needed { return false }
+
+  giant = copy @requests[pair.giant]
+  larger = @choices[pair.giant]
+    .map(plot => giant.site_on(plot))
+    .filter(site => site.scale > scale and giant.distance_to(site) <= furthest_move)
+  for site in larger.sorted_by(site => -min(site.scale, needed)) {
+    if @move(pair.giant, site.plot) { return true }
+  }
+
+  false
+}
+
+// A building shrinks beside any giant that's still too short.
+fn Allotment.greatest_scale(self, index: Int, pairs: [Pair]) -> F64 {
+  var most = 1.0
+  for pair in pairs.filter(it => it.neighbor == index) {
+    scale = @site(pair.giant).scale
+    if scale < @scale_needed(pair) { most = min(most, scale / pair.proportion(plain_lead)) }
+  }
+
+  most
+}
+
 // Gives each request a site. `fences` are the cells that have a mark on them.
-pub fn allot(requests: [Request], fences: [Cell]) -> List<Site> {
+pub fn allot(requests: [Request], fences: [Cell], pairs: [Pair]) -> List<Site> {
   claim result.size == requests.size and every site in result { site.plot.is_land() }
 
   // No two buildings share any land.
@@ -208,7 +313,8 @@ pub fn allot(requests: [Request], fences: [Cell]) -> List<Site> {
   possible = possible_plots()
   choices = requests.map(request => request.choices(possible, fences))
 
-  // Everyone gets a small plot before anyone gets a large one.
+  // Everyone gets a small plot before anyone gets a large one. The strip before a fence is held back,
+  // since the fence's foot is there.
   var plots: List<Plot?> = List.filled(requests.size, none)
   for limit in [1, 2, 4, 6, 9, 12, 20, 20] {
     invariant is_shared_out(plots, choices)
@@ -216,13 +322,21 @@ pub fn allot(requests: [Request], fences: [Cell]) -> List<Site> {
     for index, ranked in choices {
       plots[index] = none
       plots[index] = ranked.first_where(
-        plot => plot.area() <= limit and not plots.any(other => other?.overlaps(plot) == true)
+        plot => plot.area() <= limit and not plot.ends_at_fence() and plot.is_free(plots)
       )
     }
   }
 
+  // One giant's move may free land for another. Nobody shrinks here, so this comes to an end.
+  var land = Allotment { requests, fences, choices, plots }, has_grown = true
+  while has_grown {
+    has_grown = false
+    for pair in pairs {
+      if land.make_room(pair) { has_grown = true }
+    }
+  }
+
   List.filled_by(requests.size, index => {
-    plot = plots[index] else panic("there's more land between two fences than there can be phrases")
-    requests[index].site_on(plot)
+    requests[index].site_on(land.site(index).plot, most: land.greatest_scale(index, pairs))
   })
 }

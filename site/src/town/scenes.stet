@@ -1,9 +1,12 @@
 // What stands along the streets.
 import ../art/extents { Extent, extent_of }
-import ../art/pictures { Picture, compose }
+import ../art/pictures { Picture, compose, picture_of }
+import ../art/shapes { scale_of, shape_of }
 import ../language/english { retell }
+import ../language/grammar { Phrase }
 import ../language/meaning { meaning_of }
-import ./plots { Request, Site, allot }
+import ../language/things { Thing }
+import ./plots { Pair, Request, Site, allot }
 import ./streets { Cell, Spot, Street }
 import ./survey { Reading }
 
@@ -30,13 +33,40 @@ pub fn Scene.covers(self, spot: Spot) -> Bool {
   spot.street == @street and @first <= spot.at <= @last
 }
 
+fn body_height(thing: Thing) -> F64 { shape_of(thing).height * scale_of(thing) }
+fn whole_height(thing: Thing) -> F64 { extent_of(picture_of(thing)).height() }
+
+// How many times as tall a lone giant is as a lone thing with no adjectives, if it's the taller.
+// That's judged both with and without trimmings such as balloons, and the closer of the two counts.
+fn height_ratio(giant: Phrase, plain: Phrase) -> F64? {
+  ([large], [small]) = (giant.terms, plain.terms) else return none
+  if not large.thing.is_giant() or not small.thing.adjectives.is_empty() { return none }
+  ratios = [
+    body_height(large.thing) / body_height(small.thing),
+    whole_height(large.thing) / whole_height(small.thing),
+  ]
+  ratios.filter(ratio => ratio > 1.0).min()
+}
+
 // They're in order from the back of the map to the front.
 pub fn scenes_of(readings: [Reading]) -> List<Scene> {
   var requests = List<Request>(), contents = List<(Text, Picture, Extent)>(), fences = List<Cell>()
+  var pairs = List<Pair>()
   for reading in readings {
-    for phrase in reading.phrases {
+    for place, phrase in reading.phrases {
       if phrase.mark is not none { fences.push(reading.spot(phrase.end).cell()) }
       if phrase.terms.is_empty() { continue }
+
+      if reading.phrases.get(place - 1) is some(before) and before.mark == :comma {
+        (last, next) = (requests.size - 1, requests.size)
+        if height_ratio(before, phrase) is some(ratio) {
+          pairs.push(Pair { giant: last, neighbor: next, ratio })
+        }
+
+        if height_ratio(phrase, before) is some(ratio) {
+          pairs.push(Pair { giant: next, neighbor: last, ratio })
+        }
+      }
 
       picture = compose(meaning_of([phrase]))
       extent = extent_of(picture)
@@ -54,7 +84,7 @@ pub fn scenes_of(readings: [Reading]) -> List<Scene> {
   }
 
   var scenes = List<Scene>()
-  for index, site in allot(requests, fences) {
+  for index, site in allot(requests, fences, pairs) {
     Request { street, first, last, .. } = requests[index]
     (caption, picture, extent) = contents[index]
     scenes.push(Scene { street, first, last, caption, picture, extent, site })

@@ -3,6 +3,7 @@ import ../art/shapes { shape_of }
 import ../language/things { Thing }
 import ../language/words { Noun, Tile, spell }
 import ./board { Board }
+import ./plots { Plot }
 import ./samples { board_filled_with, board_of, solution }
 import ./streets { Street, paved_cells }
 import ./survey { survey }
@@ -170,11 +171,53 @@ fn lone_thing(scene: Scene) -> (Thing, List<F64>)? {
   (thing, [shape_of(thing).height * piece.scale, scene.extent.height()])
 }
 
+// The scale at which a scene fills this land, but for its margins.
+fn fit_on(scene: Scene, land: Plot) -> F64 {
+  (width, height) = (F64(land.right - land.left) * 36.0, F64(land.bottom - land.top) * 44.0)
+  min(1.0, min((width - 4.0) / scene.extent.width(), (height - 6.0) / scene.extent.height()))
+}
+
+// Whether a scene could be larger just by spreading over empty grass, inside its fences.
+fn has_free_land(scene: Scene, scenes: [Scene], board: Board) -> Bool {
+  var taken = scenes.filter(other => other != scene).map(other => other.site.plot)
+  for cell in paved_cells {
+    left = 2 * cell.column
+    taken.push(Plot { left, top: cell.row, right: left + 2, bottom: cell.row + 1 })
+    if scene.street.is_across
+        and cell.row == scene.street.row
+        and board.tile(cell) is some(:mark(_)) {
+      taken.push(Plot { left: left + 1, top: 0, right: left + 1, bottom: 15 })
+    }
+  }
+
+  Plot { left, top, right, bottom } = scene.site.plot
+  for way in 0..8 {
+    land = Plot {
+      left: max(left - way % 2, 0),
+      top: max(top - way / 4, 0),
+      right: min(right + way / 2 % 2, 30),
+      bottom,
+    }
+
+    is_free = taken.all(
+      it => land.right <= it.left
+        or it.right <= land.left
+        or land.bottom <= it.top
+        or it.bottom <= land.top
+    )
+    if is_free and fit_on(scene, land) > scene.site.scale { return true }
+  }
+
+  false
+}
+
+// If a neighbor is smaller than its plot allows, one of its giants must have run out of land.
 fn expect_giants_taller(board: Board) {
   scenes = scenes_of(survey(board))
-  for giant in scenes {
-    (thing, heights) = lone_thing(giant) else continue
-    for neighbor in scenes {
+  for neighbor in scenes {
+    var may_shrink = false
+    for giant in scenes {
+      (thing, heights) = lone_thing(giant) else continue
       (other, other_heights) = lone_thing(neighbor) else continue
       if neighbor.street != giant.street or not thing.is_giant() or other.adjectives != [] {
         continue
@@ -185,11 +228,16 @@ fn expect_giants_taller(board: Board) {
       if between.filter(it => it is none | some(:mark(_))) != [some(:mark(:comma))] { continue }
 
       for measure, height in heights {
-        if height > other_heights[measure] {
-          expect height * giant.site.scale > other_heights[measure] * neighbor.site.scale
+        if height <= other_heights[measure] { continue }
+        expect height * giant.site.scale > other_heights[measure] * neighbor.site.scale
+        unshrunk = other_heights[measure] * fit_on(neighbor, neighbor.site.plot)
+        if height * giant.site.scale < 1.06 * unshrunk and not has_free_land(giant, scenes, board) {
+          may_shrink = true
         }
       }
     }
+
+    expect may_shrink or neighbor.site.scale == fit_on(neighbor, neighbor.site.plot)
   }
 }
 

@@ -48,16 +48,20 @@ view StreetName(street: Street) {
   </g>
 }
 
-// A mark fences off the land on its two sides.
-pub view Fence(street: Street) {
-  if street.is_across {
-    <path class="rail" d="M18 -7 L58 -62 v-5 L18 -12 Z"/>
-    for step in reverse 0..6 { <Picket x={18 + step * 8} y={-1 - step * 11}/> }
-  } else {
-    for left in [-62, 76] {
-      <rect class="rail" x={left} y="18" width="58" height="4"/>
-      for step in 0..5 { <Picket x={left + 5 + step * 12} y={31}/> }
-    }
+// A mark fences off the land on its two sides. This fence runs back from a street that reads across.
+// It slants over the middle of its mark, unless a building needs all the land before that.
+pub view BackFence(makes_way: Bool) {
+  (foot, slant) = if makes_way { (39, 6) } else { (18, 8) }
+
+  <path class="rail" d="M{foot} -7 l{5 * slant} -55 v-5 L{foot} -12 Z"/>
+  for step in reverse 0..6 { <Picket x={foot + step * slant} y={-1 - step * 11}/> }
+}
+
+// This one runs out to each side of a street that reads down.
+pub view SideFence() {
+  for left in [-62, 76] {
+    <rect class="rail" x={left} y="18" width="58" height="4"/>
+    for step in 0..5 { <Picket x={left + 5 + step * 12} y={31}/> }
   }
 }
 

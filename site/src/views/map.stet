@@ -6,7 +6,7 @@ import ../game
 import ../town/plots { cell_height, cell_width }
 import ../town/scenes { Scene }
 import ../town/streets { columns, paved_cells, rows }
-import ./landscape { Bunting, Fence, Landscape, corner_of }
+import ./landscape { BackFence, Bunting, Landscape, SideFence, corner_of }
 import ./reader { MapBrackets }
 import ./spaces { Cursor, Space }
 
@@ -65,7 +65,14 @@ view Fences() {
         class="fence fence-{mark.name}"
         transform="{corner_of(cell)} translate(0 {(spots.size - 1) * -33})"
       >
-        <Fence street={spots[spots.size - 1].street}/>
+        street = spots[spots.size - 1].street
+        if street.is_across {
+          <BackFence
+            makes_way={game.scenes.any(it => it.street == street and it.site.plot.ends_at(cell))}
+          />
+        } else {
+          <SideFence/>
+        }
       </g>
     }
   }

@@ -1,5 +1,6 @@
 import test_tabs { css, open_tab }
-import ../helpers { space, write }
+import ../helpers { building_box, open_still_tab, set_streets, space, write }
+import ../town/samples { board_of }
 
 with test_tabs
 
@@ -33,4 +34,25 @@ test "each adjective and mark shows on its own thing, and not beyond a comma" {
     expect tab.count(css(".scene .figure{look}")) == 1
     expect tab.count(css(".scene .a-{owner}{look}")) == 1
   }
+}
+
+test "the giant duck is drawn taller than its cottage, and between the feet of its fences" {
+  set_time_limit(120s)
+  text = each("cat . giant duck , house", "house , giant duck . cat")
+  tab = open_still_tab()
+  for at in [1, 2, 7, 8] {
+    set_streets(tab, board_of([(:quay, at, text)]))
+    duck = building_box(tab, "a giant duck, on Question Quay")
+    expect duck.height > 1.1 * building_box(tab, "a cottage, on Question Quay").height
+    [left, right] =
+      tab.bounding_boxes(css(".fence > :last-child")) else panic("there are two marks")
+    expect left.x + left.width < duck.x and duck.x + duck.width < right.x
+  }
+}
+
+test "a building that makes way for a giant doesn't stand on a fence" {
+  tab = open_still_tab()
+  set_streets(tab, board_of([(:quay, 1, "cat . giant duck , house")]))
+  duck = building_box(tab, "a duck, on Linking Lane")
+  expect not tab.bounding_boxes(css(".fence")).any(fence => fence.overlaps(duck))
 }
