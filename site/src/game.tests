@@ -1,5 +1,5 @@
 import json
-import test_tabs { css, open_tab }
+import test_tabs { BrowserTab, css, open_blank_tab, open_tab, wait }
 import ./helpers { built_on, carry, open_still_tab, space, write }
 import ./town/samples { board_of, solution }
 
@@ -107,4 +107,28 @@ test "Undo takes back a home, but not the resident who came next, or their tiles
   for label in ["Lay house", "Undo"] { tab.click(label) }
   expect tab.texts(css(".wish header")) == ["Mrs. Mallard", "Otto"]
   expect tab.texts(css(".wishes h2")) == ["0 of 16 at home"] and tab.is_visible("Lay beside")
+}
+
+const unread_message = "Your saved town couldn't be read, so this is a new one."
+
+fn open_with_save(text: Str) -> BrowserTab {
+  tab = open_blank_tab()
+  tab.store(:local, "town", text)
+  tab.visit("/")
+  tab
+}
+
+test "a save that can't be read is reported until the town is changed, and its text is kept" {
+  tab = open_with_save("not a town")
+  expect built_on(tab, "Comma Street") == ["a giant duck"] and tab.is_visible(unread_message)
+  wait(1m)
+  expect tab.is_visible(unread_message)
+
+  tab.click("Lay house")
+  expect not tab.is_visible(unread_message) and tab.stored(:local, "town.unread") == "not a town"
+  expect tab.has_text(css(".toasts"), "Mrs. Mallard has settled")
+  tab.reload()
+  expect tab.texts(css(".housed small")) == ["Mrs. Mallard, Comma Street"]
+  expect not tab.is_visible(unread_message)
+  expect not open_tab("/", browser: "new").is_visible(unread_message)
 }
