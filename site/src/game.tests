@@ -132,3 +132,56 @@ test "a save that can't be read is reported until the town is changed, and its t
   expect not tab.is_visible(unread_message)
   expect not open_tab("/", browser: "new").is_visible(unread_message)
 }
+
+type Meeting = reload | hear | lay | take_every_tile
+
+test "however a tab meets a save that it can't read, it says so before writing over it" {
+  set_time_limit(120s)
+  good = json.encode(Town())
+  text = each("", "null", good[..good.size / 2], good.replace("duck", "dodo"))
+  meeting = each(Meeting.all)
+  tab = open_tab("/")
+  if each(false, true) { tab.click("Lay house") }
+  tab.store(:local, "town", text, is_heard: meeting == :hear)
+  match meeting {
+    :reload => tab.reload()
+    :hear => {}
+    :lay => tab.click("Lay cat")
+    :take_every_tile => for label in ["Guide", "Give me every tile now", "Close"] {
+      tab.click(label)
+    }
+  }
+
+  expect tab.is_visible(unread_message) and tab.stored(:local, "town") == text
+  tab.click("Lay tree")
+  expect not tab.is_visible(unread_message) and tab.stored(:local, "town.unread") == text
+}
+
+test "that message outlasts whatever changes no town, until it's dismissed" {
+  tab = open_with_save("not a town")
+  for label in ["Brackets", "Guide", "New town", "Cancel", "Close"] { tab.click(label) }
+  tab.press("left")
+  tab.type("Type words", "herring")
+  tab.press("enter")
+  expect tab.is_visible(unread_message)
+  tab.click("Dismiss this message")
+  expect not tab.is_visible(unread_message) and tab.stored(:local, "town") == "not a town"
+
+  // A second loss is news again.
+  tab.click("Lay house")
+  tab.store(:local, "town", "nor is this", is_heard: each(true, false))
+  if not tab.is_visible(unread_message) { tab.click("Lay cat") }
+  expect tab.is_visible(unread_message)
+}
+
+test "that message goes at the first change, even if there's no room to save it" {
+  tab = open_with_save("not a town")
+  tab.set_storage_full(true)
+  expect tab.is_visible(unread_message)
+  for label in ["Lay house", "Lay on", "Lay hill"] {
+    tab.click(label)
+    expect not tab.is_visible(unread_message)
+  }
+
+  expect built_on(tab, "Comma Street") == ["a mansion for a duck on a hill"]
+}
