@@ -27,8 +27,8 @@ A player's streets are never wiped without their being asked or told.
 
 - The town is saved in the browser. The last minute of play may not outlast a browser's crash.
 - If the save can't be read, the page says so and shows a new town. The message stays until it's
-  dismissed or the town is changed. That change moves the old text to the key `town.unread`, which
-  the page never offers back.
+  dismissed or the town is changed. That change copies the old text to the key `town.unread`, which
+  the page never offers back. A tab that already has the town open keeps it, and needs no message.
 - **Clear the streets** asks first, unless they're empty. Residents, wonders and the tray's tiles are
   kept. Undo brings the streets back, but not after a reload or a change in another tab.
 - A tab that has missed another's changes to the streets refuses its next move, and catches up.

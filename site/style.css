@@ -40,6 +40,7 @@
   .masthead { display: flex; gap: 6px; align-items: center; justify-content: space-between; padding: 6px 10px 2px }
   .masthead h1 { font-size: 1.25rem }
   .masthead > p { display: none }
+  .loss { margin: 2px 10px 0; padding-block: 2px }
   .wishes { display: grid; grid-template-columns: auto 1fr; gap: 0 8px; align-items: center; overflow: visible; padding: 0 10px 6px }
   .wishes progress { margin: 8px 0 }
   .wishes .housed { display: none }

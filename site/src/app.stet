@@ -1,7 +1,9 @@
+import icons { Icon }
 import widgets/dialog
 import widgets/toasts
 import widgets/tooltips
 import ./art/figure { Effects }
+import ./game
 import ./keys
 import ./views/album { AlbumButton }
 import ./views/guide { GuideButton }
@@ -27,6 +29,7 @@ view Page() {
           <AlbumButton/>
         </div>
       </header>
+      <LossNotice/>
       <Wishes/>
     </div>
     <div class="desk">
@@ -40,4 +43,17 @@ view Page() {
     <toasts.ToastList/>
     <tooltips.Tooltips/>
   </main>
+}
+
+view LossNotice() {
+  <div role="alert">
+    if game.reports_loss {
+      <div class="alert warning loss">
+        <p>"Your saved town couldn't be read, so this is a new one."</p>
+        <button class="icon ghost small" aria-label="Dismiss this message" on.click={game.dismiss_loss()}>
+          <Icon name={icons.x}/>
+        </button>
+      </div>
+    }
+  </div>
 }

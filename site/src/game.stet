@@ -14,6 +14,12 @@ import ./town/town { Town }
 // Undo must not wipe out what was built in another tab.
 live saved = storage.slot("town", Town(), on.outside_change: @history.clear())
 
+// The player is told for as long as a new town stands in for a save that can't be read.
+var is_loss_dismissed = false
+pub live reports_loss = @saved.is_unreadable and @saved.found is none and not @is_loss_dismissed
+
+pub fn dismiss_loss() { @is_loss_dismissed = true }
+
 // Homes are worked out afresh, since what was saved may be from another version of the page.
 pub live town = @saved.value.rebuilt(@saved.value.board)
 
@@ -37,11 +43,19 @@ pub live board = @shown.board
 pub live readings = survey(@board)
 pub live scenes = scenes_of(@readings)
 
+// Reads the newest save, and returns true if it has only now turned out to be unreadable. Writing
+// over it at once would leave the player untold.
+fn discovers_loss() -> Bool {
+  was_reported = @reports_loss
+  @saved.read_again()
+  @reports_loss and not was_reported
+}
+
 // A tab that was asleep hasn't heard what the others saved. Its move was meant for streets that
 // are gone, so it catches up instead, and this returns false.
 fn save(board: Board) -> Bool {
   seen = copy @town.board
-  @saved.read_again()
+  if discovers_loss() { return false }
   if @town.board != seen {
     toasts.show("The town was changed in another tab. Have a look, and then try again.")
     return false
@@ -111,7 +125,10 @@ pub fn redo_move() {
 }
 
 pub fn clear_streets() { change(it => it.board = Board()) }
-pub fn set_all_tiles(is_on: Bool) { @saved.change(it => it.has_all_tiles = is_on) }
+
+pub fn set_all_tiles(is_on: Bool) {
+  if not discovers_loss() { @saved.change(it => it.has_all_tiles = is_on) }
+}
 
 pub fn start_over() {
   @saved.set(Town())

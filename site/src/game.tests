@@ -135,25 +135,24 @@ test "a save that can't be read is reported until the town is changed, and its t
 
 type Meeting = reload | hear | lay | take_every_tile
 
-test "however a tab meets a save that it can't read, it says so before writing over it" {
+test "however a new tab meets a save that it can't read, it says so before writing over it" {
   set_time_limit(120s)
   good = json.encode(Town())
   text = each("", "null", good[..good.size / 2], good.replace("duck", "dodo"))
   meeting = each(Meeting.all)
   tab = open_tab("/")
-  if each(false, true) { tab.click("Lay house") }
   tab.store(:local, "town", text, is_heard: meeting == :hear)
   match meeting {
     :reload => tab.reload()
     :hear => {}
-    :lay => tab.click("Lay cat")
+    :lay => tab.press_in("Lay cat", "enter")
     :take_every_tile => for label in ["Guide", "Give me every tile now", "Close"] {
       tab.click(label)
     }
   }
 
   expect tab.is_visible(unread_message) and tab.stored(:local, "town") == text
-  tab.click("Lay tree")
+  tab.press_in("Lay tree", "enter")
   expect not tab.is_visible(unread_message) and tab.stored(:local, "town.unread") == text
 }
 
@@ -166,12 +165,6 @@ test "that message outlasts whatever changes no town, until it's dismissed" {
   expect tab.is_visible(unread_message)
   tab.click("Dismiss this message")
   expect not tab.is_visible(unread_message) and tab.stored(:local, "town") == "not a town"
-
-  // A second loss is news again.
-  tab.click("Lay house")
-  tab.store(:local, "town", "nor is this", is_heard: each(true, false))
-  if not tab.is_visible(unread_message) { tab.click("Lay cat") }
-  expect tab.is_visible(unread_message)
 }
 
 test "that message goes at the first change, even if there's no room to save it" {
@@ -184,4 +177,15 @@ test "that message goes at the first change, even if there's no room to save it"
   }
 
   expect built_on(tab, "Comma Street") == ["a mansion for a duck on a hill"]
+}
+
+test "a tab that has the town open keeps it when the save goes bad, and doesn't call it new" {
+  tab = open_tab("/")
+  tab.press_in("Lay house", "enter")
+  tab.store(:local, "town", "not a town", is_heard: each(true, false))
+  expect not tab.is_visible(unread_message)
+  tab.press_in("Lay comma", "enter")
+  tab.reload()
+  expect built_on(tab, "Comma Street") == ["a mansion for a duck"]
+  expect not tab.is_visible(unread_message) and tab.stored(:local, "town.unread") == "not a town"
 }

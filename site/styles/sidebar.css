@@ -1,9 +1,12 @@
-.sidebar { display: grid; grid-template-rows: auto minmax(0, 1fr); min-height: 0; border-left: 2px solid #cbb88f }
+.sidebar { display: grid; grid-template-rows: auto auto minmax(0, 1fr); min-height: 0; border-left: 2px solid #cbb88f }
 .masthead { padding: 14px 16px 10px }
 .masthead h1 { margin: 0; font-size: 1.9rem; font-weight: 700; line-height: 1.1; white-space: nowrap }
 .masthead h1 span { color: var(--primary) }
 .masthead > p { margin: 0 0 8px; font: italic 1rem var(--serif) }
 .masthead > div { display: flex; gap: 6px }
+
+.loss { display: flex; gap: 4px; align-items: center; margin: 0 16px 10px; padding: 6px 6px 6px 10px }
+.loss p { flex: 1; margin: 0; font-size: 0.9rem; font-weight: 600; line-height: 1.25 }
 
 .wishes { overflow-y: auto; padding: 0 16px 16px }
 .wishes h2 { margin: 0; font-size: 0.95rem }
