@@ -1,6 +1,6 @@
 import json
 import test_tabs { BrowserTab, css, open_blank_tab, open_tab, wait }
-import ./helpers { built_on, carry, open_still_tab, space, write }
+import ./helpers { built_on, carry, labels, open_still_tab, space, write }
 import ./town/samples { board_of, solution }
 
 with test_tabs
@@ -188,4 +188,28 @@ test "a tab that has the town open keeps it when the save goes bad, and doesn't 
   tab.reload()
   expect built_on(tab, "Comma Street") == ["a mansion for a duck"]
   expect not tab.is_visible(unread_message) and tab.stored(:local, "town.unread") == "not a town"
+}
+
+test "Clear the streets asks first, unless they're empty, and Undo brings them back" {
+  tab = open_tab("/")
+  tab.press_in("Lay house", "enter")
+  (tiles, tray) = (labels(tab, ".space:has(.laid)"), tab.texts(css(".tray .tile")))
+  before = tab.stored(:local, "town")
+  for label in ["Guide", "Clear the streets"] { tab.click(label) }
+  expect tab.is_visible("Clear the streets?")
+  expect tab.is_visible("Your residents, wonders and the tray's tiles are kept.")
+  for key in ["backspace", "ctrl+z"] { tab.press(key) }
+  if each(true, false) { tab.click("Cancel") } else { tab.press("escape") }
+  expect labels(tab, ".space:has(.laid)") == tiles and tab.stored(:local, "town") == before
+  expect tab.texts(css(".wishes h2")) == ["1 of 16 at home"]
+
+  for label in ["Clear the streets", "Clear"] { tab.click(label) }
+  expect tab.count(css(".laid")) == 0 and tab.is_visible("0 of 16 at home")
+  expect tab.texts(css(".wish header")) == ["Mrs. Mallard", "Otto"]
+  expect tab.is_visible("Wonders 1/16") and tab.texts(css(".tray .tile")) == tray
+
+  for label in ["Guide", "Clear the streets"] { tab.click(label) }
+  expect not tab.is_visible("Clear the streets?")
+  tab.click("Undo")
+  expect labels(tab, ".space:has(.laid)") == tiles and tab.is_visible("1 of 16 at home")
 }
