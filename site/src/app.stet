@@ -13,6 +13,10 @@ import ./views/reader { Reader }
 import ./views/tray { Tools, Tray }
 import ./views/wishes { Wishes }
 
+// No control wipes the streets until the player has said yes.
+claim before game.clear_streets() { dialog.confirm returned true }
+claim before game.start_over() { dialog.confirm returned true }
+
 view Page() {
   <main
     class="game light"
@@ -50,7 +54,11 @@ view LossNotice() {
     if game.reports_loss {
       <div class="alert warning loss">
         <p>"Your saved town couldn't be read, so this is a new one."</p>
-        <button class="icon ghost small" aria-label="Dismiss this message" on.click={game.dismiss_loss()}>
+        <button
+          class="icon ghost small"
+          aria-label="Dismiss this message"
+          on.click={game.dismiss_loss()}
+        >
           <Icon name={icons.x}/>
         </button>
       </div>

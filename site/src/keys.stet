@@ -6,7 +6,9 @@ import ./views/spaces
 
 pub type Shortcut = step(right: Int, down: Int) | write | remove | brackets | undo | redo
 
-pub const commands: List<Command<Shortcut>> = [
+// As a const, this would hold up the claims in app.stet, which can't prove that it holds valid
+// keys.
+pub live commands: List<Command<Shortcut>> = [
   Command { id: :step(-1, 0), label: "Move left", keys: "left" },
   Command { id: :step(1, 0), label: "Move right", keys: "right" },
   Command { id: :step(0, -1), label: "Move up", keys: "up" },
@@ -27,7 +29,7 @@ pub fn press(event: KeyEvent) {
     return
   }
 
-  shortcut = @listener.press(event, commands) else return
+  shortcut = @listener.press(event, @commands) else return
   match shortcut {
     :step(right, down) => {
       game.step(right, down)

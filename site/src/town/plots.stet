@@ -10,7 +10,8 @@ pub const cell_height = 44.0
 const first_ground_row = 2
 
 // A rectangle of land, which stops short of `right` and `bottom`. It's measured down the map in
-// rows, and across it in strips. A strip is half a column, since a fence runs down a column's middle.
+// rows, and across it in strips. A strip is half a column, since a fence runs down a column's
+// middle.
 pub data Plot { left: Int, top: Int, right: Int, bottom: Int }
 
 const strip_width = cell_width / 2.0
@@ -149,9 +150,8 @@ fn Request.drawback(self, plot: Plot, fences: [Cell]) -> Int {
 
   // Standing right up against a fence hides less of it than standing on it does.
   hugged = Int(plot.starts_at_fence())
-  trampled = fences.count(
-    fence => fence.row == plot.bottom and plot.left < middle_of(fence) < plot.right
-  )
+  trampled =
+    fences.count(fence => fence.row == plot.bottom and plot.left < middle_of(fence) < plot.right)
   (@distance_to(site) + (1.0 - site.scale) * 300.0).to_int_clamped(0, 100_000)
     + trampled * 150
     + hugged * 60
@@ -197,9 +197,12 @@ spec fn is_shared_out(plots: [Plot?], choices: [List<Plot>]) -> Bool {
   }
 }
 
-fn Plot.is_free(self, plots: [Plot?]) -> Bool { not plots.any(other => other?.overlaps(self) == true) }
+fn Plot.is_free(self, plots: [Plot?]) -> Bool {
+  not plots.any(other => other?.overlaps(self) == true)
+}
 
-// Two requests, of which the giant is `ratio` times as tall at full size, and has to stay the taller.
+// Two requests, of which the giant is `ratio` times as tall at full size, and has to stay the
+// taller.
 pub data Pair { giant: Int, neighbor: Int, ratio: F64 } where ratio > 1.0
 
 // A figure can be this much shorter than its shape, so a smaller lead might not show.
@@ -233,7 +236,8 @@ fn Allotment.site(self, index: Int) -> Site {
 fn Allotment.move(edit self, giant: Int, plot: Plot) -> Bool {
   proved require 0 <= giant < @choices.size and @choices[giant].has(plot)
 
-  var plots: List<Plot?> = @plots.map(other => if other?.overlaps(plot) == true { none } else { other })
+  var plots: List<Plot?> =
+    @plots.map(other => if other?.overlaps(plot) == true { none } else { other })
   plots[giant] = plot
   for index, request in @requests {
     invariant is_shared_out(plots, @choices)
@@ -296,7 +300,9 @@ pub fn allot(requests: [Request], fences: [Cell], pairs: [Pair]) -> List<Site> {
   claim every i in 0..result.size {
     every j in 0..i {
       every strip: Int {
-        every row: Int { not (result[i].plot.has(strip, row) and result[j].plot.has(strip, row)) }
+        every row: Int {
+          not (result[i].plot.has(strip, row) and result[j].plot.has(strip, row))
+        }
       }
     }
   }
@@ -313,8 +319,8 @@ pub fn allot(requests: [Request], fences: [Cell], pairs: [Pair]) -> List<Site> {
   possible = possible_plots()
   choices = requests.map(request => request.choices(possible, fences))
 
-  // Everyone gets a small plot before anyone gets a large one. The strip before a fence is held back,
-  // since the fence's foot is there.
+  // Everyone gets a small plot before anyone gets a large one. The strip before a fence is held
+  // back, since the fence's foot is there.
   var plots: List<Plot?> = List.filled(requests.size, none)
   for limit in [1, 2, 4, 6, 9, 12, 20, 20] {
     invariant is_shared_out(plots, choices)

@@ -48,8 +48,8 @@ view StreetName(street: Street) {
   </g>
 }
 
-// A mark fences off the land on its two sides. This fence runs back from a street that reads across.
-// It slants over the middle of its mark, unless a building needs all the land before that.
+// A mark fences off the land on its two sides. This fence runs back from a street that reads
+// across. It slants over the middle of its mark, unless a building needs all the land before that.
 pub view BackFence(makes_way: Bool) {
   (foot, slant) = if makes_way { (39, 6) } else { (18, 8) }
 
