@@ -42,7 +42,7 @@ test "whatever is done in a tab that has fallen behind, it catches up and loses 
     :drop => carry(tab, "Lay tree", space("Comma Street", 1))
     :drag => carry(tab, space("Comma Street", 7), space("Comma Street", 1))
     :put_back => carry(tab, space("Comma Street", 7), "Lay cat")
-    :clear => for label in ["Guide", "Clear the streets"] { tab.click(label) }
+    :clear => for label in ["Guide", "Clear the streets", "Clear"] { tab.click(label) }
     :take_every_tile => for label in ["Guide", "Give me every tile now", "Close"] {
       tab.click(label)
     }
@@ -92,7 +92,7 @@ test "a wonder is counted once, and stays in the album after it's gone" {
 
 test "clearing the streets can be undone, and a new town has to be confirmed" {
   tab = open_tab("/")
-  for label in ["Lay house", "Guide", "Clear the streets"] { tab.click(label) }
+  for label in ["Lay house", "Guide", "Clear the streets", "Clear"] { tab.click(label) }
   expect tab.count(css(".scene")) == 0 and tab.is_visible("0 of 16 at home")
   for label in ["Undo", "Guide", "New town", "Cancel", "Close"] { tab.click(label) }
   expect tab.is_visible("1 of 16 at home")

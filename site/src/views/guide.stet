@@ -11,6 +11,7 @@ import ../language/english { retell }
 import ../language/grammar { parse }
 import ../language/meaning { meaning_of }
 import ../language/words { Tile, spell }
+import ../town/board { Board }
 import ./booklet { Booklet }
 
 const examples: List<(Text, List<Tile>)> = [
@@ -35,6 +36,22 @@ const examples: List<(Text, List<Tile>)> = [
 
 pub view GuideButton() {
   var is_open = false
+
+  action clear_streets() {
+    skip if running
+
+    if game.town.board == Board() {
+      @is_open = false
+    } else if await dialog.confirm(
+      "Clear the streets?",
+      detail: "Your residents, wonders and the tray's tiles are kept.",
+      accept: "Clear",
+      is_destructive: true,
+    ) {
+      game.clear_streets()
+      @is_open = false
+    }
+  }
 
   action start_over() {
     skip if running
@@ -79,14 +96,7 @@ pub view GuideButton() {
           />
           "Give me every tile now"
         </label>
-        <button
-          on.click={
-            game.clear_streets()
-            @is_open = false
-          }
-        >
-          "Clear the streets"
-        </button>
+        <button on.click={clear_streets()}>"Clear the streets"</button>
         <button on.click={start_over()}>"New town"</button>
       </footer>
     </Booklet>

@@ -24,7 +24,10 @@ test "the cursor rings the space that the next tile will fill" {
 
 test "each adjective and mark shows on its own thing, and not beyond a comma" {
   tab = open_tab("/")
-  for label in ["Guide", "Give me every tile now", "Clear the streets"] { tab.click(label) }
+  for label in ["Guide", "Give me every tile now", "Clear the streets", "Clear"] {
+    tab.click(label)
+  }
+
   write(tab, "High Street", 1, "snowy dog, wonky cat, glowing mill, flying duck, yellow blue whale")
   write(tab, "Comma Street", 1, "teapot! moon?")
   for (look, owner) in [

@@ -25,7 +25,7 @@ test "every street has room for the deepest brackets that it can hold" {
   tab = open_still_tab()
   tab.click("Brackets")
   for street in Street.all {
-    for label in ["Guide", "Clear the streets"] { tab.click(label) }
+    for label in ["Guide", "Clear the streets", "Clear"] { tab.click(label) }
     write(tab, street.title, 1, "cat ".repeat(street.length))
     expect_brackets_on_map(tab, street.length - 1)
   }
