@@ -1,6 +1,6 @@
-import test_tabs { css, open_tab }
+import test_tabs { BrowserTab, css, open_tab }
 import ../helpers { building_box, open_still_tab, set_streets, space, write }
-import ../town/samples { board_of }
+import ../town/samples { board_of, solution }
 
 with test_tabs
 
@@ -58,4 +58,18 @@ test "a building that makes way for a giant doesn't stand on a fence" {
   set_streets(tab, board_of([(:quay, 1, "cat . giant duck , house")]))
   duck = building_box(tab, "a duck, on Linking Lane")
   expect not tab.bounding_boxes(css(".fence")).any(fence => fence.overlaps(duck))
+}
+
+fn expect_residents_off_streets(tab: BrowserTab) {
+  kept_clear = tab.bounding_boxes(css(".laid text, .paving"))
+  for resident in tab.bounding_boxes(css(".resident")) {
+    expect not kept_clear.any(box => box.overlaps(resident))
+  }
+}
+
+test "all sixteen residents are drawn, and none covers a tile's lettering" {
+  tab = open_still_tab()
+  set_streets(tab, board_of(solution))
+  expect tab.bounding_boxes(css(".resident")).size == 16
+  expect_residents_off_streets(tab)
 }
