@@ -1,6 +1,10 @@
+import json
 import test_tabs { BrowserTab, css, open_tab }
 import ../helpers { building_box, open_still_tab, set_streets, space, write }
+import ../language/words { spell }
 import ../town/samples { board_of, solution }
+import ../town/streets { Street, paved_cells }
+import ../town/town { Town }
 
 with test_tabs
 
@@ -71,5 +75,23 @@ test "all sixteen residents are drawn, and none covers a tile's lettering" {
   tab = open_still_tab()
   set_streets(tab, board_of(solution))
   expect tab.bounding_boxes(css(".resident")).size == 16
+  expect_residents_off_streets(tab)
+}
+
+// Three people share one narrow tower, with fences all around to keep its plot small.
+fn crowd_a_tower(tab: BrowserTab, street: Street, at: Int) {
+  var board = board_of([(street, at, "giant flying wonky tower on moon on hill?")])
+  for cell in paved_cells {
+    filler = spell(if (cell.row + cell.column) % 2 == 0 { "," } else { "giant" })
+    if board.tile(cell) is none { _ = board.lay(cell.spots()[0], filler) }
+  }
+
+  tab.store(:local, "town", json.encode(Town().rebuilt(board_of(solution)).rebuilt(board)))
+  expect tab.count(css(".resident")) == 3
+}
+
+test "a household that's wider than its tower keeps off Linking Lane" {
+  tab = open_still_tab()
+  crowd_a_tower(tab, :lane, 4)
   expect_residents_off_streets(tab)
 }
