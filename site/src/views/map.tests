@@ -95,3 +95,14 @@ test "a household that's wider than its tower keeps off Linking Lane" {
   crowd_a_tower(tab, :lane, 4)
   expect_residents_off_streets(tab)
 }
+
+test "a household keeps off every street, wherever its words lie" {
+  set_time_limit(120s)
+  tab = open_still_tab()
+  for street in Street.all {
+    for at in 0..=street.length - 9 {
+      crowd_a_tower(tab, street, at)
+      expect_residents_off_streets(tab)
+    }
+  }
+}
