@@ -14,7 +14,7 @@ const first_ground_row = 2
 // middle.
 pub data Plot { left: Int, top: Int, right: Int, bottom: Int }
 
-const strip_width = cell_width / 2.0
+pub const strip_width = cell_width / 2.0
 
 fn middle_of(cell: Cell) -> Int { 2 * cell.column + 1 }
 

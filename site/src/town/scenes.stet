@@ -6,7 +6,7 @@ import ../language/english { retell }
 import ../language/grammar { Phrase }
 import ../language/meaning { meaning_of }
 import ../language/things { Thing }
-import ./plots { Pair, Request, Site, allot }
+import ./plots { Pair, Request, Site, allot, strip_width }
 import ./streets { Cell, Spot, Street }
 import ./survey { Reading }
 
@@ -27,6 +27,17 @@ pub fn Scene.origin(self) -> (F64, F64) {
     @site.x - (@extent.left + @extent.right) / 2.0 * @site.scale,
     @site.y + @extent.bottom * @site.scale,
   )
+}
+
+// Where one of a household stands. They make a row from the building's left, which keeps to its
+// plot.
+pub fn Scene.resident_x(self, index: Int, household: Int) -> F64 {
+  width = 20.0
+  first = F64(@site.plot.left) * strip_width + width / 2.0
+  last = F64(@site.plot.right) * strip_width - width / 2.0
+  row = min(F64(household - 1) * width, last - first)
+  start = max(first, min(@site.x - @extent.width() * @site.scale / 2.0 + 6.0, last - row))
+  start + row * F64(index) / F64(max(household - 1, 1))
 }
 
 pub fn Scene.covers(self, spot: Spot) -> Bool {

@@ -284,3 +284,14 @@ test "giants stay the taller in a crowded town, and cross no fence to do it" (se
   expect_own_sides(board)
   expect_room_for_all(board)
 }
+
+test "a household of any size stands in order on its own plot" (seed: u32) {
+  set_time_limit(120s)
+  for scene in scenes_of(survey(town_of_giants(seed))) {
+    for size in 1..=16 {
+      row = List.filled_by(size, index => scene.resident_x(index, size))
+      expect row == row.sorted_by(x => x) and row[0] - 10.0 >= F64(scene.site.plot.left * 36)
+      expect row[size - 1] + 10.0 <= F64(scene.site.plot.right * 36)
+    }
+  }
+}

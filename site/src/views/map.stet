@@ -49,8 +49,9 @@ view TownPlan() {
         <Building scene={scene}/>
       }
     </g>
-    for cell in paved_cells key (cell.column, cell.row) { <Space cell={cell}/> }
+    // They're beneath the tiles, so that not even a hop or a heart hides a word.
     <Residents/>
+    for cell in paved_cells key (cell.column, cell.row) { <Space cell={cell}/> }
     <MapBrackets/>
     <Cursor/>
   </svg>
@@ -100,14 +101,13 @@ view Building(scene: Scene) {
 view Residents() {
   <g class="art residents">
     for scene in game.scenes key (scene.street, scene.first) {
-      left = scene.site.x - scene.extent.width() * scene.site.scale / 2.0
       household = game.town.residents()
         .filter(it => game.shown_town.home(it) is some(home) and scene.covers(home))
       for index, resident in household key resident {
         <g
           role="img"
           aria-label="{resident.title}, by {scene.caption}"
-          transform="translate({left + 6.0 + F64(index) * 20.0} {scene.site.y + 4.0})"
+          transform="translate({scene.resident_x(index, household.size)} {scene.site.y + 4.0})"
         >
           <g class="resident"><Person resident={resident}/></g>
           <path class="heart" d="M0 -42 c-14 -10 -4 -17 0 -9 c4 -8 14 -1 0 9 Z"/>
