@@ -9,6 +9,10 @@ expect shown("cat duck house") == "[[cat duck] house]"
 expect shown("cat on red boat under bridge") == "[[cat on [red boat]] under bridge]"
 expect shown("bridge over red cat and dog") == "[bridge over [red [cat and dog]]]"
 expect shown("red cat and tiny dog on hill") == "[[[red cat] and [tiny dog]] on hill]"
+
+expect shown("tiny cat in tree and whale in teapot")
+  == "[[[tiny cat] in [tree and whale]] in teapot]"
+
 expect shown("on cat under") == "(on) [cat] (under)"
 
 test "brackets nest, and never hold a mark" (tiles: List<Tile>) {

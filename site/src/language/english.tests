@@ -17,3 +17,9 @@ expect retold("dog! whale? red!") == ["a dog, having a party", "a whale, perhaps
 
 expect advice(spell("cat on hill")) is none
 expect advice(spell("cat on, hill")) == "“on” needs a thing on each side."
+
+expect retold("tiny cat in tree and whale in teapot")
+  == ["a kitten in a tree and a whale, all in a teapot"]
+
+expect retold("cat and dog in boat") == ["a cat and a dog in a boat"]
+expect retold("cat in boat and tree") == ["a cat in a boat and a tree"]
