@@ -1,5 +1,6 @@
 import ./grammar { parse }
-import ./words { spell }
+import ./meaning { meaning_of }
+import ./words { Link, spell }
 
 fn retold(text: Str) -> List<Text> { parse(spell(text)).map(retell) }
 
@@ -23,3 +24,25 @@ expect retold("tiny cat in tree and whale in teapot")
 
 expect retold("cat and dog in boat") == ["a cat and a dog in a boat"]
 expect retold("cat in boat and tree") == ["a cat in a boat and a tree"]
+
+// A missing link is retold as "beside", so it counts as a link here too.
+test "“all” comes just after each group of several things that has a link on both sides" (
+  links: List<Link?>,
+) {
+  phrases = parse(spell("red cat" + links.map(link => " {link?.word else ""} red cat").join("")))
+  meaning = meaning_of(phrases)
+  var expected = "a red cat"
+  for index in 1..meaning.size {
+    (before, entity) = (meaning[index - 1], meaning[index])
+    if entity.group == before.group {
+      expected += " and a red cat"
+      continue
+    }
+
+    is_several = meaning.count(it => it.group == before.group) > 1
+    if is_several and before.group != meaning[0].group { expected += ", all" }
+    expected += " {entity.link.word} a red cat"
+  }
+
+  expect phrases.map(retell) == [expected]
+}
