@@ -43,6 +43,8 @@ The brief leaves the grammar open, and these are the choices made.
   one before. Colors mix as paints do, and sizes add up or cancel.
 - `on`, `in`, `under`, `over` and `beside` pick up everything since the last mark. Things with no
   link between them stand side by side. A word that fits nowhere is idle, and is drawn faded.
+- Where a link is followed by things joined by `and`, and then by another link, the English puts
+  ", all" before that one. The "beside" that stands for a missing link counts as a link.
 - Every mark is a fence. Things on the two sides of a comma count as beside each other. `!` gives
   its phrase a party, and `?` makes it ghostly.
 - A building stays on its words' side of every mark on its street, and shrinks if it must. On a street

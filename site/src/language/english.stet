@@ -1,5 +1,5 @@
 // Says in plain English what a phrase builds.
-import ./grammar { Phrase, parse }
+import ./grammar { Phrase, Term, parse }
 import ./things { Stature, Thing, mood_of, qualities }
 import ./wonders { wonders_of }
 import ./words { Tile }
@@ -37,10 +37,17 @@ pub fn describe(thing: Thing) -> Text {
   text
 }
 
+// Whether these terms end with a link and then things joined by "and". Another link would seem to
+// pick up only the last of those things, unless it said "all".
+fn ends_with_linked_group(terms: [Term]) -> Bool {
+  terms.last()?.link == :plus and terms[1..].any(term => term.link != :plus)
+}
+
 // It's empty for a phrase that has no noun.
 pub fn retell(phrase: Phrase) -> Text {
   var text = ""
   for index, term in phrase.terms {
+    if term.link != :plus and ends_with_linked_group(phrase.terms[..index]) { text.add(", all") }
     if index > 0 { text.add(" {term.link.word} ") }
     text.add(describe(term.thing))
   }
