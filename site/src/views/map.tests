@@ -106,3 +106,18 @@ test "a household keeps off every street, wherever its words lie" {
     }
   }
 }
+
+test "a comma on a crossing fences the castle off from the tower, and leaves the alley usable" {
+  tab = open_still_tab()
+  set_streets(tab, board_of([(:quay, 8, "giant tower , tower")]))
+  fence = tab.bounding_box(css(".fence"))
+  castle = building_box(tab, "a castle, on Question Quay")
+  expect castle.x + castle.width < fence.x
+  expect fence.x + fence.width < building_box(tab, "a tower, on Question Quay").x
+
+  tab.click(space("Adjective Alley", 12))
+  tab.click("Lay cat")
+  expect tab.name_of(space("Adjective Alley", 12)) == "Adjective Alley 12, cat"
+  word = tab.bounding_box(css(".laid text", text: "cat"))
+  expect not tab.bounding_boxes(css(".fence > *")).any(part => part.overlaps(word))
+}
