@@ -47,7 +47,7 @@ test "the giant duck is drawn taller than its cottage, and between the feet of i
   set_time_limit(120s)
   text = each("cat . giant duck , house", "house , giant duck . cat")
   tab = open_still_tab()
-  for at in [1, 2, 7, 8] {
+  for at in 0..=Street.quay.length - 6 {
     set_streets(tab, board_of([(:quay, at, text)]))
     duck = building_box(tab, "a giant duck, on Question Quay")
     expect duck.height > 1.1 * building_box(tab, "a cottage, on Question Quay").height
@@ -120,4 +120,34 @@ test "a comma on a crossing fences the castle off from the tower, and leaves the
   expect tab.name_of(space("Adjective Alley", 12)) == "Adjective Alley 12, cat"
   word = tab.bounding_box(css(".laid text", text: "cat"))
   expect not tab.bounding_boxes(css(".fence > *")).any(part => part.overlaps(word))
+}
+
+test "at every crossing, a mark's fence parts the one run that goes through it, and hides no tile" {
+  set_time_limit(120s)
+  tab = open_still_tab()
+  for cell in paved_cells {
+    [across, down] = cell.spots() else continue
+    for (run, other) in [(across, down), (down, across)] {
+      // The other street is empty, or has a tile as near as it can be without joining the run.
+      for bystander in ["", "red"] {
+        set_streets(tab, board_of([
+          (run.street, run.at - 1, "cat ,"),
+          (other.street, other.at - 2, bystander),
+        ]))
+        mark = tab.bounding_box(css(".laid.kind-mark .face"))
+        fence = tab.bounding_box(css(".fence"))
+        if run == across {
+          expect mark.x < fence.x and fence.x + fence.width < mark.x + mark.width
+          expect fence.height > max(fence.width, mark.height)
+        } else {
+          expect fence.x < mark.x and mark.x + mark.width < fence.x + fence.width
+        }
+
+        tiles = tab.bounding_boxes(css(".laid rect"))
+        for part in tab.bounding_boxes(css(".fence > *")) {
+          expect not tiles.any(tile => tile.overlaps(part))
+        }
+      }
+    }
+  }
 }
