@@ -47,6 +47,8 @@ The brief leaves the grammar open, and these are the choices made.
   ", all" before that one. The "beside" that stands for a missing link counts as a link.
 - Every mark is a fence. Things on the two sides of a comma count as beside each other. `!` gives
   its phrase a party, and `?` makes it ghostly.
+- A mark on a crossing is drawn as the down street's fence, unless only the street that reads across
+  has a run through it. Then its fence runs back over the empty spaces, which can still be picked.
 - A building stays on its words' side of every mark on its street, and shrinks if it must. On a street
   that reads down, it's the foot that counts, so a tall building may rise in front of a fence.
 - Where a comma parts a lone giant thing from a lone thing with no adjectives, and the giant is taller

@@ -33,7 +33,7 @@
 
 .bracket { fill: none; stroke: #6a3fa0; stroke-width: 2.5; stroke-linejoin: round; pointer-events: none }
 
-.fence { fill: #fffdf6; stroke-width: 1.1 }
+.fence { fill: #fffdf6; stroke-width: 1.1; pointer-events: none }
 .fence-stop { fill: #8c7468 }
 .fence-exclamation { fill: #ffd23e }
 .fence-exclamation :nth-child(even) { fill: #ee6f62 }

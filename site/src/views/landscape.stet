@@ -48,13 +48,25 @@ view StreetName(street: Street) {
   </g>
 }
 
-// A mark fences off the land on its two sides. This fence runs back from a street that reads
-// across. It slants over the middle of its mark, unless a building needs all the land before that.
-pub view BackFence(makes_way: Bool) {
-  (foot, slant) = if makes_way { (39, 6) } else { (18, 8) }
+// How a fence runs back from its mark. It's drawn back if a building needs all the land before the
+// mark's middle, and is short if a tile lies in its way.
+pub table Course | foot: Int | slant: Int | rise: Int | pickets: Int {
+  usual          | 18        | 8          | 11        | 6
+  drawn_back     | 39        | 6          | 11        | 6
+  short          | 24        | 8          | 7         | 4
+}
 
-  <path class="rail" d="M{foot} -7 l{5 * slant} -55 v-5 L{foot} -12 Z"/>
-  for step in reverse 0..6 { <Picket x={foot + step * slant} y={-1 - step * 11}/> }
+// A mark fences off the land on its two sides. This fence is for a street that reads across.
+pub view BackFence(course: Course) {
+  last = course.pickets - 1
+
+  <path
+    class="rail"
+    d="M{course.foot} -7 l{last * course.slant} {-last * course.rise} v-5 L{course.foot} -12 Z"
+  />
+  for step in reverse 0..course.pickets {
+    <Picket x={course.foot + step * course.slant} y={-1 - step * course.rise}/>
+  }
 }
 
 // This one runs out to each side of a street that reads down.

@@ -5,8 +5,8 @@ import ../art/people { Person }
 import ../game
 import ../town/plots { cell_height, cell_width }
 import ../town/scenes { Scene }
-import ../town/streets { columns, paved_cells, rows }
-import ./landscape { BackFence, Bunting, Landscape, SideFence, corner_of }
+import ../town/streets { Cell, Street, columns, paved_cells, rows }
+import ./landscape { BackFence, Bunting, Course, Landscape, SideFence, corner_of }
 import ./reader { MapBrackets }
 import ./spaces { Cursor, Space }
 
@@ -44,7 +44,7 @@ view TownPlan() {
     />
     if game.town.is_complete() { <Bunting/> }
     <g class="art">
-      <Fences/>
+      <Fences are_in_road={false}/>
       for scene in game.scenes key (scene.street, scene.first, scene.caption) {
         <Building scene={scene}/>
       }
@@ -52,30 +52,41 @@ view TownPlan() {
     // They're beneath the tiles, so that not even a hop or a heart hides a word.
     <Residents/>
     for cell in paved_cells key (cell.column, cell.row) { <Space cell={cell}/> }
+    <g class="art"><Fences are_in_road={true}/></g>
     <MapBrackets/>
     <Cursor/>
   </svg>
 }
 
-view Fences() {
+// A mark on a crossing has the down street's fence, unless only the other has a run through it.
+fn fenced_street(cell: Cell) -> Street {
+  spots = cell.spots()
+  if spots.size == 1 or game.board.is_sideways(spots[1]) {
+    spots[0].street
+  } else {
+    spots[1].street
+  }
+}
+
+fn course_from(cell: Cell, street: Street) -> Course {
+  if game.board.tile(Cell { ..cell, row: cell.row - 2 }) is not none { return :short }
+  is_crowded = game.scenes.any(it => it.street == street and it.site.plot.ends_at(cell))
+  if is_crowded { :drawn_back } else { :usual }
+}
+
+// Most fences are on the grass, behind the buildings. One that runs back from a crossing is in the
+// road, where it stands on empty spaces.
+view Fences(are_in_road: Bool) {
   for cell in paved_cells key (cell.column, cell.row) {
-    if game.board.tile(cell) is some(:mark(mark)) {
-      // On a crossing, a fence that ran back from the street would be in the road.
-      spots = cell.spots()
-      <g
-        class="fence fence-{mark.name}"
-        transform="{corner_of(cell)} translate(0 {(spots.size - 1) * -33})"
-      >
-        street = spots[spots.size - 1].street
-        if street.is_across {
-          <BackFence
-            makes_way={game.scenes.any(it => it.street == street and it.site.plot.ends_at(cell))}
-          />
-        } else {
-          <SideFence/>
-        }
-      </g>
-    }
+    some(:mark(mark)) = game.board.tile(cell) else continue
+    (street, is_crossing) = (fenced_street(cell), cell.spots().size > 1)
+    if are_in_road != (is_crossing and street.is_across) { continue }
+    <g
+      class="fence fence-{mark.name}"
+      transform="{corner_of(cell)} translate(0 {if is_crossing and not street.is_across { -33 } else { 0 }})"
+    >
+      if street.is_across { <BackFence course={course_from(cell, street)}/> } else { <SideFence/> }
+    </g>
   }
 }
 

@@ -51,8 +51,8 @@ test "the giant duck is drawn taller than its cottage, and between the feet of i
     set_streets(tab, board_of([(:quay, at, text)]))
     duck = building_box(tab, "a giant duck, on Question Quay")
     expect duck.height > 1.1 * building_box(tab, "a cottage, on Question Quay").height
-    [left, right] =
-      tab.bounding_boxes(css(".fence > :last-child")) else panic("there are two marks")
+    [left, right] = tab.bounding_boxes(css(".fence > :last-child")).sorted_by(foot => foot.x)
+      else panic("there are two marks")
     expect left.x + left.width < duck.x and duck.x + duck.width < right.x
   }
 }
