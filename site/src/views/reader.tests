@@ -1,5 +1,6 @@
 import test_tabs { BrowserTab, css }
-import ../helpers { open_still_tab, write }
+import ../helpers { open_still_tab, set_streets, write }
+import ../town/board { Board }
 import ../town/streets { Street }
 
 with test_tabs
@@ -29,4 +30,19 @@ test "every street has room for the deepest brackets that it can hold" {
     write(tab, street.title, 1, "cat ".repeat(street.length))
     expect_brackets_on_map(tab, street.length - 1)
   }
+}
+
+fn expect_names_clear(tab: BrowserTab) {
+  (brackets, names) = (tab.bounding_boxes(css(".bracket")), tab.bounding_boxes(css(".street-name")))
+  expect names.size == Street.all.size
+  for name in names { expect not brackets.any(bracket => bracket.overlaps(name)) }
+}
+
+test "brackets from Comma Street's first space don't touch its name" {
+  tab = open_still_tab()
+  set_streets(tab, Board())
+  write(tab, "Comma Street", 1, "tiny cat in tree and whale in teapot")
+  tab.click("Brackets")
+  expect tab.texts(css(".reader p")) == ["a kitten in a tree and a whale, all in a teapot"]
+  expect_names_clear(tab)
 }
