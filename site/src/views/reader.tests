@@ -1,6 +1,7 @@
 import test_tabs { BrowserTab, css }
-import ../helpers { open_still_tab, set_streets, write }
+import ../helpers { open_still_tab, set_streets, space, write }
 import ../town/board { Board }
+import ../town/samples { board_of }
 import ../town/streets { Street }
 
 with test_tabs
@@ -45,4 +46,19 @@ test "brackets from Comma Street's first space don't touch its name" {
   tab.click("Brackets")
   expect tab.texts(css(".reader p")) == ["a kitten in a tree and a whale, all in a teapot"]
   expect_names_clear(tab)
+}
+
+test "no street's brackets cross any street's name, however deep they are or wherever they start" {
+  set_time_limit(120s)
+  tab = open_still_tab()
+  tab.click("Brackets")
+  for street in Street.all {
+    tab.click(space(street.title, 1))
+    for at in 0..4 {
+      for size in [1, 3, street.length - at] {
+        set_streets(tab, board_of([(street, at, "cat ".repeat(size))]))
+        expect_names_clear(tab)
+      }
+    }
+  }
 }
