@@ -17,8 +17,8 @@ been tried only in Chromium.
 ## Playing
 
 Pick a space and then a tile, drag a tile there, or type the words. Pick a laid tile to slip another
-in before it, or to remove it. **Brackets** shows how the run at the cursor is read. **Wonders**
-collects things that have no tile, such as a lighthouse. **Guide** has examples, the keys, and a
+in before it, or to remove it. **Brackets** shows how the run at the cursor is read, and the
+street's name steps down out of their way. **Wonders** collects things that have no tile, such as a lighthouse. **Guide** has examples, the keys, and a
 switch that gives you every tile at once.
 
 ## Keeping a town

@@ -24,7 +24,6 @@ pub view Landscape() {
     <path class="waves" d="M130 676 {"q6 5 12 0 q6 5 12 0 m70 0 ".repeat(14)}"/>
     for street in Street.all { <Road street={street} is_curb={true}/> }
     for street in Street.all { <Road street={street} is_curb={false}/> }
-    for street in Street.all { <StreetName street={street}/> }
   </g>
 }
 
@@ -38,10 +37,11 @@ view Road(street: Street, is_curb: Bool) {
   </g>
 }
 
-view StreetName(street: Street) {
-  <g class="street-name" transform={corner_of(street.cell(0))}>
+// A name that's below its street leaves this much `room` above itself.
+pub view StreetName(street: Street, room: Int) {
+  <g class="street-name" aria-hidden="true" transform={corner_of(street.cell(0))}>
     if street.is_across {
-      <text x="4" y={cell_height + 18.0}>{street.title}</text>
+      <text x="4" y={cell_height + F64(room) + 18.0}>{street.title}</text>
     } else {
       <text x={cell_width / 2.0} y="-10" text-anchor="middle">{street.title}</text>
     }

@@ -6,8 +6,8 @@ import ../game
 import ../town/plots { cell_height, cell_width }
 import ../town/scenes { Scene }
 import ../town/streets { Cell, Street, columns, paved_cells, rows }
-import ./landscape { BackFence, Bunting, Course, Landscape, SideFence, corner_of }
-import ./reader { MapBrackets }
+import ./landscape { BackFence, Bunting, Course, Landscape, SideFence, StreetName, corner_of }
+import ./reader { MapBrackets, depth_above_name }
 import ./spaces { Cursor, Space }
 
 pub view TownMap() {
@@ -36,6 +36,9 @@ pub view TownMap() {
 view TownPlan() {
   <svg viewBox="-12 -6 1104 692" role="group" aria-label="The town">
     <Landscape/>
+    for street in Street.all {
+      <StreetName street={street} room={depth_above_name(street)}/>
+    }
     <rect
       id="town-grid"
       fill="none"

@@ -1,9 +1,10 @@
 // Shows how the town reads its streets.
 import icons { Icon }
 import ../game
-import ../language/brackets { bracketed, spans_of }
+import ../language/brackets { Span, bracketed, spans_of }
 import ../language/english { advice, retell }
 import ../town/plots { cell_height, cell_width }
+import ../town/streets { Street }
 import ../town/survey { Reading }
 import ./landscape { corner_of }
 
@@ -43,21 +44,42 @@ view Retelling(reading: Reading) {
   </p>
 }
 
-// Brackets on the map itself. Only the cursor's street has them, or they'd tangle at the crossings.
+// On the map, only the cursor's street has brackets, or they'd tangle at the crossings.
+live bracketed_readings =
+  game.readings.filter(it => @shows_brackets and it.street == game.shown.cursor.street)
+
+// How far a pair of brackets reaches from its tiles.
+fn depth_of(span: Span, spans: [Span]) -> Int { 7 + 6 * span.layers(spans) }
+
+// The map ends just below Question Quay.
+fn has_brackets_above(street: Street) -> Bool { street == :quay }
+
+// How far brackets hang below the first two spaces of a street, where its name is.
+pub fn depth_above_name(street: Street) -> Int {
+  var depth = 0
+  for reading in @bracketed_readings {
+    if reading.street != street or has_brackets_above(street) { continue }
+    spans = reading.phrases.flat_map(spans_of)
+    for span in spans {
+      if reading.start + span.first < 2 { depth = max(depth, depth_of(span, spans)) }
+    }
+  }
+
+  depth
+}
+
 pub view MapBrackets() {
-  if not @shows_brackets { return }
-  for reading in game.readings key (reading.street, reading.start) {
-    if reading.street != game.shown.cursor.street { continue }
+  for reading in @bracketed_readings key (reading.street, reading.start) {
     spans = reading.phrases.flat_map(spans_of)
     for span in spans key (span.first, span.last) {
       tiles = F64(span.last - span.first + 1)
-      depth = 7 + 6 * span.layers(spans)
+      depth = depth_of(span, spans)
       <path
         class="bracket"
         transform={corner_of(reading.spot(span.first).cell())}
         d={
-          if reading.street == :quay {
-            "M5 0 v{-depth} h{tiles * cell_width - 10.0} v{depth}"  // The map ends just below it.
+          if has_brackets_above(reading.street) {
+            "M5 0 v{-depth} h{tiles * cell_width - 10.0} v{depth}"
           } else if reading.street.is_across {
             "M5 {cell_height} v{depth} h{tiles * cell_width - 10.0} v{-depth}"
           } else {
