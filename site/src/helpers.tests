@@ -59,3 +59,10 @@ pub fn building_box(tab: BrowserTab, label: Str) -> BoundingBox {
 
   BoundingBox { x: left, y: top, width: right - left, height: bottom - top }
 }
+
+pub fn holds(outer: BoundingBox, inner: BoundingBox) -> Bool {
+  outer.x <= inner.x
+    and inner.x + inner.width <= outer.x + outer.width
+    and outer.y <= inner.y
+    and inner.y + inner.height <= outer.y + outer.height
+}
