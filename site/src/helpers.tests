@@ -1,11 +1,21 @@
 import json
-import test_tabs { BoundingBox, BrowserTab, css, open_tab, wait }
+import test_tabs { BoundingBox, BrowserTab, css, open_blank_tab, open_tab, wait }
 import ./town/board { Board }
 import ./town/town { Town }
 
 pub fn open_still_tab() -> BrowserTab {
   tab = open_tab("/")
   tab.set_reduced_motion(true)
+  tab
+}
+
+// Controls are larger on a touch screen.
+pub fn open_window(width: Int, has_touch: Bool) -> BrowserTab {
+  tab = open_blank_tab()
+  if has_touch { tab.add_touch_screen() }
+  tab.resize(width, 800)
+  tab.set_reduced_motion(true)
+  tab.visit("/")
   tab
 }
 

@@ -1,6 +1,8 @@
 import test_tabs { BrowserTab, css }
-import ../helpers { holds, open_still_tab, set_streets }
+import ../helpers { holds, open_still_tab, open_window, set_streets }
+import ../language/words { all_tiles }
 import ../town/board { Board }
+import ../town/samples { board_of }
 
 with test_tabs
 
@@ -14,4 +16,16 @@ test "Remove's label is whole after an exclamation mark" {
   set_streets(tab, Board())
   tab.click("Lay exclamation mark")
   expect_whole_label(tab)
+}
+
+test "Remove's label is whole for every tile, on any screen" {
+  set_time_limit(120s)
+  (width, has_touch) = each((1280, false), (390, true), (320, true))
+  tab = open_window(width, has_touch)
+  for tile in all_tiles {
+    set_streets(tab, board_of([(:comma, 6, tile.face())]))
+    expect tab.has_text(css(".remove"), tile.face()) or tab.has_text(css(".remove"), tile.title())
+    expect tab.name_of(css(".remove")) == "Remove {tile.title()}"
+    expect_whole_label(tab)
+  }
 }
