@@ -51,7 +51,8 @@
   .desk { grid-template-columns: minmax(0, 1fr); gap: 4px; padding: 2px 10px 6px }
   .tools form { flex: 1; min-width: 0 }
   .tools input { width: 100% }
-  .tools .remove { width: 8.5rem }
+  .tools .remove { min-width: 8.5rem; padding-inline: 6px; justify-content: center }
+  .tools .remove svg { display: none }
   .tray { align-content: start; max-height: 9.3rem; padding: 5px 3px 5px 0; overflow-y: auto }
 }
 

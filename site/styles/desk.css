@@ -20,8 +20,7 @@
 
 .tools { display: flex; gap: 6px; align-items: center }
 .tools input { width: 9.5rem }
-.tools .remove { width: 9.5rem; justify-content: start }
-.tools .remove span { overflow: hidden; text-overflow: ellipsis; white-space: nowrap }
+.tools .remove { flex: none; min-width: 10rem; justify-content: start; white-space: nowrap }
 
 .tray { grid-column: 1 / -1; display: flex; flex-wrap: wrap; gap: 8px 5px; align-items: center }
 

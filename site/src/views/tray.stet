@@ -29,11 +29,20 @@ view TrayTile(tile: Tile) {
 pub view Tools() {
   live removable =
     game.editor.removable().map(spot => game.editor.board.tile(spot.cell())) else none
-  live remove_label = if @removable is some(tile) { "Remove {tile.title()}" } else { "Remove" }
+  live remove_label = match @removable {
+    some(:mark(mark)) => "Remove “{mark.sign}”"
+    some(tile) => "Remove {tile.face()}"
+    none => "Remove"
+  }
 
   <div class="tools">
     <Typewriter/>
-    <button class="remove" disabled={@removable is none} on.click={game.remove()}>
+    <button
+      class="remove"
+      aria-label={@removable.map(tile => "Remove {tile.title()}")}
+      disabled={@removable is none}
+      on.click={game.remove()}
+    >
       <Icon name={icons.delete}/><span>{@remove_label}</span>
     </button>
     <button

@@ -7,7 +7,7 @@ import ../town/samples { board_of }
 with test_tabs
 
 fn expect_whole_label(tab: BrowserTab) {
-  expect not tab.overflows_horizontally(css(".remove span, .tools, html"))
+  expect not tab.overflows_horizontally(css(".remove span, .tools, .desk"))
   expect holds(tab.bounding_box(css(".remove")), tab.bounding_box(css(".remove span")))
 }
 
