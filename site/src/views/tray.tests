@@ -29,3 +29,18 @@ test "Remove's label is whole for every tile, on any screen" {
     expect_whole_label(tab)
   }
 }
+
+fn expect_marks_in_sight(tab: BrowserTab, count: Int) {
+  marks = tab.bounding_boxes(css(".tray .kind-mark"))
+  expect marks.size == count
+  for mark in marks {
+    expect mark.y + mark.height <= 800.0
+    for frame in tab.bounding_boxes(css(".tray, .game")) { expect holds(frame, mark) }
+  }
+}
+
+test "on a phone with every tile, all four marks are in sight" {
+  tab = open_window(390, each(true, false))
+  set_streets(tab, Board())
+  expect_marks_in_sight(tab, 4)
+}
