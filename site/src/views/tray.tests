@@ -44,3 +44,15 @@ test "on a phone with every tile, all four marks are in sight" {
   set_streets(tab, Board())
   expect_marks_in_sight(tab, 4)
 }
+
+test "the marks stay in sight on any screen, whichever tile has been scrolled to" {
+  set_time_limit(120s)
+  tab = open_window(each(320, 390, 760, 1280), true)
+  expect_marks_in_sight(tab, 2)
+  set_streets(tab, Board())
+  for word in ["house", "wonky", "and", "moon"] {
+    tab.tap("Lay {word}")
+    expect tab.texts(css(".remove")) == ["Remove {word}"]
+    expect_marks_in_sight(tab, 4)
+  }
+}
