@@ -53,7 +53,11 @@
   .tools input { width: 100% }
   .tools .remove { min-width: 8.5rem; padding-inline: 6px; justify-content: center }
   .tools .remove svg { display: none }
-  .tray { align-content: start; max-height: 9.3rem; padding: 5px 3px 5px 0; overflow-y: auto }
+
+  /* The words scroll, and the marks stay put beside them. */
+  .tray { flex-wrap: nowrap; align-items: start }
+  .tray .words { display: flex; flex: 1; flex-wrap: wrap; gap: inherit; max-height: 9.6rem; padding: 5px 3px 5px 0; overflow-y: auto }
+  .tray .marks { display: grid; gap: 5px; padding: 5px 0 3px }
 }
 
 @media (prefers-reduced-motion: reduce) {

@@ -23,6 +23,7 @@
 .tools .remove { flex: none; min-width: 10rem; justify-content: start; white-space: nowrap }
 
 .tray { grid-column: 1 / -1; display: flex; flex-wrap: wrap; gap: 8px 5px; align-items: center }
+.tray > div { display: contents }
 
 .tile {
   display: grid;

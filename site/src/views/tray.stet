@@ -7,10 +7,17 @@ import ../town/editor { Carried }
 import ./hand
 
 pub view Tray() {
+  live tiles = all_tiles.filter(tile => game.town.has_tile(tile))
+
   <section class="tray" aria-label="Tiles">
-    for tile in all_tiles key tile.face() {
-      if game.town.has_tile(tile) { <TrayTile tile={tile}/> }
-    }
+    <div class="words">
+      for tile in @tiles.filter(it => it is not :mark(_)) key tile.face() {
+        <TrayTile tile={tile}/>
+      }
+    </div>
+    <div class="marks">
+      for tile in @tiles.filter(it => it is :mark(_)) key tile.face() { <TrayTile tile={tile}/> }
+    </div>
   </section>
 }
 
