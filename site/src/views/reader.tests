@@ -1,5 +1,5 @@
-import test_tabs { BrowserTab, css }
-import ../helpers { open_still_tab, set_streets, space, write }
+import test_tabs { BoundingBox, BrowserTab, css, wait }
+import ../helpers { holds, open_still_tab, open_window, set_streets, space, write }
 import ../town/board { Board }
 import ../town/samples { board_of }
 import ../town/streets { Street }
@@ -61,4 +61,22 @@ test "no street's brackets cross any street's name, however deep they are or whe
       }
     }
   }
+}
+
+fn expect_first_line_whole(tab: BrowserTab) {
+  first_line = BoundingBox { ..tab.bounding_box(css(".reader p")), height: 18.4 }
+  expect holds(tab.bounding_box(css(".reader > div")), first_line)
+}
+
+test "on a phone, long brackets leave room for the first line of the English" {
+  tab = open_window(390, each(true, false))
+  set_streets(tab, Board())
+  for _ in 0..7 { tab.press("left") }
+  tab.type("Type words", "giant red duck house on hill , tiny cat in tree , dog tower !")
+  tab.press("enter")
+  tab.click("Brackets")
+  expect tab.name_of(space("Comma Street", 1)) == "Comma Street 1, giant"
+  expect_first_line_whole(tab)
+  expect tab.texts(css(".remove")) == ["Remove “!”"]
+  expect not tab.overflows_horizontally(css(".remove, .remove span, html"))
 }
