@@ -1,4 +1,4 @@
-import test_tabs { BoundingBox, BrowserTab, css, wait }
+import test_tabs { BoundingBox, BrowserTab, becomes_true, css }
 import ../helpers { holds, open_still_tab, open_window, set_streets, space, write }
 import ../town/board { Board }
 import ../town/samples { board_of }
@@ -79,4 +79,24 @@ test "on a phone, long brackets leave room for the first line of the English" {
   expect_first_line_whole(tab)
   expect tab.texts(css(".remove")) == ["Remove “!”"]
   expect not tab.overflows_horizontally(css(".remove, .remove span, html"))
+}
+
+test "on any screen, the English's first line shows, and its last can be scrolled to" {
+  set_time_limit(120s)
+  tab = open_window(each(320, 390, 820, 1280), false)
+  tab.click("Brackets")
+  for size in [1, 3, 6, 9, 12, 15] {
+    set_streets(tab, board_of([(:comma, 7 - size / 2, "teapot ".repeat(size))]))
+    expect_first_line_whole(tab)
+
+    frame = tab.bounding_box(css(".reader > div"))
+    for _ in 0..2 { tab.scroll_by(css(".reader > div"), 0, 500) }
+    expect becomes_true(2s, () => {
+      english = tab.bounding_box(css(".reader p"))
+      english.y + english.height < frame.y + frame.height + 1.0  // Scrolling goes by whole pixels.
+    })
+
+    for _ in 0..2 { tab.scroll_by(css(".reader > div"), 0, -500) }
+    expect becomes_true(2s, () => tab.bounding_box(css(".reader code")).y >= frame.y)
+  }
 }
