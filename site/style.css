@@ -33,7 +33,7 @@
 
 /* On a phone or an upright tablet, the wishes are a strip above the map. */
 @media (max-width: 760px), (orientation: portrait) {
-  .game { grid-template: auto minmax(15rem, 1fr) auto / minmax(0, 1fr) }
+  .game { grid-template: auto minmax(13rem, 1fr) auto / minmax(0, 1fr) }
   .toasts { --toasts-inset: 0 0 auto 0 }
 
   .sidebar { order: -1; grid-template-columns: minmax(0, 1fr); min-height: auto; border: 0; border-bottom: 2px solid #cbb88f }
@@ -49,6 +49,7 @@
   .wishes strong { font-size: 1rem }
 
   .desk { grid-template-columns: minmax(0, 1fr); gap: 4px; padding: 2px 10px 6px }
+  .reader > div { height: 4.6rem }
   .tools form { flex: 1; min-width: 0 }
   .tools input { width: 100% }
   .tools .remove { min-width: 8.5rem; padding-inline: 6px; justify-content: center }

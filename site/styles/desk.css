@@ -15,7 +15,8 @@
 .reader button { flex: none }
 .reader button[aria-pressed=true] { background: #6a3fa0; color: #fff }
 .reader :is(small, code) { display: block; padding: 0; background: none; font-size: 0.8rem; line-height: 1.2 }
-.reader code { color: #6a3fa0; font-weight: 600 }
+/* Long brackets scroll by themselves, and leave room for a line of the English. */
+.reader code { max-height: calc(100% - 1.25rem); overflow-y: auto; color: #6a3fa0; font-weight: 600 }
 .reader p { margin: 0; font: 1.05rem / 1.1 var(--serif) }
 
 .tools { display: flex; gap: 6px; align-items: center }
