@@ -151,3 +151,14 @@ test "at every crossing, a mark's fence parts the one run that goes through it, 
     }
   }
 }
+
+test "a cat on a dog leaves both faces in sight" {
+  tab = open_still_tab()
+  set_streets(tab, board_of([(:comma, 5, "cat on dog")]))
+  for (owner, other) in [("cat", "dog"), ("dog", "cat")] {
+    body = tab.bounding_box(css(".scene .a-{other}"))
+    for feature in tab.bounding_boxes(css(".scene .a-{owner} .ink")) {
+      expect not body.overlaps(feature)
+    }
+  }
+}
