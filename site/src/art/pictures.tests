@@ -2,6 +2,7 @@ import random
 import ../language/grammar { parse }
 import ../language/meaning { meaning_of }
 import ../language/words { Link, Noun, Tile, spell }
+import ./extents { extent_of }
 
 fn figure_in(text: Str, noun: Noun) -> Piece {
   pieces = compose(meaning_of(parse(spell(text)))).pieces
@@ -101,5 +102,33 @@ test "at least a third of every thing is in sight, whatever it's in, on or under
     }
 
     text += Link.all[rng.below(Link.all.size)].word
+  }
+}
+
+// The tops of the eyes that animals.stet draws.
+table eyes_of(noun: Noun) -> List<(F64, F64)> {
+  :duck  => [(11, 38)]
+  :cat   => [(-3, 35), (7, 35)]
+  :dog   => [(14, 39)]
+  :whale => [(21, 24)]
+  else   => []
+}
+
+test "nothing that's on an animal covers its eyes" {
+  animal = each(Noun.duck, Noun.cat, Noun.dog, Noun.whale)
+  looks = ["", "tiny", "giant", "flying", "glowing", "wonky"]
+  for load in Noun.all.flat_map(noun => looks.map(look => "{look} {noun.name}")) {
+    for (look, company) in looks.flat_map(look => [(look, ""), (look, "and tiny duck")]) {
+      pieces = compose(meaning_of(parse(spell("{load} {company} on {look} {animal.name}")))).pieces
+      host = pieces[0]
+      for (across, up) in eyes_of(animal) {
+        x = (across + if look == "wonky" { up * 0.25 } else { 0.0 }) * host.scale
+        y = host.y + up * host.scale
+        for piece in pieces[1..] {
+          box = extent_of(Picture { pieces: [Piece { ..piece, x: 0.0, y: 0.0 }] })
+          expect not (box.left < x - piece.x < box.right and box.bottom < y - piece.y < box.top)
+        }
+      }
+    }
   }
 }
