@@ -2,7 +2,7 @@
 // are fitted together, since those leave out what figure.stet adds to a body.
 import ../language/things { Thing }
 import ./pictures { Part, Picture, lean }
-import ./shapes { Opening, has_wings, shape_of, sign_place, sign_radius }
+import ./shapes { Opening, depth_of, has_wings, shape_of, sign_place, sign_radius }
 
 // How far a wonky thing sinks for each unit to the right of its middle. styles/art.css tilts it.
 const tilt = 0.035
@@ -22,17 +22,6 @@ fn Extent.take_in(edit self, other: Extent, x: F64 = 0.0, y: F64 = 0.0, scale: F
   @right = max(@right, x + other.right * scale)
   @bottom = min(@bottom, y + other.bottom * scale)
   @top = max(@top, y + other.top * scale)
-}
-
-// What hangs below a body's foot: a flame, lightning, a bonsai's pot or a pond's near shore.
-fn depth_of(thing: Thing) -> F64 {
-  match thing.noun {
-    :tower if thing.has(:flying) => 24.0
-    :cloud if thing.has(:glowing) => 24.0
-    :tree if thing.is_tiny() => 2.0
-    :pond => 1.0
-    else => 0.0
-  }
 }
 
 fn figure_extent(thing: Thing, opening: Opening) -> Extent {

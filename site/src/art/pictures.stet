@@ -2,7 +2,7 @@
 // y up from the ground.
 import ../language/meaning { Entity }
 import ../language/things { Thing }
-import ./shapes { Opening, floats, scale_of, shape_of }
+import ./shapes { Opening, depth_of, floats, is_animal, scale_of, seat_of, shape_of }
 
 const hover_height = 26.0
 const gap = 4.0
@@ -69,13 +69,26 @@ fn Picture.only_thing(self) -> Thing? {
   if @pieces.size == 1 and @pieces[0].part is :figure(thing, _) { thing } else { none }
 }
 
+// The height of its lowest part, which may hang below its foot.
+fn Picture.underside(self) -> F64 {
+  var lowest = @air
+  for piece in @pieces {
+    :figure(thing, _) = piece.part else continue
+    lowest = min(lowest, piece.y - depth_of(thing) * piece.scale)
+  }
+
+  lowest
+}
+
 fn upon(top: Picture, base: Picture) -> Picture {
   host = base.only_thing() else return on_trestle(top, base)
 
   // Scenery swells to bear its load.
   most = if host.noun is :hill | :pond | :cloud | :moon { 1.5 } else { 1.0 }
   scale = base.pieces[0].scale * (1.5 * top.width / base.width).clamp(1.0, most)
-  (x, y) = point_on(host, scale, shape_of(host).perch)
+  (forward, up) = seat_of(host)
+  (middle, y) = point_on(host, scale, up)
+  x = middle + forward * scale
   var both = alone(host, scale)
 
   // Several things need a plank to stand on.
@@ -83,7 +96,8 @@ fn upon(top: Picture, base: Picture) -> Picture {
     both.pieces.push(Piece { part: :trestle(top.width, 0.0), x, y })
   }
 
-  both.add(top, x, y - top.air)
+  // No flame or lightning hangs over an animal's face.
+  both.add(top, x, y - if is_animal(host) { top.underside() } else { top.air })
   both
 }
 

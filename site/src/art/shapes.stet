@@ -58,6 +58,23 @@ pub fn scale_of(thing: Thing) -> F64 {
 }
 
 pub fn is_pet(thing: Thing) -> Bool { thing.noun is :duck | :cat | :dog }
+pub fn is_animal(thing: Thing) -> Bool { is_pet(thing) or thing.noun == :whale }
+
+// Where things stand on it. A dog carries them on its head, since on its back they'd hide its face.
+pub fn seat_of(thing: Thing) -> (F64, F64) {
+  if thing.noun == :dog { (8.0, 43.0) } else { (0.0, shape_of(thing).perch) }
+}
+
+// What hangs below a body's foot: a flame, lightning, a bonsai's pot or a pond's near shore.
+pub fn depth_of(thing: Thing) -> F64 {
+  match thing.noun {
+    :tower if thing.has(:flying) => 24.0
+    :cloud if thing.has(:glowing) => 24.0
+    :tree if thing.is_tiny() => 2.0
+    :pond => 1.0
+    else => 0.0
+  }
+}
 
 pub fn floats(thing: Thing) -> Bool { thing.has(:flying) or thing.noun is :cloud | :moon }
 
