@@ -77,8 +77,10 @@ fn show(next: Editor) -> ignorable Bool {
 
 // Makes a move, as one step for Undo.
 fn commit(next: Editor) -> ignorable Bool {
-  if next.board != @editor.board { @history.record(@editor) }
-  show(next)
+  before = copy @editor
+  if not show(next) { return false }
+  if next.board != before.board { @history.record(before) }
+  true
 }
 
 // Returns false, and says why, if the tiles can't be laid.

@@ -152,6 +152,7 @@ test "however a new tab meets a save that it can't read, it says so before writi
   }
 
   expect tab.is_visible(unread_message) and tab.stored(:local, "town") == text
+  expect tab.is_disabled("Undo")
   tab.press_in("Lay tree", "enter")
   expect not tab.is_visible(unread_message) and tab.stored(:local, "town.unread") == text
 }
