@@ -18,8 +18,11 @@ been tried only in Chromium.
 
 Pick a space and then a tile, drag a tile there, or type the words. Pick a laid tile to slip another
 in before it, or to remove it. **Brackets** shows how the run at the cursor is read, and the
-street's name steps down out of their way. **Wonders** collects things that have no tile, such as a lighthouse. **Guide** has examples, the keys, and a
-switch that gives you every tile at once.
+street's name steps down out of their way. **Wonders** collects things that have no tile, such as a
+lighthouse. **Guide** has examples, the keys, and a switch that gives you every tile at once.
+
+On a phone, the tray's words scroll while its marks stay in sight. However long the brackets are, the
+first line of the English shows, and the rest of each can be scrolled to.
 
 ## Keeping a town
 
@@ -30,7 +33,8 @@ A player's streets are never wiped without their being asked or told.
   dismissed or the town is changed. That change copies the old text to the key `town.unread`, which
   the page never offers back. A tab that already has the town open keeps it, and needs no message.
 - **Clear the streets** asks first, unless they're empty. Residents, wonders and the tray's tiles are
-  kept. Undo brings the streets back, but not after a reload or a change in another tab.
+  kept. Undo brings the streets back, but not after a reload or a change in another tab. Redo clears
+  them again without asking.
 - A tab that has missed another's changes to the streets refuses its next move, and catches up.
 
 ## How the town reads
@@ -52,8 +56,12 @@ The brief leaves the grammar open, and these are the choices made.
 - A building stays on its words' side of every mark on its street, and shrinks if it must. On a street
   that reads down, it's the foot that counts, so a tall building may rise in front of a fence.
 - Where a comma parts a lone giant thing from a lone thing with no adjectives, and the giant is taller
-  at full size, it's taller on the map too. It's given free land first, and its neighbor shrinks only
-  as a last resort. A lone word on a crossing between two marks may stay small.
+  at full size, it's taller on the map too. A lone word on a crossing between two marks may stay small.
+  - That goes for their bodies, and for their whole drawings with any wings or balloons. The figures'
+    sizes are rough, so the giant needs a lead of 6%, or all that it has at full size.
+  - A giant that lacks this is given free land first, right up to its fences and as far as two cells
+    back from its street. Other buildings step aside if they can do so nearby, without shrinking.
+  - As a last resort its neighbor shrinks, until the lead is 15% or what it is at full size.
 - A wish has to come true within one run. Extra detail does no harm: a tiny red boat is a red boat,
   and so is a ghostly one. But it's the result that counts, so a red blue boat is purple and not red.
   What's on a thing is also over it. A wish for a cat and a dog asks for both, however they stand.
@@ -63,6 +71,8 @@ The brief leaves the grammar open, and these are the choices made.
   of a run closes it up, but leaves a tile that a crossing street is using.
 - If just one street has a run through a crossing's tile, picking or dragging there goes by that street.
 - What's in several things, as in `cat in boat and tree`, counts as in each, and is drawn in the widest.
+- What's on an animal leaves its face in sight, so a dog carries things on its head.
+- A resident never hides a tile's word. Those who share a home keep to its plot.
 
 ## The rules that it keeps
 
@@ -108,12 +118,16 @@ These are proved, for calls that end without a panic. Each ends with where its p
 - **A building's plot covers no street or other plot, and is on its words' side of each fence** that was
   found on its street. Finding the fences and the words, choosing a plot near them, and fitting the
   building to it are only tested. Tests in Chromium measure each shape at rest, with signs, wings and
-  balloons. They leave out light, smoke and shadows, which may fall on a street, and the residents.
+  balloons. They leave out light, smoke and shadows, which may fall on a street.
+- **Clear the streets and New town wipe nothing until the player has said yes** to a question, whichever
+  control calls them. This rests on Stet's experimental model of a page. What the question says, that a
+  yes is acted on, and that no other move wipes the streets are only tested.
 
-No proof covers game.stet or the views. So Undo, saving, the drawings and the phone layout are only
-tested, as is that all sixteen wishes can be true at once. That every building finds a plot is tested,
-and checked on every call. A saved town's sizes and positions are checked when it's read. That no
-thing is hidden behind another is tested with a box for each figure, and not its outline.
+No other proof covers game.stet or the views. So Undo, saving, the message about an unreadable save,
+the drawings and the phone layout are only tested. So are a giant's height, where residents stand, and
+that all sixteen wishes can be true at once. That every building finds a plot is tested, and checked
+on every call. A saved town's sizes and positions are checked when it's read. That no thing is hidden
+behind another is tested with a box for each figure, and not its outline.
 
 ## The code
 
@@ -127,4 +141,5 @@ thing is hidden behind another is tested with a box for each figure, and not its
 
 It uses Stet's look, icons, dialog, toasts, tooltips, shortcuts, extra/zoomable and extra/undo. Of
 extra/sortable it uses only `dragging`, since `Sortable` orders the rows of a list, and a street is
-SVG with gaps and shared crossings.
+SVG with gaps and shared crossings. The message about an unreadable save is the look's `alert` and
+not a toast, since only the latest toast shows, and other news would hide it.
