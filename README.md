@@ -24,6 +24,26 @@ lighthouse. **Guide** has examples, the keys, and a switch that gives you every 
 On a phone, the tray's words scroll while its marks stay in sight. However long the brackets are, the
 first line of the English shows, and the rest of each can be scrolled to.
 
+## Puzzles
+
+**Puzzles** lists twenty in which the words are given, and you place the marks. All are open from the
+first visit. Each is one run on Comma Street, with no other street in sight, and is read and built by
+the town's rules. Playing one never changes the town.
+
+- The tray has the four marks, and a puzzle has an allowance of them, which is the fewest that solve it.
+  They move as in town, except that one laid on an empty space joins the nearer end of the run.
+- A move that would add, remove or drag a word is refused whole, and so is one that would exceed the
+  allowance. If it would do both, the player is told about the word.
+- A visitor's card lists wants and objections. Each is judged by itself, as a wish is, and a move that
+  leaves them all met solves the puzzle. A mark in the air previews the ticks, but isn't counted yet.
+- The visitor stands by the buildings while every line is met. The puzzle stays solved for good.
+- **Hint** draws one answer's buildings and fences.
+- The town and each puzzle have their own Undo and Redo, until a reload, which opens the town.
+- Guide leaves out its switch, Clear the streets and New town while a puzzle is open.
+- Marks and what's solved are saved under the key `puzzles`, apart from the town, so New town keeps them.
+  As with the town, a save that can't be read is reported, and a tab that has missed a change to the open
+  puzzle refuses its next move. Another tab's move clears the Undo of that puzzle alone.
+
 ## Keeping a town
 
 A player's streets are never wiped without their being asked or told.
@@ -71,6 +91,8 @@ The brief leaves the grammar open, and these are the choices made.
   of a run closes it up, but leaves a tile that a crossing street is using.
 - If just one street has a run through a crossing's tile, picking or dragging there goes by that street.
 - What's in several things, as in `cat in boat and tree`, counts as in each, and is drawn in the widest.
+- Of several things in one host, those that fit are drawn inside, and the rest come out of its top. None
+  hangs in the air, so the host swells and its guests shrink as far as that takes.
 - What's on an animal leaves its face in sight, so a dog carries things on its head.
 - A resident never hides a tile's word. Those who share a home keep to its plot.
 
