@@ -74,3 +74,20 @@ test "the second puzzle has three answers, and the fourth has one" {
   expect answers(:neighbors, 1) == [".", "!", "?"].map(it => spell("cat on dog {it} house on hill"))
   expect answers(:party, 2) == [spell("cat , dog in boat ! whale")]
 }
+
+test "at least twelve puzzles need a comma, and each other mark is needed somewhere" {
+  set_time_limit(120s)
+  all_answers = Puzzle.all.map(puzzle => answers(puzzle, puzzle.allowance()))
+  for mark in Mark.all {
+    needing = all_answers.count(ways => ways.all(tiles => tiles.has(:mark(mark))))
+    expect needing >= if mark == :comma { 12 } else { 1 }
+  }
+}
+
+test "twenty puzzles have their own words and jokes, and grow to twelve words and three marks" {
+  expect Set.of(Puzzle.all.map(puzzle => puzzle.words())).size == 20
+  expect Set.of(Puzzle.all.map(puzzle => puzzle.card().remark)).size == 20
+  sizes = Puzzle.all[4..].map(puzzle => (puzzle.words().size, puzzle.allowance()))
+  expect sizes.size == 16 and sizes == sizes.sorted() and sizes.last() == (12, 3)
+  expect Puzzle.all.all(puzzle => 1 <= puzzle.allowance() <= 3)
+}
