@@ -37,14 +37,18 @@ spec fn Plot.has_part_of(self, cell: Cell) -> Bool {
   @has(2 * cell.column, cell.row) or @has(2 * cell.column + 1, cell.row)
 }
 
-// It's on the map, and has no part of a street in it.
-spec fn Plot.is_land(self) -> Bool {
+// It's on the map, and has no part of these streets in it.
+spec fn Plot.is_land(self, streets: [Street]) -> Bool {
   0 <= @left < @right <= 2 * columns
     and 0 <= @top < @bottom <= rows
-    and every spot: Spot { not @has_part_of(spot.cell()) }
+    and every spot: Spot { not (streets.has(spot.street) and @has_part_of(spot.cell())) }
 }
 
 spec fn Plot.is_whole_cells(self) -> Bool { @left % 2 == 0 and @right % 2 == 0 }
+
+spec fn Plot.is_cut_from(self, whole: Plot) -> Bool {
+  whole.left <= @left < @right <= whole.right and @top == whole.top and @bottom == whole.bottom
+}
 
 // Every range in 0..size that has none of these in it.
 fn ranges_between(roads: [Int], size: Int) -> List<(Int, Int)> {
@@ -63,11 +67,11 @@ fn ranges_between(roads: [Int], size: Int) -> List<(Int, Int)> {
   ranges
 }
 
-fn possible_plots() -> List<Plot> {
-  claim every plot in result { plot.is_land() and plot.is_whole_cells() }
+fn possible_plots(streets: [Street]) -> List<Plot> {
+  claim every plot in result { plot.is_land(streets) and plot.is_whole_cells() }
 
-  road_rows = Street.all.filter(street => street.is_across).map(street => street.row)
-  road_columns = Street.all.filter(street => not street.is_across).map(street => street.column)
+  road_rows = streets.filter(street => street.is_across).map(street => street.row)
+  road_columns = streets.filter(street => not street.is_across).map(street => street.column)
   var plots = List<Plot>()
   for (top, bottom) in ranges_between(road_rows, rows) {
     if bottom <= first_ground_row { continue }
@@ -107,7 +111,7 @@ fn Request.may_stand_on(self, plot: Plot, fence: Cell) -> Bool {
 
 // Cuts a plot back to any of this street's fences that are in its first or last column.
 fn Request.fenced_in(self, plot: Plot, own_fences: [Cell]) -> Plot {
-  claim if plot.is_land() and plot.is_whole_cells() { result.is_land() }
+  claim if plot.left < plot.right and plot.is_whole_cells() { result.is_cut_from(plot) }
 
   if not @street.is_across { return plot }
   words = middle_of(@street.cell(@first))
@@ -172,9 +176,9 @@ spec fn is_cut_off(request: Request, plot: Plot, mark: Spot) -> Bool {
 
 // The plots that a building could have, with the best first.
 fn Request.choices(self, possible: [Plot], fences: [Cell]) -> List<Plot> {
-  proved require every plot in possible { plot.is_land() and plot.is_whole_cells() }
+  proved require every plot in possible { plot.left < plot.right and plot.is_whole_cells() }
   claim every plot in result {
-    plot.is_land() and every fence in fences { @may_stand_on(plot, fence) }
+    (any whole in possible { plot.is_cut_from(whole) }) and every fence in fences { @may_stand_on(plot, fence) }
   }
 
   own_fences = fences.filter(fence => @street.spot_at(fence) is not none)
@@ -292,9 +296,9 @@ fn Allotment.greatest_scale(self, index: Int, pairs: [Pair]) -> F64 {
   most
 }
 
-// Gives each request a site. `fences` are the cells that have a mark on them.
-pub fn allot(requests: [Request], fences: [Cell], pairs: [Pair]) -> List<Site> {
-  claim result.size == requests.size and every site in result { site.plot.is_land() }
+// Gives each request a site between these streets. `fences` are the cells that have a mark on them.
+pub fn allot(requests: [Request], fences: [Cell], pairs: [Pair], streets: [Street]) -> List<Site> {
+  claim result.size == requests.size and every site in result { site.plot.is_land(streets) }
 
   // No two buildings share any land.
   claim every i in 0..result.size {
@@ -316,7 +320,7 @@ pub fn allot(requests: [Request], fences: [Cell], pairs: [Pair]) -> List<Site> {
     }
   }
 
-  possible = possible_plots()
+  possible = possible_plots(streets)
   choices = requests.map(request => request.choices(possible, fences))
 
   // Everyone gets a small plot before anyone gets a large one. The strip before a fence is held

@@ -59,8 +59,8 @@ fn height_ratio(giant: Phrase, plain: Phrase) -> F64? {
   ratios.filter(ratio => ratio > 1.0).min()
 }
 
-// They're in order from the back of the map to the front.
-pub fn scenes_of(readings: [Reading]) -> List<Scene> {
+// They're in order from the back of the map to the front. `streets` are those that the map has.
+pub fn scenes_of(readings: [Reading], streets: [Street] = Street.all) -> List<Scene> {
   var requests = List<Request>(), contents = List<(Text, Picture, Extent)>(), fences = List<Cell>()
   var pairs = List<Pair>()
   for reading in readings {
@@ -95,7 +95,7 @@ pub fn scenes_of(readings: [Reading]) -> List<Scene> {
   }
 
   var scenes = List<Scene>()
-  for index, site in allot(requests, fences, pairs) {
+  for index, site in allot(requests, fences, pairs, streets) {
     Request { street, first, last, .. } = requests[index]
     (caption, picture, extent) = contents[index]
     scenes.push(Scene { street, first, last, caption, picture, extent, site })

@@ -1,12 +1,14 @@
 import random
 import ../art/shapes { shape_of }
 import ../language/things { Thing }
-import ../language/words { Noun, Tile, spell }
+import ../language/words { Mark, Noun, Tile, spell }
+import ../puzzles/attempts { Attempt }
+import ../puzzles/catalog { Puzzle }
 import ./board { Board }
 import ./plots { Plot }
 import ./samples { board_filled_with, board_of, solution }
-import ./streets { Street, paved_cells }
-import ./survey { survey }
+import ./streets { Street, cells_of, paved_cells }
+import ./survey { survey, survey_of }
 
 data Bounds { left: F64, top: F64, right: F64, bottom: F64 }
 
@@ -21,13 +23,13 @@ fn bounds(scene: Scene) -> Bounds {
   }
 }
 
-fn expect_room_for_all(board: Board) {
-  var taken = paved_cells.map(cell => {
+fn expect_room_for_all(board: Board, streets: [Street] = Street.all) {
+  var taken = cells_of(streets).map(cell => {
     (left, top) = (F64(cell.column * 72), F64(cell.row * 44))
     Bounds { left, top, right: left + 72.0, bottom: top + 44.0 }
   })
 
-  for scene in scenes_of(survey(board)) {
+  for scene in scenes_of(survey_of(board, streets), streets: streets) {
     a = bounds(scene)
     expect a.left >= 0.0 and a.right <= 1080.0 and a.top >= 0.0
     expect taken.all(
@@ -39,8 +41,8 @@ fn expect_room_for_all(board: Board) {
 
 // A fence runs back from the middle of its mark, or on a street that reads down, out to its sides.
 // There it's a building's foot that counts, since a tall one may rise in front of the fence.
-fn expect_own_sides(board: Board) {
-  for scene in scenes_of(survey(board)) {
+fn expect_own_sides(board: Board, streets: [Street] = Street.all) {
+  for scene in scenes_of(survey_of(board, streets), streets: streets) {
     building = bounds(scene)
     for at, space in board.line(scene.street) {
       if space is not some(:mark(_)) { continue }
@@ -292,6 +294,29 @@ test "a household of any size stands in order on its own plot" (seed: u32) {
       row = List.filled_by(size, index => scene.resident_x(index, size))
       expect row == row.sorted_by(x => x) and row[0] - 10.0 >= F64(scene.site.plot.left * 36)
       expect row[size - 1] + 10.0 <= F64(scene.site.plot.right * 36)
+    }
+  }
+}
+
+test "on a street that nothing crosses, a building may stand where the lane would be" {
+  readings = survey_of(board_of([(:comma, 3, "giant duck house")]), [:comma])
+  expect readings.size == 1
+  site = scenes_of(readings, streets: [:comma])[0].site
+  expect (site.x, site.y, site.scale) == (4.5 * 72.0, 9.0 * 44.0 - 6.0, 1.0)
+}
+
+test "wherever a puzzle's marks go, each building finds room behind its own words" (seed: u32) {
+  set_time_limit(120s)
+  var rng = random.new(seed)
+  var attempt = Attempt(Puzzle.all[rng.below(Puzzle.all.size)])
+  while attempt.marks_left() > 0 {
+    attempt.pick(Street.comma.cell(rng.below(15)))
+    attempt.lay([:mark(Mark.all[rng.below(4)])])
+    board = attempt.editor().board
+    expect_own_sides(board, streets: [:comma])
+    expect_room_for_all(board, streets: [:comma])
+    for scene in scenes_of(survey_of(board, [:comma]), streets: [:comma]) {
+      expect scene.site.plot.bottom == 9
     }
   }
 }

@@ -57,3 +57,7 @@ pub fn Cell.spots(self) -> List<Spot> {
 pub const paved_cells: List<Cell> = List
   .filled_by(columns * rows, n => Cell { column: n % columns, row: n / columns })
   .filter(cell => not cell.spots().is_empty())
+
+pub fn cells_of(streets: [Street]) -> List<Cell> {
+  paved_cells.filter(cell => cell.spots().any(spot => streets.has(spot.street)))
+}

@@ -54,6 +54,17 @@ pub fn survey(board: Board) -> List<Reading> {
   readings
 }
 
+// For a map that has only some of the streets. The others would read the tiles where they cross.
+pub fn survey_of(board: Board, streets: [Street]) -> List<Reading> {
+  claim every reading in result {
+    streets.has(reading.street) and is_run(board.line(reading.street), reading.start, reading.tiles)
+  }
+
+  claim every street in streets { reads_all_of(street, result, board) }
+
+  survey(board).filter(reading => streets.has(reading.street))
+}
+
 fn survey_street(board: Board, street: Street) -> List<Reading> {
   claim every reading in result {
     reading.street == street and is_run(board.line(street), reading.start, reading.tiles)
