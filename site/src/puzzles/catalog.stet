@@ -1,4 +1,5 @@
 // The puzzles, in the order that they're listed.
+import json { Json }
 import ../language/words { Tile, spell }
 import ./cards { Card, objects_to, wants }
 
@@ -23,6 +24,8 @@ pub type Puzzle =
   | quantum
   | castle
   | encore
+
+Puzzle is Json
 
 fn write_card(puzzle: Puzzle) -> Card {
   match puzzle {

@@ -227,6 +227,8 @@ fn Board.set_line(edit self, street: Street, line: [Tile?]) {
 
 pub data Run { start: Int, tiles: List<Tile> }
 
+Run is Json
+
 // A run is tiles with no gap between them, and a gap or the street's end on each side.
 pub spec fn is_run(line: [Tile?], start: Int, tiles: [Tile]) -> Bool {
   end = start + tiles.size
