@@ -4,6 +4,7 @@
 @import "./styles/desk.css";
 @import "./styles/sidebar.css";
 @import "./styles/booklets.css";
+@import "./styles/puzzles.css";
 
 @palette { color: #c2502f; gray: warm }
 

@@ -5,10 +5,12 @@ import widgets/tooltips
 import ./art/figure { Effects }
 import ./game
 import ./keys
+import ./puzzling
 import ./views/album { AlbumButton }
 import ./views/guide { GuideButton }
 import ./views/hand { Hand }
 import ./views/map { TownMap }
+import ./views/puzzles { PuzzlePanel, PuzzlesButton }
 import ./views/reader { Reader }
 import ./views/tray { Tools, Tray }
 import ./views/wishes { Wishes }
@@ -23,7 +25,7 @@ view Page() {
     on.keydown={keys.press(event)}
     on.touchmove={if hand.carried is not none { event.prevent_default() }}
   >
-    <TownMap/>
+    <TownMap key={puzzling.current}/>
     <div class="sidebar">
       <header class="masthead">
         <h1>"Comma Street" <span aria-hidden="true">","</span></h1>
@@ -31,14 +33,15 @@ view Page() {
         <div>
           <GuideButton/>
           <AlbumButton/>
+          <PuzzlesButton/>
         </div>
       </header>
       <LossNotice/>
-      <Wishes/>
+      if puzzling.attempt is some(attempt) { <PuzzlePanel attempt={attempt}/> } else { <Wishes/> }
     </div>
     <div class="desk">
       <Reader/>
-      <Tools/>
+      <Tools key={puzzling.current}/>
       <Tray/>
     </div>
     <Hand/>

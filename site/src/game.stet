@@ -1,4 +1,4 @@
-// The page's state, and the only ways to change it.
+// The town's state, and the only ways to change it.
 import storage
 import extra/undo
 import widgets/toasts
@@ -6,9 +6,7 @@ import ./language/words { Tile }
 import ./town/board { Board }
 import ./town/editor { Carried, Editor }
 import ./town/opening { first_spot }
-import ./town/scenes { scenes_of }
 import ./town/streets { Cell, Spot }
-import ./town/survey { survey }
 import ./town/town { Town }
 
 // Undo must not wipe out what was built in another tab.
@@ -39,9 +37,7 @@ pub live shown = if @trial is some((tile, cell)) {
 }
 
 pub live shown_town = @town.rebuilt(@board)
-pub live board = @shown.board
-pub live readings = survey(@board)
-pub live scenes = scenes_of(@readings)
+live board = @shown.board
 
 // Reads the newest save, and returns true if it has only now turned out to be unreadable. Writing
 // over it at once would leave the player untold.

@@ -35,6 +35,14 @@ pub fn write(tab: BrowserTab, street: Str, number: Int, text: Str) {
   tab.press("enter")
 }
 
+pub fn open_puzzle(tab: BrowserTab, number: Int) {
+  tab.click(css(".masthead > div > button:last-of-type"))
+  tab.click(css(".puzzles li:nth-child({number}) button"))
+}
+
+// The faces of all the tiles on the map.
+pub fn laid(tab: BrowserTab) -> Text { tab.texts(css(".laid")).join(" ") }
+
 // Leaves the pointer down.
 pub fn carry(tab: BrowserTab, from: Str, to: Str) {
   tab.point_at(from, 12, 12)

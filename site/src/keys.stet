@@ -1,5 +1,5 @@
 import widgets/shortcuts { Command }
-import ./game
+import ./play
 import ./views/hand
 import ./views/reader
 import ./views/spaces
@@ -32,13 +32,13 @@ pub fn press(event: KeyEvent) {
   shortcut = @listener.press(event, @commands) else return
   match shortcut {
     :step(right, down) => {
-      game.step(right, down)
+      play.step(right, down)
       spaces.focus_cursor()
     }
     :write => Window.focus("typewriter")
-    :remove => game.remove()
+    :remove => play.remove()
     :brackets => reader.toggle_brackets()
-    :undo => game.undo_move()
-    :redo => game.redo_move()
+    :undo => play.undo_move()
+    :redo => play.redo_move()
   }
 }

@@ -134,7 +134,7 @@ pub fn Attempt.dropping(self, carried: Carried, cell: Cell) -> Attempt {
 
   if carried.tile is not :mark(_) { fail Refusal.only_marks }
   if carried.from == cell { return self }
-  var next = self
+  var next = copy self
   if carried.from is not none { next.lift(@place_of(carried) else return self) }
   next.cursor = street.spot_at(cell)?.at else return self
   next.lay([carried.tile])

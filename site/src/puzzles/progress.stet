@@ -14,7 +14,7 @@ pub fn Progress.is_solved(self, puzzle: Puzzle) -> Bool { @solved.has(puzzle) }
 pub fn Progress.count_solved(self) -> Int { Puzzle.all.count(puzzle => @is_solved(puzzle)) }
 
 pub fn Progress.attempt_at(self, puzzle: Puzzle) -> Attempt {
-  Attempt(puzzle, saved: @runs.get(puzzle))
+  Attempt(puzzle, saved: copy @runs.get(puzzle))
 }
 
 pub fn Progress.record(edit self, attempt: Attempt) {

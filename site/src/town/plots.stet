@@ -178,7 +178,8 @@ spec fn is_cut_off(request: Request, plot: Plot, mark: Spot) -> Bool {
 fn Request.choices(self, possible: [Plot], fences: [Cell]) -> List<Plot> {
   proved require every plot in possible { plot.left < plot.right and plot.is_whole_cells() }
   claim every plot in result {
-    (any whole in possible { plot.is_cut_from(whole) }) and every fence in fences { @may_stand_on(plot, fence) }
+    (any whole in possible { plot.is_cut_from(whole) })
+      and every fence in fences { @may_stand_on(plot, fence) }
   }
 
   own_fences = fences.filter(fence => @street.spot_at(fence) is not none)

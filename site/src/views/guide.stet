@@ -11,6 +11,7 @@ import ../language/english { retell }
 import ../language/grammar { parse }
 import ../language/meaning { meaning_of }
 import ../language/words { Tile, spell }
+import ../play
 import ../town/board { Board }
 import ./booklet { Booklet }
 
@@ -86,19 +87,21 @@ pub view GuideButton() {
       <details class="wide-only">
         <summary>"Keys"</summary><shortcuts.Sheet commands={keys.commands}/>
       </details>
-      <footer class="row">
-        <label>
-          <input
-            type="checkbox"
-            role="switch"
-            checked={game.town.has_all_tiles}
-            on.change={game.set_all_tiles(checked)}
-          />
-          "Give me every tile now"
-        </label>
-        <button on.click={clear_streets()}>"Clear the streets"</button>
-        <button on.click={start_over()}>"New town"</button>
-      </footer>
+      if play.is_town {
+        <footer class="row">
+          <label>
+            <input
+              type="checkbox"
+              role="switch"
+              checked={game.town.has_all_tiles}
+              on.change={game.set_all_tiles(checked)}
+            />
+            "Give me every tile now"
+          </label>
+          <button on.click={clear_streets()}>"Clear the streets"</button>
+          <button on.click={start_over()}>"New town"</button>
+        </footer>
+      }
     </Booklet>
   }
 }

@@ -1,9 +1,9 @@
 // Dragging a tile. The town shows what a drop would build, but nothing changes until the drop.
 import page
 import extra/sortable/dragging { Point }
-import ../game
+import ../play
 import ../town/editor { Carried }
-import ../town/streets { Cell, columns, paved_cells, rows }
+import ../town/streets { Cell, columns, rows }
 
 pub var carried: Carried? = none
 var has_dragged = false
@@ -41,7 +41,7 @@ fn cell_near(point: Point) -> Cell? {
   column = (point.x - grid.x) / grid.width * F64(columns) - 0.5
   row = (point.y - grid.y) / grid.height * F64(rows) - 0.5
   var nearest: Cell? = none, reach = 1.2
-  for cell in paved_cells {
+  for cell in play.cells {
     distance = (F64(cell.column) - column).hypot(F64(cell.row) - row)
     if distance < reach { (nearest, reach) = (cell, distance) }
   }
@@ -51,15 +51,15 @@ fn cell_near(point: Point) -> Cell? {
 
 fn aim() {
   tile = @carried else return
-  game.try_out(cell_near(@drag.pointer).map(cell => (tile, cell)))
+  play.try_out(cell_near(@drag.pointer).map(cell => (tile, cell)))
 }
 
 fn put_down() {
   tile = @carried else return
   if cell_near(@drag.pointer) is some(cell) {
-    if tile.from == cell { game.pick(cell) } else { game.drop_on(tile, cell) }
+    if tile.from == cell { play.pick(cell) } else { play.drop_on(tile, cell) }
   } else if is_within(@drag.pointer, ".desk") {
-    game.put_back(tile)
+    play.put_back(tile)
   }
 
   let_go()
@@ -68,7 +68,7 @@ fn put_down() {
 pub fn let_go() {
   @drag.stop()
   @carried = none
-  game.try_out(none)
+  play.try_out(none)
 }
 
 pub view Hand() {

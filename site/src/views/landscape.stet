@@ -7,23 +7,25 @@ pub fn corner_of(cell: Cell) -> Text {
 }
 
 // The country runs well past the town, to fill a frame of any shape.
-pub view Landscape() {
+pub view Landscape(streets: [Street], extra_sky: Int) {
   <g class="landscape" aria-hidden="true">
     <pattern id="meadow" width="190" height="130" patternUnits="userSpaceOnUse">
       <path class="tuft" d="M24 30 l-3 -6 m3 6 v-8 m0 8 l4 -6 M130 96 l-3 -6 m3 6 v-8 m0 8 l4 -6"/>
       <path class="daisies" d="M96 22 h0 m7 5 h0 M48 104 h0 M168 58 h0"/>
     </pattern>
-    <rect class="sky" x="-1500" y="-1500" width="4080" height="1600"/>
-    for (x, y) in [(90, 26), (470, 24), (850, 30)] key x {
-      <path class="wisp" d="M{x} {y} a9 9 0 0 1 10 -11 a15 15 0 0 1 28 -2 a11 11 0 0 1 18 13 Z"/>
-    }
-    <path class="far-hills" d="M-1500 60 q150 -44 300 0 {"t300 0 ".repeat(13)} V200 H-1500 Z"/>
-    <path class="grass" d="M-1500 72 q210 -22 420 0 {"t420 0 ".repeat(9)} V2200 H-1500 Z"/>
-    <rect fill="url(#meadow)" x="-1500" y="90" width="4080" height="570"/>
+    <g transform="translate(0 {extra_sky})">
+      <rect class="sky" x="-1500" y="-1500" width="4080" height="1600"/>
+      for (x, y) in [(90, 26), (470, 24), (850, 30)] key x {
+        <path class="wisp" d="M{x} {y} a9 9 0 0 1 10 -11 a15 15 0 0 1 28 -2 a11 11 0 0 1 18 13 Z"/>
+      }
+      <path class="far-hills" d="M-1500 60 q150 -44 300 0 {"t300 0 ".repeat(13)} V200 H-1500 Z"/>
+      <path class="grass" d="M-1500 72 q210 -22 420 0 {"t420 0 ".repeat(9)} V2200 H-1500 Z"/>
+      <rect fill="url(#meadow)" x="-1500" y="90" width="4080" height="570"/>
+    </g>
     <rect class="sea" x="-1500" y="660" width="4080" height="1540"/>
     <path class="waves" d="M130 676 {"q6 5 12 0 q6 5 12 0 m70 0 ".repeat(14)}"/>
-    for street in Street.all { <Road street={street} is_curb={true}/> }
-    for street in Street.all { <Road street={street} is_curb={false}/> }
+    for street in streets { <Road street={street} is_curb={true}/> }
+    for street in streets { <Road street={street} is_curb={false}/> }
   </g>
 }
 

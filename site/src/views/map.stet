@@ -3,9 +3,10 @@ import extra/zoomable { Zoom, Zoomable }
 import ../art/drawing { Drawing }
 import ../art/people { Person }
 import ../game
+import ../play
 import ../town/plots { cell_height, cell_width }
 import ../town/scenes { Scene }
-import ../town/streets { Cell, Street, columns, paved_cells, rows }
+import ../town/streets { Cell, Street, columns, rows }
 import ./landscape { BackFence, Bunting, Course, Landscape, SideFence, StreetName, corner_of }
 import ./reader { MapBrackets, depth_above_name }
 import ./spaces { Cursor, Space }
@@ -15,7 +16,7 @@ pub view TownMap() {
 
   // When it's zoomed in, the view keeps up with the cursor.
   task follow_cursor {
-    restart on game.editor.cursor
+    restart on play.editor.cursor
 
     if @zoom.scale == 1.0 { return }
     await next_draw()
@@ -24,7 +25,7 @@ pub view TownMap() {
     is_in_view = 0.0 <= ring.x - frame.x <= frame.width - ring.width
       and 0.0 <= ring.y - frame.y <= frame.height - ring.height
     if is_in_view { return }
-    cell = game.editor.cursor.cell()
+    cell = play.editor.cursor.cell()
     @zoom = Zoom(@zoom.scale, (F64(cell.column) + 0.5) / F64(columns), F64(cell.row) / F64(rows))
   }
 
@@ -34,9 +35,13 @@ pub view TownMap() {
 }
 
 view TownPlan() {
-  <svg viewBox="-12 -6 1104 692" role="group" aria-label="The town">
-    <Landscape/>
-    for street in Street.all {
+  <svg
+    viewBox={if play.is_town { "-12 -6 1104 692" } else { "-12 110 1104 420" }}
+    role="group"
+    aria-label={if play.is_town { "The town" } else { "The puzzle's street" }}
+  >
+    <Landscape streets={play.streets} extra_sky={if play.is_town { 0 } else { 170 }}/>
+    for street in play.streets {
       <StreetName street={street} room={depth_above_name(street)}/>
     }
     <rect
@@ -45,16 +50,16 @@ view TownPlan() {
       width={F64(columns) * cell_width}
       height={F64(rows) * cell_height}
     />
-    if game.town.is_complete() { <Bunting/> }
+    if play.is_town and game.town.is_complete() { <Bunting/> }
     <g class="art">
       <Fences are_in_road={false}/>
-      for scene in game.scenes key (scene.street, scene.first, scene.caption) {
+      for scene in play.scenes key (scene.street, scene.first, scene.caption) {
         <Building scene={scene}/>
       }
     </g>
     // They're beneath the tiles, so that not even a hop or a heart hides a word.
-    <Residents/>
-    for cell in paved_cells key (cell.column, cell.row) { <Space cell={cell}/> }
+    if play.is_town { <Residents/> }
+    for cell in play.cells key (cell.column, cell.row) { <Space cell={cell}/> }
     <g class="art"><Fences are_in_road={true}/></g>
     <MapBrackets/>
     <Cursor/>
@@ -63,8 +68,8 @@ view TownPlan() {
 
 // A mark on a crossing has the down street's fence, unless only the other has a run through it.
 fn fenced_street(cell: Cell) -> Street {
-  spots = cell.spots()
-  if spots.size == 1 or game.board.is_sideways(spots[1]) {
+  spots = play.spots_in(cell)
+  if spots.size == 1 or play.board.is_sideways(spots[1]) {
     spots[0].street
   } else {
     spots[1].street
@@ -72,17 +77,17 @@ fn fenced_street(cell: Cell) -> Street {
 }
 
 fn course_from(cell: Cell, street: Street) -> Course {
-  if game.board.tile(Cell { ..cell, row: cell.row - 2 }) is not none { return :short }
-  is_crowded = game.scenes.any(it => it.street == street and it.site.plot.ends_at(cell))
+  if play.board.tile(Cell { ..cell, row: cell.row - 2 }) is not none { return :short }
+  is_crowded = play.scenes.any(it => it.street == street and it.site.plot.ends_at(cell))
   if is_crowded { :drawn_back } else { :usual }
 }
 
 // Most fences are on the grass, behind the buildings. One that runs back from a crossing is in the
 // road, where it stands on empty spaces.
 view Fences(are_in_road: Bool) {
-  for cell in paved_cells key (cell.column, cell.row) {
-    some(:mark(mark)) = game.board.tile(cell) else continue
-    (street, is_crossing) = (fenced_street(cell), cell.spots().size > 1)
+  for cell in play.cells key (cell.column, cell.row) {
+    some(:mark(mark)) = play.board.tile(cell) else continue
+    (street, is_crossing) = (fenced_street(cell), play.spots_in(cell).size > 1)
     if are_in_road != (is_crossing and street.is_across) { continue }
     <g
       class="fence fence-{mark.name}"
@@ -98,7 +103,7 @@ view Building(scene: Scene) {
 
   <g
     class="scene"
-    class.current={game.shown.removable() is some(spot) and scene.covers(spot)}
+    class.current={play.shown.removable() is some(spot) and scene.covers(spot)}
     role="img"
     aria-label="{scene.caption}, on {scene.street.title}"
     transform="translate({x} {y}) scale({scene.site.scale})"
@@ -114,7 +119,7 @@ view Building(scene: Scene) {
 // People who share a home stand in a row in front of it.
 view Residents() {
   <g class="art residents">
-    for scene in game.scenes key (scene.street, scene.first) {
+    for scene in play.scenes key (scene.street, scene.first) {
       household = game.town.residents()
         .filter(it => game.shown_town.home(it) is some(home) and scene.covers(home))
       for index, resident in household key resident {

@@ -1,6 +1,6 @@
 // Shows how the town reads its streets.
 import icons { Icon }
-import ../game
+import ../play
 import ../language/brackets { Span, bracketed, spans_of }
 import ../language/english { advice, retell }
 import ../town/plots { cell_height, cell_width }
@@ -12,10 +12,12 @@ var shows_brackets = false
 
 pub fn toggle_brackets() { @shows_brackets = not @shows_brackets }
 
-// What the run at the cursor says.
+// What the run at the cursor says. A puzzle has just the one, wherever the cursor is.
 pub view Reader() {
-  live cursor = game.shown.cursor
-  live reading = game.readings.first_where(it => it.covers(@cursor) or it.covers(@cursor.along(-1)))
+  live cursor = play.shown.cursor
+  live reading = play.readings.first_where(
+    it => not play.is_town or it.covers(@cursor) or it.covers(@cursor.along(-1))
+  )
 
   <div class="reader">
     <button aria-pressed={@shows_brackets} on.click={toggle_brackets()}>
@@ -46,7 +48,7 @@ view Retelling(reading: Reading) {
 
 // On the map, only the cursor's street has brackets, or they'd tangle at the crossings.
 live bracketed_readings =
-  game.readings.filter(it => @shows_brackets and it.street == game.shown.cursor.street)
+  play.readings.filter(it => @shows_brackets and it.street == play.shown.cursor.street)
 
 // How far a pair of brackets reaches from its tiles.
 fn depth_of(span: Span, spans: [Span]) -> Int { 7 + 6 * span.layers(spans) }

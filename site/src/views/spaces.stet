@@ -1,5 +1,5 @@
 // The spaces along the streets, the tiles on them, and the cursor.
-import ../game
+import ../play
 import ../language/words { Tile }
 import ../town/editor { Carried }
 import ../town/plots { cell_height, cell_width }
@@ -10,23 +10,23 @@ import ./landscape { corner_of }
 
 fn id_of(cell: Cell) -> HtmlName { "space-{cell.column}-{cell.row}" }
 
-pub fn focus_cursor() { Window.focus(id_of(game.editor.cursor.cell())) }
+pub fn focus_cursor() { Window.focus(id_of(play.editor.cursor.cell())) }
 
 // On the map the cursor is the only sign of the focus, so the two have to move together.
 task keep_focus_on_cursor {
-  restart on game.editor.cursor
+  restart on play.editor.cursor
 
   if not Window.find(".space:focus", "id").is_empty() { focus_cursor() }
 }
 
 pub view Space(cell: Cell) {
-  live tile = game.board.tile(cell)
-  live address = cell.spots().map(spot => "{spot.street.title} {spot.at + 1}, ").join("")
+  live tile = play.board.tile(cell)
+  live address = play.spots_in(cell).map(spot => "{spot.street.title} {spot.at + 1}, ").join("")
 
   // Dragging a tile mustn't pan the map, and picking a crossing twice mustn't zoom it. Elsewhere a
   // finger may still pan or pinch, since it lifts a tile only by resting on it.
   fn press(event: PointerEvent) {
-    if not event.touch or cell.spots().size > 1 { event.stop_propagation() }
+    if not event.touch or play.spots_in(cell).size > 1 { event.stop_propagation() }
     hand.grab(@tile.map(tile => Carried { tile, from: cell }), event)
   }
 
@@ -36,16 +36,16 @@ pub view Space(cell: Cell) {
     aria-label="{@address}{@tile?.title() else "empty"}"
     transform={corner_of(cell)}
     id={id_of(cell)}
-    tabindex={if cell == game.editor.cursor.cell() { 0 } else { -1 }}
+    tabindex={if cell == play.editor.cursor.cell() { 0 } else { -1 }}
     on.pointerdown={press(event)}
     on.pointermove={if hand.carried is not none { event.stop_propagation() }}
-    on.click={if not hand.is_end_of_drag(event) { game.pick(cell) }}
-    on.keydown.enter={game.pick(cell)}
-    on.keydown.space.prevent={game.pick(cell)}
+    on.click={if not hand.is_end_of_drag(event) { play.pick(cell) }}
+    on.keydown.enter={play.pick(cell)}
+    on.keydown.space.prevent={play.pick(cell)}
   >
     <rect class="paving" x="3" y="3" width={cell_width - 6.0} height={cell_height - 6.0} rx="7"/>
     if @tile is some(tile) {
-      <LaidTile key={tile.face()} tile={tile} is_idle={is_idle(game.readings, cell)}/>
+      <LaidTile key={tile.face()} tile={tile} is_idle={is_idle(play.readings, cell)}/>
     }
   </g>
 }
@@ -60,13 +60,13 @@ view LaidTile(tile: Tile, is_idle: Bool) {
 
 // A ring round an empty space, or a bar at the edge of a tile where the next will be slipped in.
 pub view Cursor() {
-  spot = game.shown.cursor
+  spot = play.shown.cursor
   is_across = spot.street.is_across
-  is_empty = game.board.tile(spot.cell()) is none
+  is_empty = play.board.tile(spot.cell()) is none
   side = if spot.at == spot.street.length { 1.0 } else { 0.0 }
 
   <g class="cursor" transform={corner_of(spot.cell())}>
-    if is_empty or game.shown.is_picked {
+    if is_empty or play.shown.is_picked {
       <rect x="1" y="1" width={cell_width - 2.0} height={cell_height - 2.0} rx="8"/>
     }
     if is_empty {

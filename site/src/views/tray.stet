@@ -2,21 +2,20 @@
 import icons { Icon }
 import widgets/toasts
 import ../game
-import ../language/words { Tile, all_tiles, spell }
+import ../play
+import ../language/words { Tile, spell }
 import ../town/editor { Carried }
 import ./hand
 
 pub view Tray() {
-  live tiles = all_tiles.filter(tile => game.town.has_tile(tile))
-
   <section class="tray" aria-label="Tiles">
     <div class="words">
-      for tile in @tiles.filter(it => it is not :mark(_)) key tile.face() {
+      for tile in play.tray.filter(it => it is not :mark(_)) key tile.face() {
         <TrayTile tile={tile}/>
       }
     </div>
     <div class="marks">
-      for tile in @tiles.filter(it => it is :mark(_)) key tile.face() { <TrayTile tile={tile}/> }
+      for tile in play.tray.filter(it => it is :mark(_)) key tile.face() { <TrayTile tile={tile}/> }
     </div>
   </section>
 }
@@ -24,10 +23,10 @@ pub view Tray() {
 view TrayTile(tile: Tile) {
   <button
     class="plain tile kind-{tile.kind()}"
-    class.new={game.town.is_new(tile)}
+    class.new={play.is_town and game.town.is_new(tile)}
     aria-label="Lay {tile.title()}"
     on.pointerdown={hand.grab(Carried { tile }, event)}
-    on.click={if not hand.is_end_of_drag(event) { game.lay([tile]) }}
+    on.click={if not hand.is_end_of_drag(event) { play.lay([tile]) }}
   >
     {tile.face()}
   </button>
@@ -35,7 +34,7 @@ view TrayTile(tile: Tile) {
 
 pub view Tools() {
   live removable =
-    game.editor.removable().map(spot => game.editor.board.tile(spot.cell())) else none
+    play.editor.removable().map(spot => play.editor.board.tile(spot.cell())) else none
   live remove_label = match @removable {
     some(:mark(mark)) => "Remove “{mark.sign}”"
     some(tile) => "Remove {tile.face()}"
@@ -48,7 +47,7 @@ pub view Tools() {
       class="remove"
       aria-label={@removable.map(tile => "Remove {tile.title()}")}
       disabled={@removable is none}
-      on.click={game.remove()}
+      on.click={play.remove()}
     >
       <Icon name={icons.delete}/><span>{@remove_label}</span>
     </button>
@@ -56,8 +55,8 @@ pub view Tools() {
       class="icon"
       aria-label="Undo"
       data-tip="Undo"
-      disabled={not game.history.can_undo()}
-      on.click={game.undo_move()}
+      disabled={not play.can_undo}
+      on.click={play.undo_move()}
     >
       <Icon name={icons.undo_2}/>
     </button>
@@ -65,8 +64,8 @@ pub view Tools() {
       class="icon"
       aria-label="Redo"
       data-tip="Redo"
-      disabled={not game.history.can_redo()}
-      on.click={game.redo_move()}
+      disabled={not play.can_redo}
+      on.click={play.redo_move()}
     >
       <Icon name={icons.redo_2}/>
     </button>
@@ -82,7 +81,7 @@ view Typewriter() {
       return
     }
 
-    if game.lay(tiles) { @text = "" }
+    if play.lay(tiles) { @text = "" }
   }
 
   <form on.submit={lay_text()}>

@@ -1,0 +1,81 @@
+// The puzzles' state, and the only ways to change it. Nothing here can reach the town's.
+import storage
+import extra/undo
+import widgets/toasts
+import ./puzzles/attempts { Attempt, Refusal }
+import ./puzzles/catalog { Puzzle }
+import ./puzzles/progress { Progress }
+import ./town/editor { Carried }
+import ./town/streets { Cell }
+
+live saved = storage.slot("puzzles", Progress())
+pub live progress = @saved.value
+
+// It's none while the player is in town.
+pub var current: Puzzle? = none
+
+pub fn open(puzzle: Puzzle?) { @current = puzzle }
+
+// How this tab left a puzzle.
+data Sitting { attempt: Attempt, history: undo.History<Attempt> }
+
+var sittings = Map<Puzzle, Sitting>()
+live sitting = @current.map(puzzle => sitting_at(puzzle))
+
+// If another tab has moved the marks, it starts afresh, so that Undo can't wipe out that work.
+fn sitting_at(puzzle: Puzzle) -> Sitting {
+  newest = @progress.attempt_at(puzzle)
+  if @sittings.get(puzzle) is some(left) and left.attempt.run == newest.run { return left }
+  Sitting { attempt: newest, history: undo.History<Attempt>.new(max_steps: 200) }
+}
+
+pub live attempt = @sitting?.attempt
+pub live can_undo = @sitting?.history.can_undo() == true
+pub live can_redo = @sitting?.history.can_redo() == true
+
+// A mark that's being held over a cell. What's drawn is the puzzle as that drop would leave it.
+var trial: (Carried, Cell)? = none
+
+pub live shown = @attempt.map(laid => {
+  (tile, cell) = @trial else return laid
+  laid.dropping(tile, cell) catch _ { laid }
+})
+
+pub fn try_out(drop: (Carried, Cell)?) { @trial = drop }
+
+fn save(next: Attempt) {
+  was_solved = @progress.is_solved(next.puzzle)
+  @saved.change(it => it.record(next))
+  if @progress.is_solved(next.puzzle) and not was_solved {
+    toasts.show("Solved! {next.puzzle.card().visitor} has come to see.")
+  }
+}
+
+fn show(next: Sitting) -> ignorable Bool {
+  if next.attempt.run != @attempt?.run { save(next.attempt) }
+  @sittings[next.attempt.puzzle] = next
+  true
+}
+
+// Makes a move, as one step for Undo. It returns false, and says why, if the move is refused.
+pub fn change(move: fn(edit Attempt) fails Refusal) -> ignorable Bool {
+  before = copy @sitting else return false
+  var next = copy before
+  move(edit next.attempt) catch refusal {
+    toasts.show(refusal.message)
+    return false
+  }
+
+  if next.attempt.run != before.attempt.run { next.history.record(before.attempt) }
+  show(next)
+}
+
+pub fn undo_move() {
+  var next = copy @sitting else return
+  if next.history.undo(edit next.attempt) { show(next) }
+}
+
+pub fn redo_move() {
+  var next = copy @sitting else return
+  if next.history.redo(edit next.attempt) { show(next) }
+}

@@ -1,0 +1,74 @@
+// The list of puzzles, and the card of the one that's open.
+import icons { Icon }
+import ../puzzles/attempts { Attempt }
+import ../puzzles/catalog { Puzzle }
+import ../puzzling
+import ./booklet { Booklet }
+import ./hand
+
+// A tile that's in the air mustn't land on another map.
+fn go_to(puzzle: Puzzle?) {
+  hand.let_go()
+  puzzling.open(puzzle)
+}
+
+pub view PuzzlesButton() {
+  var is_open = false
+
+  fn choose(puzzle: Puzzle) {
+    @is_open = false
+    go_to(puzzle)
+  }
+
+  <button class="small" on.click={@is_open = true}>
+    <Icon name={icons.puzzle}/>"Puzzles {puzzling.progress.count_solved()}/{Puzzle.all.size}"
+  </button>
+  if @is_open {
+    <Booklet title="Puzzles" on.close={@is_open = false}>
+      <p>"The words are given, and you place the marks. Start wherever you like."</p>
+      <ol class="puzzles">
+        for puzzle in Puzzle.all { <Entry puzzle={puzzle} on.choose={choose(puzzle)}/> }
+      </ol>
+    </Booklet>
+  }
+}
+
+view Entry(puzzle: Puzzle, on.choose) {
+  <li>
+    <button class="plain" on.click={on.choose()}>
+      <span>
+        <b>"{puzzle.number()}. {puzzle.card().title}"</b>
+        <small>
+          "{puzzle.words().size} words, {puzzle.allowance().with_noun("mark", "marks")}"
+        </small>
+      </span>
+      <Solved puzzle={puzzle}/>
+    </button>
+  </li>
+}
+
+view Solved(puzzle: Puzzle) {
+  if puzzling.progress.is_solved(puzzle) { <span class="badge success">"Solved"</span> }
+}
+
+pub view PuzzlePanel(attempt: Attempt) {
+  puzzle = attempt.puzzle
+
+  <section class="puzzle" aria-label="Puzzle">
+    <header>
+      <h2 aria-live="polite">"{puzzle.number()}. {puzzle.card().title}"</h2>
+      <Solved puzzle={puzzle}/>
+    </header>
+    <p class="allowance" role="status">"Marks left: {attempt.marks_left()}"</p>
+    <footer>
+      <button class="small" on.click={go_to(none)}>
+        <Icon name={icons.arrow_left}/>"Back to town"
+      </button>
+      if puzzle.next() is some(next) {
+        <button class="small" on.click={go_to(next)}>
+          "Next puzzle"<Icon name={icons.arrow_right}/>
+        </button>
+      }
+    </footer>
+  </section>
+}

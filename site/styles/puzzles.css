@@ -1,0 +1,11 @@
+.puzzles { display: grid; grid-template-columns: repeat(auto-fill, minmax(min(17rem, 100%), 1fr)); gap: 6px; padding: 0; list-style: none }
+.puzzles li { display: grid; margin: 0 }
+.puzzles button { display: flex; gap: 8px; align-items: center; justify-content: space-between; padding: 6px 12px; border-radius: 12px; background: #f0e5cc; text-align: start }
+.puzzles button:has(.badge) { background: #dceff0 }
+.puzzles li button:hover { background: #fff0c9 }
+.puzzles b { display: block; font: 700 1rem / 1.2 var(--serif) }
+
+.puzzle { display: grid; gap: 8px; align-content: start; overflow-y: auto; padding: 4px 16px 16px }
+.puzzle > :is(header, footer) { display: flex; gap: 6px; align-items: center; justify-content: space-between }
+.puzzle h2 { margin: 0; font-size: 1.1rem; font-weight: 700; line-height: 1.5rem }
+.allowance { margin: 0; font-weight: 600 }
