@@ -1,5 +1,7 @@
 import json
 import test_tabs { BoundingBox, BrowserTab, css, open_blank_tab, open_tab, wait }
+import ./puzzles/attempts { Attempt }
+import ./puzzles/catalog { Puzzle }
 import ./town/board { Board }
 import ./town/town { Town }
 
@@ -42,6 +44,20 @@ pub fn open_puzzle(tab: BrowserTab, number: Int) {
 
 // The faces of all the tiles on the map.
 pub fn laid(tab: BrowserTab) -> Text { tab.texts(css(".laid")).join(" ") }
+
+// Whether each line of a visitor's card is met, as a screen reader is told.
+pub fn ticks(tab: BrowserTab) -> Text {
+  tab.texts(css(".visitor .sr-only")).join(" ").replace("Not met:", "no").replace("Met:", "yes")
+}
+
+// Lays the marks of its hint's answer in a puzzle that's open and bare.
+pub fn solve(tab: BrowserTab, puzzle: Puzzle) {
+  for offset, tile in puzzle.card().answer {
+    if tile is not :mark(_) { continue }
+    tab.press_in(space("Comma Street", Attempt(puzzle).run.start + offset + 1), "enter")
+    tab.press_in("Lay {tile.title()}", "enter")
+  }
+}
 
 // Leaves the pointer down.
 pub fn carry(tab: BrowserTab, from: Str, to: Str) {

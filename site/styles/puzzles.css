@@ -9,3 +9,13 @@
 .puzzle > :is(header, footer) { display: flex; gap: 6px; align-items: center; justify-content: space-between }
 .puzzle h2 { margin: 0; font-size: 1.1rem; font-weight: 700; line-height: 1.5rem }
 .allowance { margin: 0; font-weight: 600 }
+
+.visitor { display: grid; gap: 6px; padding: 8px 10px; border: 1px solid #dccba4; border-radius: 12px; background: #fffdf6 }
+.visitor p { margin: 0 }
+.visitor header { display: flex; gap: 8px; align-items: center; font-size: 0.82rem; line-height: 1.2 }
+.visitor q { font-style: italic }
+.visitor ul { display: grid; gap: 3px; margin: 0; padding: 0; list-style: none }
+.visitor li { position: relative; display: flex; gap: 6px; align-items: center; margin: 0; padding: 4px 6px; border-radius: 7px; background: #fbe9df; font: 1rem / 1.15 var(--serif) }
+.visitor li svg { flex: none; color: #a83a1c; stroke-width: 3 }
+.visitor .met { background: #e1efcc }
+.visitor .met svg { color: #2c6b2f }

@@ -1,9 +1,10 @@
 import page
 import extra/zoomable { Zoom, Zoomable }
 import ../art/drawing { Drawing }
-import ../art/people { Person }
+import ../art/people { Look, Person, look_of, visitor_look }
 import ../game
 import ../play
+import ../puzzling
 import ../town/plots { cell_height, cell_width }
 import ../town/scenes { Scene }
 import ../town/streets { Cell, Street, columns, rows }
@@ -58,7 +59,7 @@ view TownPlan() {
       }
     </g>
     // They're beneath the tiles, so that not even a hop or a heart hides a word.
-    if play.is_town { <Residents/> }
+    if play.is_town { <Residents/> } else { <Visitor/> }
     for cell in play.cells key (cell.column, cell.row) { <Space cell={cell}/> }
     <g class="art"><Fences are_in_road={true}/></g>
     <MapBrackets/>
@@ -123,15 +124,44 @@ view Residents() {
       household = game.town.residents()
         .filter(it => game.shown_town.home(it) is some(home) and scene.covers(home))
       for index, resident in household key resident {
-        <g
-          role="img"
-          aria-label="{resident.title}, by {scene.caption}"
-          transform="translate({scene.resident_x(index, household.size)} {scene.site.y + 4.0})"
-        >
-          <g class="resident"><Person resident={resident}/></g>
-          <path class="heart" d="M0 -42 c-14 -10 -4 -17 0 -9 c4 -8 14 -1 0 9 Z"/>
-        </g>
+        <Admirer
+          name={resident.title}
+          look={look_of(resident)}
+          scene={scene}
+          x={scene.resident_x(index, household.size)}
+        />
       }
     }
+  </g>
+}
+
+// A mark in the air can send the visitor away, but can't bring them. They stand near the cursor,
+// since a phone shows only that part of the street.
+view Visitor() {
+  attempt = puzzling.attempt else return
+
+  if not attempt.is_answer() or puzzling.shown?.is_answer() == false { return }
+
+  at = play.editor.cursor.at
+  scene = play.scenes.min_by(it => max(it.first - at, at - it.last)) else return
+
+  <g class="art residents">
+    <Admirer
+      name={attempt.puzzle.card().visitor}
+      look={visitor_look(attempt.puzzle)}
+      scene={scene}
+      x={scene.resident_x(0, 1)}
+    />
+  </g>
+}
+
+view Admirer(name: Str, look: Look, scene: Scene, x: F64) {
+  <g
+    role="img"
+    aria-label="{name}, by {scene.caption}"
+    transform="translate({x} {scene.site.y + 4.0})"
+  >
+    <g class="resident"><Person look={look}/></g>
+    <path class="heart" d="M0 -42 c-14 -10 -4 -17 0 -9 c4 -8 14 -1 0 9 Z"/>
   </g>
 }

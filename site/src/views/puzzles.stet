@@ -1,6 +1,8 @@
 // The list of puzzles, and the card of the one that's open.
 import icons { Icon }
+import ../art/people { Portrait, visitor_look }
 import ../puzzles/attempts { Attempt }
+import ../puzzles/cards { Line }
 import ../puzzles/catalog { Puzzle }
 import ../puzzling
 import ./booklet { Booklet }
@@ -59,6 +61,7 @@ pub view PuzzlePanel(attempt: Attempt) {
       <h2 aria-live="polite">"{puzzle.number()}. {puzzle.card().title}"</h2>
       <Solved puzzle={puzzle}/>
     </header>
+    <VisitorCard key={puzzle} shown={puzzling.shown else attempt}/>
     <p class="allowance" role="status">"Marks left: {attempt.marks_left()}"</p>
     <footer>
       <button class="small" on.click={go_to(none)}>
@@ -71,4 +74,29 @@ pub view PuzzlePanel(attempt: Attempt) {
       }
     </footer>
   </section>
+}
+
+view VisitorCard(shown: Attempt) {
+  card = shown.puzzle.card()
+  ticks = shown.ticks()
+
+  <div class="visitor">
+    <header>
+      <Portrait look={visitor_look(shown.puzzle)}/>
+      <p><b>{card.visitor}</b> " " <q>{card.remark}</q></p>
+    </header>
+    <ul aria-live="polite">
+      for index, line in card.lines key index { <CardLine line={line} is_met={ticks[index]}/> }
+    </ul>
+  </div>
+}
+
+view CardLine(line: Line, is_met: Bool) {
+  <li class.met={is_met} aria-atomic="true">
+    <Icon name={if is_met { icons.check } else { icons.x }}/>
+    <span class="sr-only">
+      if is_met { "Met: " } else { "Not met: " }
+    </span>
+    <p><b>{line.stance.title}</b>" {line.english}"</p>
+  </li>
 }

@@ -1,6 +1,6 @@
 // Who is waiting for a home, and who has one.
 import ../art/drawing { Sketch }
-import ../art/people { Portrait }
+import ../art/people { Portrait, look_of }
 import ../art/pictures { compose }
 import ../game
 import ../town/residents { Resident }
@@ -37,7 +37,7 @@ pub view Wishes() {
         home = game.town.home(resident) else continue
         <li>
           <button class="plain" aria-label="Visit {resident.title}" on.click={game.visit(home)}>
-            <Portrait resident={resident}/>
+            <Portrait look={look_of(resident)}/>
             <span>
               <b>{resident.wish}</b><small>"{resident.title}, {home.street.title}"</small>
             </span>
@@ -53,7 +53,7 @@ view WishCard(resident: Resident) {
 
   <li class="wish">
     <header>
-      <Portrait resident={resident}/>
+      <Portrait look={look_of(resident)}/>
       <span>{resident.title}</span>
     </header>
     <strong>{resident.wish}</strong>
