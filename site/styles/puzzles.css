@@ -6,9 +6,10 @@
 .puzzles b { display: block; font: 700 1rem / 1.2 var(--serif) }
 
 .puzzle { display: grid; gap: 8px; align-content: start; overflow-y: auto; padding: 4px 16px 16px }
-.puzzle > :is(header, footer) { display: flex; gap: 6px; align-items: center; justify-content: space-between }
+.puzzle > :is(header, footer, .allowance) { display: flex; gap: 6px; align-items: center; justify-content: space-between }
 .puzzle h2 { margin: 0; font-size: 1.1rem; font-weight: 700; line-height: 1.5rem }
-.allowance { margin: 0; font-weight: 600 }
+.allowance p { margin: 0; font-weight: 600 }
+.answer { width: 100%; height: 7.5rem; border-radius: 12px; background: #dceff0 }
 
 .visitor { display: grid; gap: 6px; padding: 8px 10px; border: 1px solid #dccba4; border-radius: 12px; background: #fffdf6 }
 .visitor p { margin: 0 }

@@ -7,6 +7,7 @@ import ../puzzles/catalog { Puzzle }
 import ../puzzling
 import ./booklet { Booklet }
 import ./hand
+import ./hint { Hint }
 
 // A tile that's in the air mustn't land on another map.
 fn go_to(puzzle: Puzzle?) {
@@ -54,6 +55,9 @@ view Solved(puzzle: Puzzle) {
 }
 
 pub view PuzzlePanel(attempt: Attempt) {
+  var hinted: Puzzle? = none
+  live shows_hint = @hinted == attempt.puzzle
+
   puzzle = attempt.puzzle
 
   <section class="puzzle" aria-label="Puzzle">
@@ -62,7 +66,17 @@ pub view PuzzlePanel(attempt: Attempt) {
       <Solved puzzle={puzzle}/>
     </header>
     <VisitorCard key={puzzle} shown={puzzling.shown else attempt}/>
-    <p class="allowance" role="status">"Marks left: {attempt.marks_left()}"</p>
+    <div class="allowance">
+      <p role="status">"Marks left: {attempt.marks_left()}"</p>
+      <button
+        class="small"
+        aria-expanded={@shows_hint}
+        on.click={@hinted = if @shows_hint { none } else { puzzle }}
+      >
+        <Icon name={icons.lightbulb}/>"Hint"
+      </button>
+    </div>
+    if @shows_hint { <Hint answer={puzzle.card().answer}/> }
     <footer>
       <button class="small" on.click={go_to(none)}>
         <Icon name={icons.arrow_left}/>"Back to town"

@@ -81,3 +81,19 @@ test "all twenty are solved one after another, and the town is never written to"
   tab.click("Back to town")
   expect tab.stored(:local, "town") is none and tab.is_visible("Wonders 0/16")
 }
+
+test "Hint draws an answer's buildings and fences, lays nothing, and closes for the next puzzle" {
+  tab = open_tab("/")
+  open_puzzle(tab, 4)
+  expect tab.count(css(".answer")) == 0
+  tab.click("Hint")
+  expect labels(tab, ".answer") == ["One answer: a cat · a dog in a boat, having a party · a whale"]
+  for part in [".a-cat", ".fence-comma", ".a-dog.mood-festive", ".fence-exclamation", ".a-whale"] {
+    expect tab.count(css(".answer {part}")) == 1
+  }
+
+  expect tab.count(css(".answer text")) == 0
+  expect laid(tab) == "cat dog in boat whale" and tab.is_visible("Puzzles 0/20")
+  tab.click("Next puzzle")
+  expect tab.count(css(".answer")) == 0
+}

@@ -1,0 +1,42 @@
+// The picture of a puzzle's answer: what its phrases build, in a row, with a fence for each mark.
+import ../art/drawing { Drawing }
+import ../art/extents { extent_of }
+import ../art/pictures { compose }
+import ../language/english { retell }
+import ../language/grammar { parse }
+import ../language/meaning { meaning_of }
+import ../language/words { Tile }
+import ./landscape { BackFence }
+
+const fence_room = 56.0
+const margin = 10.0
+
+pub view Hint(answer: [Tile]) {
+  phrases = parse(answer)
+  pictures = phrases.map(phrase => compose(meaning_of([phrase])))
+  extents = pictures.map(picture => extent_of(picture))
+  widths = extents.map(extent => extent.width() + fence_room)
+  top = (extents.map(extent => extent.top).max() else return) + margin
+
+  <svg
+    class="art answer"
+    role="img"
+    aria-label="One answer: {phrases.map(retell).filter(text => not text.is_empty()).join(" · ")}"
+    viewBox="{-margin} {-top} {widths.sum() - fence_room + 2.0 * margin} {top + margin}"
+  >
+    for index, phrase in phrases key index {
+      left = widths[..index].sum()
+      <g transform="translate({left - extents[index].left} 0)">
+        <Drawing picture={pictures[index]}/>
+      </g>
+      if phrase.mark is some(mark) {
+        <g
+          class="fence fence-{mark.name}"
+          transform="translate({left + extents[index].width() - 8.0} 0)"
+        >
+          <BackFence course={:short}/>
+        </g>
+      }
+    }
+  </svg>
+}
