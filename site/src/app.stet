@@ -36,7 +36,7 @@ view Page() {
           <PuzzlesButton/>
         </div>
       </header>
-      <LossNotice/>
+      <LossNotices/>
       if puzzling.attempt is some(attempt) { <PuzzlePanel attempt={attempt}/> } else { <Wishes/> }
     </div>
     <div class="desk">
@@ -52,19 +52,28 @@ view Page() {
   </main>
 }
 
-view LossNotice() {
+view LossNotices() {
   <div role="alert">
     if game.reports_loss {
-      <div class="alert warning loss">
-        <p>"Your saved town couldn't be read, so this is a new one."</p>
-        <button
-          class="icon ghost small"
-          aria-label="Dismiss this message"
-          on.click={game.dismiss_loss()}
-        >
-          <Icon name={icons.x}/>
-        </button>
-      </div>
+      <LossNotice
+        text="Your saved town couldn't be read, so this is a new one."
+        on.dismiss={game.dismiss_loss()}
+      />
     }
+    if puzzling.reports_loss {
+      <LossNotice
+        text="Your saved puzzles couldn't be read, so they start afresh."
+        on.dismiss={puzzling.dismiss_loss()}
+      />
+    }
+  </div>
+}
+
+view LossNotice(text: Str, on.dismiss) {
+  <div class="alert warning loss">
+    <p>{text}</p>
+    <button class="icon ghost small" aria-label="Dismiss this message" on.click={on.dismiss()}>
+      <Icon name={icons.x}/>
+    </button>
   </div>
 }

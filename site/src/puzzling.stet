@@ -11,6 +11,11 @@ import ./town/streets { Cell }
 live saved = storage.slot("puzzles", Progress())
 pub live progress = @saved.value
 
+var is_loss_dismissed = false
+pub live reports_loss = @saved.is_unreadable and @saved.found is none and not @is_loss_dismissed
+
+pub fn dismiss_loss() { @is_loss_dismissed = true }
+
 // It's none while the player is in town.
 pub var current: Puzzle? = none
 
@@ -43,16 +48,28 @@ pub live shown = @attempt.map(laid => {
 
 pub fn try_out(drop: (Carried, Cell)?) { @trial = drop }
 
-fn save(next: Attempt) {
+// As in town, a tab that was asleep catches up instead, and this returns false. It does so too if
+// the save has only now turned out to be unreadable, so that the player is told.
+fn save(next: Attempt) -> Bool {
+  (seen, was_reported) = (copy @attempt?.run, @reports_loss)
+  @saved.read_again()
+  if @reports_loss and not was_reported { return false }
+  if @attempt?.run != seen {
+    toasts.show("This puzzle was changed in another tab. Have a look, and then try again.")
+    return false
+  }
+
   was_solved = @progress.is_solved(next.puzzle)
   @saved.change(it => it.record(next))
   if @progress.is_solved(next.puzzle) and not was_solved {
     toasts.show("Solved! {next.puzzle.card().visitor} has come to see.")
   }
+
+  true
 }
 
 fn show(next: Sitting) -> ignorable Bool {
-  if next.attempt.run != @attempt?.run { save(next.attempt) }
+  if next.attempt.run != @attempt?.run and not save(next.attempt) { return false }
   @sittings[next.attempt.puzzle] = next
   true
 }
