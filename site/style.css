@@ -38,9 +38,10 @@
   .toasts { --toasts-inset: 0 0 auto 0 }
 
   .sidebar { order: -1; grid-template-columns: minmax(0, 1fr); min-height: auto; border: 0; border-bottom: 2px solid #cbb88f }
-  .masthead { display: flex; gap: 6px; align-items: center; justify-content: space-between; padding: 6px 10px 2px }
+  .masthead { display: flex; flex-wrap: wrap; gap: 4px 6px; align-items: center; justify-content: space-between; padding: 6px 10px 2px }
   .masthead h1 { font-size: 1.25rem }
-  .masthead > p { display: none }
+  .masthead > p, .masthead > div > button svg { display: none }
+  .masthead > div > button { padding: 0 8px }
   .loss { margin: 2px 10px 0; padding-block: 2px }
   .wishes { display: grid; grid-template-columns: auto 1fr; gap: 0 8px; align-items: center; overflow: visible; padding: 0 10px 6px }
   .wishes progress { margin: 8px 0 }

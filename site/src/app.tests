@@ -1,5 +1,8 @@
+import json
 import test_tabs { css, open_tab }
-import ./helpers { built_on, space, write }
+import ./helpers { built_on, holds, open_window, set_streets, space, write }
+import ./puzzles/catalog { Puzzle }
+import ./town/samples { board_of, solution }
 
 with test_tabs
 
@@ -73,4 +76,19 @@ test "the reader follows the cursor, and shows brackets on request" {
 test "aimless clicking and typing breaks nothing" {
   set_time_limit(120s)
   open_tab("/").run_random_steps(60)
+}
+
+test "the masthead fits any screen, with Puzzles beside Wonders, even when the counts are long" {
+  set_time_limit(120s)
+  width = each(320, 390, 1280)
+  tab = open_window(width, each(true, false))
+  set_streets(tab, board_of(solution))
+  tab.store(:local, "puzzles", json.fill(`{"runs": [], "solved": ?}`, Puzzle.all))
+  expect tab.is_visible("Puzzles 20/20")
+  expect not tab.overflows_horizontally(css("html, .masthead, .masthead button"))
+
+  masthead = tab.bounding_box(css(".masthead"))
+  parts = tab.bounding_boxes(css(".masthead :is(h1, button)"))
+  expect masthead.x + masthead.width <= F64(width) and parts.all(part => holds(masthead, part))
+  expect parts.size == 4 and parts[2].y == parts[3].y
 }

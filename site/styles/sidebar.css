@@ -4,6 +4,7 @@
 .masthead h1 span { color: var(--primary) }
 .masthead > p { margin: 0 0 8px; font: italic 1rem var(--serif) }
 .masthead > div { display: flex; flex-wrap: wrap; gap: 6px }
+.masthead > div > button { flex: auto; flex-direction: column; gap: 0; height: auto; padding: 4px }
 
 .loss { display: flex; gap: 4px; align-items: center; margin: 0 16px 10px; padding: 6px 6px 6px 10px }
 .loss p { flex: 1; margin: 0; font-size: 0.9rem; font-weight: 600; line-height: 1.25 }
