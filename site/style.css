@@ -50,6 +50,12 @@
   .wish { grid-template-columns: 1fr 48px; gap: 0 8px; padding: 6px 10px }
   .wishes strong { font-size: 1rem }
 
+  .puzzle { gap: 4px; overflow: visible; padding: 2px 10px 6px }
+  .visitor { gap: 4px; padding: 5px 6px }
+  .visitor ul { gap: 2px }
+  .visitor li { padding: 2px 4px; font-size: 0.9rem }
+  .answer { height: 4.5rem }
+
   .desk { grid-template-columns: minmax(0, 1fr); gap: 4px; padding: 2px 10px 6px }
   .reader > div { height: 4.6rem }
   .tools form { flex: 1; min-width: 0 }
@@ -61,6 +67,8 @@
   .tray { flex-wrap: nowrap; align-items: start }
   .tray .words { display: flex; flex: 1; flex-wrap: wrap; gap: inherit; max-height: 9.6rem; padding: 5px 3px 5px 0; overflow-y: auto }
   .tray .marks { display: grid; gap: 5px; padding: 5px 0 3px }
+  .tray.only-marks .words { display: none }
+  .tray.only-marks .marks { flex: 1; grid-auto-flow: column }
 }
 
 @media (prefers-reduced-motion: reduce) {

@@ -6,9 +6,11 @@
 .puzzles b { display: block; font: 700 1rem / 1.2 var(--serif) }
 
 .puzzle { display: grid; gap: 8px; align-content: start; overflow-y: auto; padding: 4px 16px 16px }
-.puzzle > :is(header, footer, .allowance) { display: flex; gap: 6px; align-items: center; justify-content: space-between }
+.puzzle > :is(header, footer) { display: flex; gap: 6px; align-items: center; justify-content: space-between }
 .puzzle h2 { margin: 0; font-size: 1.1rem; font-weight: 700; line-height: 1.5rem }
-.allowance p { margin: 0; font-weight: 600 }
+.puzzle footer { flex-wrap: wrap }
+.puzzle footer button { flex: auto; padding-inline: 6px }
+.allowance { align-self: center; margin: 0 0 0 6px; font-weight: 600 }
 .answer { width: 100%; height: 7.5rem; border-radius: 12px; background: #dceff0 }
 
 .visitor { display: grid; gap: 6px; padding: 8px 10px; border: 1px solid #dccba4; border-radius: 12px; background: #fffdf6 }
@@ -20,3 +22,6 @@
 .visitor li svg { flex: none; color: #a83a1c; stroke-width: 3 }
 .visitor .met { background: #e1efcc }
 .visitor .met svg { color: #2c6b2f }
+
+.whole-run { position: absolute; inset: auto 0 0; margin: 0; padding: 2px 10px; background: #fbf4e4d9; font: 700 0.85rem / 1.15 var(--serif); text-align: center; pointer-events: none }
+@media (width > 760px) { .whole-run { display: none } }

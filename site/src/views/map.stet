@@ -12,8 +12,18 @@ import ./landscape { BackFence, Bunting, Course, Landscape, SideFence, StreetNam
 import ./reader { MapBrackets, depth_above_name }
 import ./spaces { Cursor, Space }
 
+// How far down a puzzle's map to look, so as to see both its street and its buildings.
+const puzzle_middle = 0.57
+
+// A phone starts zoomed in, on the middle of the town or the start of a puzzle's run.
+fn phone_zoom() -> Zoom {
+  run = puzzling.attempt?.run else return Zoom(2.3)
+  scale = if run.tiles.size <= 5 { 2.3 } else { 1.9 }
+  Zoom(scale, (F64(run.start) - 0.3) / F64(columns) + 0.5 / scale, puzzle_middle)
+}
+
 pub view TownMap() {
-  var zoom = Zoom(scale: if Window.matches_media("(max-width: 760px)") { 2.3 } else { 1.0 })
+  var zoom = if Window.matches_media("(max-width: 760px)") { phone_zoom() } else { Zoom() }
 
   // When it's zoomed in, the view keeps up with the cursor.
   task follow_cursor {
@@ -27,11 +37,16 @@ pub view TownMap() {
       and 0.0 <= ring.y - frame.y <= frame.height - ring.height
     if is_in_view { return }
     cell = play.editor.cursor.cell()
-    @zoom = Zoom(@zoom.scale, (F64(cell.column) + 0.5) / F64(columns), F64(cell.row) / F64(rows))
+    down = if play.is_town { F64(cell.row) / F64(rows) } else { puzzle_middle }
+    @zoom = Zoom(@zoom.scale, (F64(cell.column) + 0.5) / F64(columns), down)
   }
 
   <div class="map">
     <Zoomable label="Map" zoom={edit @zoom} most={4.0} fills={true}><TownPlan/></Zoomable>
+    // A phone shows only a part of a long run, and a puzzle has to be read whole.
+    if puzzling.shown is some(shown) {
+      <p class="whole-run">{shown.run.tiles.map(tile => tile.face()).join(" ")}</p>
+    }
   </div>
 }
 

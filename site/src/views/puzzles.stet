@@ -28,7 +28,10 @@ pub view PuzzlesButton() {
   </button>
   if @is_open {
     <Booklet title="Puzzles" on.close={@is_open = false}>
-      <p>"The words are given, and you place the marks. Start wherever you like."</p>
+      <p>
+        "The words are given, and you place the marks. Pick a word, then a mark to slip in before it. "
+        "Only a comma makes neighbors. “!” gives its phrase a party, and “?” makes it ghostly."
+      </p>
       <ol class="puzzles">
         for puzzle in Puzzle.all { <Entry puzzle={puzzle} on.choose={choose(puzzle)}/> }
       </ol>
@@ -66,8 +69,8 @@ pub view PuzzlePanel(attempt: Attempt) {
       <Solved puzzle={puzzle}/>
     </header>
     <VisitorCard key={puzzle} shown={puzzling.shown else attempt}/>
-    <div class="allowance">
-      <p role="status">"Marks left: {attempt.marks_left()}"</p>
+    <footer>
+      <button class="small" on.click={go_to(none)}>"Back to town"</button>
       <button
         class="small"
         aria-expanded={@shows_hint}
@@ -75,18 +78,11 @@ pub view PuzzlePanel(attempt: Attempt) {
       >
         <Icon name={icons.lightbulb}/>"Hint"
       </button>
-    </div>
-    if @shows_hint { <Hint answer={puzzle.card().answer}/> }
-    <footer>
-      <button class="small" on.click={go_to(none)}>
-        <Icon name={icons.arrow_left}/>"Back to town"
-      </button>
       if puzzle.next() is some(next) {
-        <button class="small" on.click={go_to(next)}>
-          "Next puzzle"<Icon name={icons.arrow_right}/>
-        </button>
+        <button class="small" on.click={go_to(next)}>"Next puzzle"</button>
       }
     </footer>
+    if @shows_hint { <Hint answer={puzzle.card().answer}/> }
   </section>
 }
 

@@ -1,7 +1,7 @@
-import test_tabs { BrowserTab, css, open_tab }
+import test_tabs { BoundingBox, BrowserTab, css, open_tab }
 import ../helpers {
-  building_box, built_on, carry, labels, laid, open_puzzle, open_still_tab, solve, space, ticks,
-  write,
+  building_box, built_on, carry, holds, labels, laid, open_puzzle, open_still_tab, open_window,
+  solve, space, ticks, write,
 }
 
 with test_tabs
@@ -96,4 +96,32 @@ test "Hint draws an answer's buildings and fences, lays nothing, and closes for 
   expect laid(tab) == "cat dog in boat whale" and tab.is_visible("Puzzles 0/20")
   tab.click("Next puzzle")
   expect tab.count(css(".answer")) == 0
+}
+
+test "on a phone, every puzzle's marks, lines and first word are in sight" {
+  set_time_limit(240s)
+  width = each(320, 390)
+  screen = BoundingBox { x: 0.0, y: 0.0, width: F64(width), height: 800.0 }
+  tab = open_window(width, true)
+  open_puzzle(tab, 1)
+  for puzzle in Puzzle.all {
+    expect tab.texts(css(".whole-run")) == [laid(tab)]
+    for shows_hint in [false, true] {
+      if shows_hint { tab.tap("Hint") }
+      marks = tab.bounding_boxes(css(".tray .tile"))
+      expect marks.size == 4 and marks.all(mark => holds(screen, mark))
+
+      panel = tab.bounding_box(css(".puzzle"))
+      lines = tab.bounding_boxes(css(".visitor li p"))
+      expect lines.size == puzzle.card().lines.size and lines.all(line => holds(panel, line))
+      expect holds(screen, panel)
+      expect not tab.overflows_horizontally(css("html, .puzzle, .visitor li p"))
+
+      word = tab.bounding_boxes(css(".laid"))[0]
+      expect holds(tab.bounding_box(css(".map")), word)
+      expect not tab.bounding_boxes(css(".whole-run, .answer")).any(cover => cover.overlaps(word))
+    }
+
+    if puzzle.number() < 20 { tab.tap("Next puzzle") }
+  }
 }

@@ -3,12 +3,13 @@ import icons { Icon }
 import widgets/toasts
 import ../game
 import ../play
+import ../puzzling
 import ../language/words { Tile, spell }
 import ../town/editor { Carried }
 import ./hand
 
 pub view Tray() {
-  <section class="tray" aria-label="Tiles">
+  <section class="tray" class.only-marks={not play.is_town} aria-label="Tiles">
     <div class="words">
       for tile in play.tray.filter(it => it is not :mark(_)) key tile.face() {
         <TrayTile tile={tile}/>
@@ -17,6 +18,9 @@ pub view Tray() {
     <div class="marks">
       for tile in play.tray.filter(it => it is :mark(_)) key tile.face() { <TrayTile tile={tile}/> }
     </div>
+    if puzzling.attempt is some(attempt) {
+      <p class="allowance" role="status">"Marks left: {attempt.marks_left()}"</p>
+    }
   </section>
 }
 
