@@ -107,7 +107,8 @@ test "on a phone, every puzzle's marks, lines and first word are in sight" {
   for puzzle in Puzzle.all {
     expect tab.texts(css(".whole-run")) == [laid(tab)]
     for shows_hint in [false, true] {
-      if shows_hint { tab.tap("Hint") }
+      if shows_hint { tab.press_in("Hint", "enter") }
+      expect tab.is_visible(css(".answer")) == shows_hint
       marks = tab.bounding_boxes(css(".tray .tile"))
       expect marks.size == 4 and marks.all(mark => holds(screen, mark))
 
