@@ -1,4 +1,4 @@
-import ./figure { Figure, Rim }
+import ./figure { Figure, Hole, Lip, Rim }
 import ./pictures { Picture }
 
 pub view Drawing(picture: Picture) {
@@ -11,6 +11,8 @@ pub view Drawing(picture: Picture) {
       match piece.part {
         :figure(thing, opening) => <Figure thing={thing} opening={opening}/>
         :rim(thing) => <Rim thing={thing}/>
+        :hole(thing, breach) => <Hole thing={thing} breach={breach}/>
+        :lip(thing, breach) => <Lip thing={thing} breach={breach}/>
         :cutaway(width, height) => <rect
           class="room"
           x={-width / 2.0}

@@ -2,7 +2,7 @@
 // are fitted together, since those leave out what figure.stet adds to a body.
 import ../language/things { Thing }
 import ./pictures { Part, Picture, lean }
-import ./shapes { Opening, depth_of, has_wings, shape_of, sign_place, sign_radius }
+import ./shapes { Mouth, Opening, depth_of, has_wings, shape_of, sign_place, sign_radius }
 
 // How far a wonky thing sinks for each unit to the right of its middle. styles/art.css tilts it.
 const tilt = 0.035
@@ -49,6 +49,15 @@ fn figure_extent(thing: Thing, opening: Opening) -> Extent {
     extent.take_in(centered(width * 0.48 + 2.0, height * 1.2 + 2.0), y: raised)
   }
 
+  leaning(thing, extent)
+}
+
+fn breach_extent(breach: Mouth) -> Extent {
+  half = breach.width / 2.0
+  Extent { left: breach.x - half, right: breach.x + half, top: breach.height + 9.0 }
+}
+
+fn leaning(thing: Thing, extent: Extent) -> Extent {
   if not thing.has(:wonky) { return extent }
   Extent {
     left: extent.left + extent.bottom * lean,
@@ -62,6 +71,7 @@ fn part_extent(part: Part) -> Extent {
   match part {
     :figure(thing, opening) => figure_extent(thing, opening)
     :rim(_) => Extent {}  // It's a part of its figure, drawn again.
+    :hole(thing, breach) | :lip(thing, breach) => leaning(thing, breach_extent(breach))
     :cutaway(width, height) => centered(width / 2.0, height)
     :trestle(width, height) => centered(width / 2.0 + 2.0, height)
   }

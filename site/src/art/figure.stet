@@ -5,7 +5,9 @@ import ../language/words { Noun }
 import ./animals
 import ./buildings
 import ./nature
-import ./shapes { Opening, Shape, SignPlace, has_wings, shape_of, sign_place, sign_radius }
+import ./shapes {
+  Mouth, Opening, Shape, SignPlace, has_wings, neck_of, shape_of, sign_place, sign_radius,
+}
 
 pub view Figure(thing: Thing, opening: Opening = Opening {}) {
   shape = shape_of(thing)
@@ -26,9 +28,7 @@ pub view Figure(thing: Thing, opening: Opening = Opening {}) {
     <Body thing={thing} opening={opening}/>
     <g transform="translate(0 {Opening {}.rise - opening.rise})">
       if thing.has(:snowy) { <Snowfall shape={shape}/> }
-      for index, purpose in thing.purposes.reversed() key index {
-        <Sign noun={purpose} place={sign_place(thing, index)}/>
-      }
+      <Signs thing={thing}/>
     </g>
   </Coat>
 }
@@ -38,6 +38,44 @@ pub view Rim(thing: Thing) {
   <Coat thing={thing}>
     if thing.noun == :boat { <buildings.Hull/> }
     if thing.noun == :pond { <nature.Shore/> }
+  </Coat>
+}
+
+// A breach's left end, and a path from there to its right, with teeth that point down by this much.
+fn torn_edge(breach: Mouth, teeth: Int, depth: F64) -> Text {
+  step = breach.width / F64(2 * teeth)
+  "{breach.x - breach.width / 2.0} {-breach.height} "
+    + "l{step} {depth} l{step} {-depth} ".repeat(teeth)
+}
+
+// The dark inside of a thing that has burst, which is behind what comes out of it.
+pub view Hole(thing: Thing, breach: Mouth) {
+  <Coat thing={thing}>
+    <path class="room" d="M{torn_edge(breach, 5, -9.0)} l-5 6 h{10.0 - breach.width} Z"/>
+  </Coat>
+}
+
+fn top_color(thing: Thing) -> Literal {
+  match thing.noun {
+    :house | :mill => "roof"
+    :hill if thing.is_giant() or thing.has(:glowing) => "rock"
+    else => "paint"
+  }
+}
+
+// The torn side that's in front. It has no outline where it joins the body, and hides no sign.
+pub view Lip(thing: Thing, breach: Mouth) {
+  neck = neck_of(thing)
+  (left, right) = (neck.x - neck.width / 2.0, neck.x + neck.width / 2.0)
+  bulge = (breach.width - neck.width) / 2.0
+  y = -neck.height
+
+  <Coat thing={thing}>
+    <path
+      class={top_color(thing)}
+      d="M{left} {y} Q{left - bulge} {y} {torn_edge(breach, 6, 5.0)} Q{right + bulge} {y} {right} {y}"
+    />
+    <Signs thing={thing}/>
   </Coat>
 }
 
@@ -73,6 +111,12 @@ view Body(thing: Thing, opening: Opening = Opening {}) {
       :whale => <animals.Whale/>
     }
   </g>
+}
+
+view Signs(thing: Thing) {
+  for index, purpose in thing.purposes.reversed() key index {
+    <Sign noun={purpose} place={sign_place(thing, index)}/>
+  }
 }
 
 // A gilt portrait of whoever the thing is for.

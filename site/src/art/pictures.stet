@@ -2,10 +2,15 @@
 // y up from the ground.
 import ../language/meaning { Entity }
 import ../language/things { Thing }
-import ./shapes { Opening, depth_of, floats, is_animal, scale_of, seat_of, shape_of }
+import ./shapes {
+  Mouth, Opening, depth_of, floats, is_animal, neck_of, scale_of, seat_of, shape_of,
+}
 
 const hover_height = 26.0
 const gap = 4.0
+
+// How much a thing grows when another is seen inside it.
+const least_swell = 1.3
 
 // How far a wonky thing leans for each unit of its height. styles/art.css does the leaning.
 pub const lean = 0.25
@@ -13,6 +18,8 @@ pub const lean = 0.25
 pub type Part =
   | figure(thing: Thing, opening: Opening)
   | rim(thing: Thing)
+  | hole(thing: Thing, breach: Mouth)
+  | lip(thing: Thing, breach: Mouth)
   | cutaway(width: F64, height: F64)
   | trestle(width: F64, height: F64)
 
@@ -133,11 +140,13 @@ fn over(top: Picture, below: Picture) -> Picture {
 }
 
 // What's in several things is drawn in the widest of them.
-fn inside(guest: Picture, hosts: [Entity]) -> Picture {
+fn inside(guests: [Picture], hosts: [Entity]) -> List<Picture> {
   widest = hosts.max_by(host => picture_of(host.thing).width) else panic("a group has a thing")
-  row_of(hosts.map(host => {
-    if host == widest { held_by(guest, host.thing) } else { picture_of(host.thing) }
-  }))
+  hosts.map(host => if host == widest {
+    held_by(guests, host.thing)
+  } else {
+    picture_of(host.thing)
+  })
 }
 
 // How far it can sink behind something, and still leave most of each figure in sight.
@@ -151,41 +160,107 @@ fn Picture.safe_depth(self) -> F64 {
   depth - @air
 }
 
-// A host swells, and its guest may shrink. A guest that's still too big bursts out on top.
-fn held_by(guest: Picture, host: Thing) -> Picture {
-  shape = shape_of(host)
-  most = if shape.hold is :rim(_) and not host.is_tiny() { 2.8 } else { 1.3 }
-  scale = scale_of(host) * (0.85 * guest.width / picture_of(host).width).clamp(1.3, most)
-  var both = alone(host, scale)
-  match shape.hold {
-    :cutaway(width, height, sill)
-        if guest.scale_to_fit(width * scale, height * scale + guest.air) > 0.55 => {
-      (x, y) = point_on(host, scale, sill)
-      fit = min(1.0, min(width * scale / guest.width, height * scale / (guest.height - guest.air)))
-        * 0.92
-      both.pieces.push(Piece { part: :cutaway(width, height), x, y, scale })
-      both.add(guest, x, y - guest.air * fit, fit)
-    }
-    :rim(height) => {
-      (x, y) = point_on(host, scale, height)
-      fit = (both.width * 0.8 / guest.width).clamp(0.7, 1.0)
-      depth = min(height * scale * 0.7, guest.safe_depth() * fit)
-      both.add(guest, x, y - depth - guest.air * fit, fit)
-      both.pieces.push(Piece { part: :rim(host), y: both.air, scale })
-    }
-    else => return peeping(guest, host)
-  }
-
-  both
+fn Picture.lowered(self, distance: F64) -> Picture {
+  var picture = Picture {}
+  picture.add(self, 0.0, -distance)
+  picture
 }
 
-fn peeping(guest: Picture, host: Thing) -> Picture {
-  (x, y) = point_on(host, scale_of(host), shape_of(host).perch)
-  var both = Picture { air: air_under(host) }
-  depth = min(guest.safe_depth(), (y - both.air) * 0.6)
-  both.add(guest, x, y - depth - guest.air)
-  both.add(picture_of(host), 0.0, 0.0)
-  both
+// Whatever is in a thing has to come down to it, even if it floats.
+fn Picture.grounded(self) -> Picture { @lowered(@air) }
+
+// Where each one's middle is, if they stand in a row.
+fn middles_of(row: [Picture]) -> List<F64> {
+  widths = row.map(picture => picture.width + gap)
+  List.filled_by(row.size, i => (widths[..i].sum() - widths[i + 1..].sum()) / 2.0)
+}
+
+// How wide a host has to be for everything in a row to stand well within it.
+fn footing_for(row: [Picture]) -> F64 {
+  var reach = 0.0
+  for index, x in middles_of(row) { reach = max(reach, x.abs() + 0.3 * row[index].width) }
+  2.0 * reach
+}
+
+// The scale that's nearest to the one wanted, of those that a host can swell to.
+fn swollen(host: Thing, wanted: F64, least: F64 = least_swell) -> F64 {
+  wanted.clamp(
+    scale_of(host) * least,
+    scale_of(host) * if host.is_tiny() { least_swell } else { 2.8 },
+  )
+}
+
+// A host swells, and its guests may shrink. Each guest is one thing, or one stack of things.
+fn held_by(guests: [Picture], host: Thing) -> Picture {
+  match shape_of(host).hold {
+    :cutaway(width, height, sill) => housed(guests, host, width, height, sill)
+    :rim(height) => behind_rim(guests.map(guest => guest.grounded()), host, height)
+    :top => peeping(guests.map(guest => guest.grounded()), host)
+  }
+}
+
+// Those who'd fit the room by themselves share it, and the rest burst out on top.
+fn housed(guests: [Picture], host: Thing, width: F64, height: F64, sill: F64) -> Picture {
+  var indoors = Picture {}, outdoors = Picture {}
+  usual = scale_of(host) * least_swell
+  for guest in guests {
+    if guest.scale_to_fit(width * usual, height * usual + guest.air) > 0.55 {
+      indoors = beside(indoors, guest.grounded())
+    } else {
+      // A flame or lightning ends in the breach, and not over the host's face.
+      outdoors = beside(outdoors, guest.lowered(guest.underside()))
+    }
+  }
+
+  neck = neck_of(host)
+  widest = neck.width * 2.6
+  wanted = max(0.6 * indoors.width / width, outdoors.width / widest)
+  scale = swollen(host, wanted, least: if indoors.pieces.is_empty() { 1.0 } else { least_swell })
+  var all = alone(host, scale)
+
+  if not outdoors.pieces.is_empty() {
+    fit = min(1.0, widest * scale / outdoors.width)
+    breach = neck.burst_to(outdoors.width * fit / scale)
+    (x, y) = point_on(host, scale, breach.height)
+    depth = min(outdoors.safe_depth() * fit, (breach.height - neck.height) * scale * 0.7)
+    all.pieces.push(Piece { part: :hole(host, breach), y: all.air, scale })
+    all.add(outdoors, x + neck.x * scale, y - depth, fit)
+    all.pieces.push(Piece { part: :lip(host, breach), y: all.air, scale })
+  }
+
+  if not indoors.pieces.is_empty() {
+    (x, y) = point_on(host, scale, sill)
+    all.pieces.push(Piece { part: :cutaway(width, height), x, y, scale })
+    all.add(indoors, x, y, indoors.scale_to_fit(width * scale, height * scale) * 0.92)
+  }
+
+  all
+}
+
+fn behind_rim(guests: [Picture], host: Thing, height: F64) -> Picture {
+  row = row_of(guests)
+  scale = swollen(host, 0.85 * row.width / shape_of(host).width)
+  var all = alone(host, scale)
+  (x, y) = point_on(host, scale, height)
+  fit = min((all.width * 0.8 / row.width).clamp(0.7, 1.0), all.width * 0.85 / footing_for(guests))
+  all.add(row, x, y - min(height * scale * 0.7, row.safe_depth() * fit), fit)
+  all.pieces.push(Piece { part: :rim(host), y: all.air, scale })
+  all
+}
+
+fn peeping(guests: [Picture], host: Thing) -> Picture {
+  wanted = footing_for(guests) / neck_of(host).width
+  scale = swollen(host, wanted, least: 1.0)
+  fit = min(1.0, scale / wanted)
+  (x, y) = point_on(host, scale, neck_of(host).height)
+  var all = Picture { air: air_under(host) }
+  for index, middle in middles_of(guests) {
+    depth = min(guests[index].safe_depth() * fit, (y - all.air) * 0.6)
+    all.add(guests[index], x + middle * fit, y - depth, fit)
+  }
+
+  all.add(alone(host, scale), 0.0, 0.0)
+  all
 }
 
 // It's never enlarged.
@@ -204,18 +279,19 @@ pub fn row_of(pictures: [Picture]) -> Picture {
 
 // The picture comes from the same meaning that wishes are judged by.
 pub fn compose(phrase: [Entity]) -> Picture {
-  var picture = Picture {}
+  // What stands side by side so far.
+  var stacks = List<Picture>()
   for number in Set.of(phrase.map(entity => entity.group)) {
     group = phrase.filter(entity => entity.group == number)
-    row = row_of(group.map(entity => picture_of(entity.thing)))
-    picture = match group[0].link {
-      :upon => upon(picture, row)
-      :inside => inside(picture, group)
-      :over => over(picture, row)
-      :under => over(row, picture)
-      :beside | :plus => beside(picture, row)
+    things = group.map(entity => picture_of(entity.thing))
+    stacks = match group[0].link {
+      :upon => [upon(row_of(stacks), row_of(things))]
+      :inside => inside(stacks, group)
+      :over => [over(row_of(stacks), row_of(things))]
+      :under => [over(row_of(things), row_of(stacks))]
+      :beside | :plus => stacks + things
     }
   }
 
-  picture
+  row_of(stacks)
 }

@@ -132,3 +132,42 @@ test "nothing that's on an animal covers its eyes" {
     }
   }
 }
+
+// Whether a guest's foot is in its host's room, or hidden by a part of the host that's in front.
+fn is_held(guest: Piece, holder: Piece, is_in_front: Bool) -> Bool {
+  (x, y) = ((guest.x - holder.x) / holder.scale, (guest.y - holder.y) / holder.scale)
+  :figure(thing, _) = guest.part else panic("a guest is a figure")
+  (shape, size) = (shape_of(thing), guest.scale / holder.scale)
+  match holder.part {
+    :cutaway(width, height) => not is_in_front
+      and x.abs() + shape.width * size / 2.0 < width / 2.0
+      and -0.01 < y < height - shape.height * size
+    :lip(_, breach) => is_in_front
+      and (x - breach.x).abs() + shape.width * size * 0.45 < breach.width / 2.0
+      and y - depth_of(thing) * size < breach.height
+    :rim(host) => is_in_front
+      and x.abs() < shape_of(host).width * 0.45
+      and shape_of(host).hold is :rim(height)
+      and y < height
+    :figure(host, _) =>
+      is_in_front and x.abs() < shape_of(host).width / 3.0 and y < shape_of(host).perch
+    else => false
+  }
+}
+
+test "nothing that's in a thing hangs in the air, however many there are" (seed: u32) {
+  var rng = random.new(seed), things = List<Text>()
+  for _ in 0..2 + rng.below(5) {
+    things.push("{sizes[rng.below(sizes.size)]} {Noun.all[rng.below(Noun.all.size)].name}")
+  }
+
+  pieces =
+    compose(meaning_of(parse(spell("red {things[1..].join(" and red ")} in {things[0]}")))).pieces
+  are_guests = pieces.map(piece => piece.part is :figure(thing, _) and thing.has(:red))
+  for index, guest in pieces {
+    if not are_guests[index] { continue }
+    holders =
+      List.filled_by(pieces.size, i => not are_guests[i] and is_held(guest, pieces[i], i > index))
+    expect holders.has(true)
+  }
+}

@@ -44,6 +44,42 @@ pub fn shape_of(thing: Thing) -> Shape {
   measure(thing.noun, thing.is_giant(), thing.has(:glowing), thing.has(:flying))
 }
 
+// A level line that things come out through. `x` is its middle.
+pub data Mouth { x: F64, height: F64, width: F64 }
+
+fn Mouth.new(x: F64, height: F64, width: F64) -> Mouth { Mouth { x, height, width } }
+
+table measure_neck(noun: Noun, is_giant: Bool, is_glowing: Bool) -> Mouth {
+  :house  | true  | _     => Mouth(0, 62, 44)
+  :house  | _     | _     => Mouth(0, 52, 48)
+  :tower  | _     | _     => Mouth(0, 62, 36)
+  :mill   | _     | _     => Mouth(0, 58, 29)
+  :bridge | _     | _     => Mouth(0, 40, 56)
+  :boat   | _     | _     => Mouth(0, 19, 70)
+  :tree   | _     | _     => Mouth(0, 71, 40)
+  :hill   | false | false => Mouth(0, 33, 40)
+  :hill   | _     | _     => Mouth(0, 58, 27)
+  :pond   | _     | _     => Mouth(0, 12, 88)
+  :duck   | _     | _     => Mouth(8, 40, 17)
+  :cat    | _     | _     => Mouth(2, 39, 24)
+  :dog    | _     | _     => Mouth(11, 41, 15)
+  :whale  | _     | _     => Mouth(14, 33, 42)
+  :teapot | _     | _     => Mouth(0, 39, 38)
+  :cloud  | _     | _     => Mouth(0, 35, 46)
+  :moon   | _     | _     => Mouth(0, 45, 35)
+}
+
+// It crosses a figure near the top, from one side of its outline to the other.
+pub fn neck_of(thing: Thing) -> Mouth {
+  measure_neck(thing.noun, thing.is_giant(), thing.has(:glowing))
+}
+
+// The torn edge of a neck that has flared out to at least this width.
+pub fn Mouth.burst_to(self, width: F64) -> Mouth {
+  flare = max(width - @width, 8.0)
+  Mouth(@x, @height + 9.0 + flare * 0.15, @width + flare)
+}
+
 table usual_scale(stature: Stature) -> F64 {
   2    => 2.2
   1    => 1.75

@@ -82,3 +82,14 @@ test "so does whatever a town of random tiles builds" {
     expect_drawn_on_plots(tab, board_filled_with(pattern))
   }
 }
+
+test "so does every noun that something bursts out of" {
+  set_time_limit(120s)
+  tab = open_still_tab()
+  for noun in Noun.all.map(it => it.name) {
+    expect_drawn_on_plots(tab, board_of([
+      (:high, 5, "giant whale in {noun}"),
+      (:comma, 0, "flying tower and mill in wonky dog {noun}"),
+    ]))
+  }
+}

@@ -1,6 +1,6 @@
 import json
 import test_tabs { BrowserTab, css, open_tab }
-import ../helpers { building_box, open_still_tab, set_streets, space, write }
+import ../helpers { building_box, holds, open_still_tab, set_streets, space, write }
 import ../language/words { spell }
 import ../town/samples { board_of, solution }
 import ../town/streets { Street, paved_cells }
@@ -161,4 +161,24 @@ test "a cat on a dog leaves both faces in sight" {
       expect not body.overlaps(feature)
     }
   }
+}
+
+test "a cat and a dog are both inside their house, with their faces in sight" {
+  tab = open_still_tab()
+  set_streets(tab, board_of([(:comma, 5, "cat and dog in house")]))
+  room = tab.bounding_box(css(".scene .room"))
+  (cat, dog) = (tab.bounding_box(css(".scene .a-cat")), tab.bounding_box(css(".scene .a-dog")))
+  expect holds(tab.bounding_box(css(".scene .a-house")), room)
+  expect holds(room, cat) and holds(room, dog) and not cat.overlaps(dog)
+}
+
+test "a whale is inside its teapot, and a tree that can't fit comes out of the top" {
+  tab = open_still_tab()
+  set_streets(tab, board_of([(:comma, 5, "tree and whale in teapot")]))
+  expect holds(tab.bounding_box(css(".scene rect.room")), tab.bounding_box(css(".scene .a-whale")))
+
+  [pot, _, lip] = tab.bounding_boxes(css(".scene .a-teapot")) else panic("it has a hole and a lip")
+  trunk = tab.bounding_box(css(".scene .a-tree .wood"))
+  expect lip.overlaps(pot) and lip.y < trunk.y + trunk.height < lip.y + lip.height
+  expect lip.x < trunk.x and trunk.x + trunk.width < lip.x + lip.width
 }
