@@ -19,6 +19,16 @@ import ./views/wishes { Wishes }
 claim before game.clear_streets() { dialog.confirm returned true }
 claim before game.start_over() { dialog.confirm returned true }
 
+// The town is never handed a move while a puzzle is open.
+claim before game.lay(_) { puzzling.current is none }
+claim before game.remove() { puzzling.current is none }
+claim before game.pick(_) { puzzling.current is none }
+claim before game.step(_, _) { puzzling.current is none }
+claim before game.put_back(_) { puzzling.current is none }
+claim before game.drop_on(_, _) { puzzling.current is none }
+claim before game.undo_move() { puzzling.current is none }
+claim before game.redo_move() { puzzling.current is none }
+
 view Page() {
   <main
     class="game light"
