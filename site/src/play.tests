@@ -84,3 +84,15 @@ test "Guide can't change the town from a puzzle" {
     expect tab.is_visible(label) == is_in_town
   }
 }
+
+test "aimless clicking and typing in the longest puzzle breaks nothing" {
+  set_time_limit(120s)
+  tab = open_still_tab()
+  open_puzzle(tab, 20)
+  write(tab, "Comma Street", 15, "! ? ,")
+  expect tab.count(css(".laid")) == 15
+  carry(tab, at(15), at(1))
+  tab.pointer_up()
+  expect laid(tab) == ", giant duck house giant duck house giant duck house on giant duck ! ?"
+  tab.run_random_steps(40)
+}
