@@ -38,6 +38,7 @@ the town's rules. Playing one never changes the town.
   leaves them all met solves the puzzle. A mark in the air previews the ticks, but isn't counted yet.
 - The visitor stands by the buildings while every line is met. The puzzle stays solved for good.
 - **Hint** draws one answer's buildings and fences.
+- A phone shows a part of the street, which can be panned, with the whole run written out beneath it.
 - The town and each puzzle have their own Undo and Redo, until a reload, which opens the town.
 - Guide leaves out its switch, Clear the streets and New town while a puzzle is open.
 - Marks and what's solved are saved under the key `puzzles`, apart from the town, so New town keeps them.
@@ -91,8 +92,9 @@ The brief leaves the grammar open, and these are the choices made.
   of a run closes it up, but leaves a tile that a crossing street is using.
 - If just one street has a run through a crossing's tile, picking or dragging there goes by that street.
 - What's in several things, as in `cat in boat and tree`, counts as in each, and is drawn in the widest.
-- Of several things in one host, those that fit are drawn inside, and the rest come out of its top. None
-  hangs in the air, so the host swells and its guests shrink as far as that takes.
+- Things that would each fit in their host share a room in it, and the rest burst out of its top. In a boat
+  or a pond they sit behind the rim, and they peep out of a tree, a cloud or a bridge. None hangs in the
+  air, so the host swells and its guests shrink as far as that takes. A stack goes in as one thing.
 - What's on an animal leaves its face in sight, so a dog carries things on its head.
 - A resident never hides a tile's word. Those who share a home keep to its plot.
 
@@ -138,18 +140,32 @@ These are proved, for calls that end without a panic. Each ends with where its p
   - Which street is chosen otherwise, which tile Remove chooses, how far the other tiles shuffle, and
     which cell the pointer is over are only tested.
 - **A building's plot covers no street or other plot, and is on its words' side of each fence** that was
-  found on its street. Finding the fences and the words, choosing a plot near them, and fitting the
-  building to it are only tested. Tests in Chromium measure each shape at rest, with signs, wings and
-  balloons. They leave out light, smoke and shadows, which may fall on a street.
+  found on its street. A puzzle's map has just the one street to keep off. Finding the fences and the
+  words, choosing a plot near them, and fitting the building to it are only tested. Tests in Chromium
+  measure each shape at rest, with signs, wings and balloons. They leave out light, smoke and shadows,
+  which may fall on a street.
 - **Clear the streets and New town wipe nothing until the player has said yes** to a question, whichever
   control calls them. This rests on Stet's experimental model of a page. What the question says, that a
   yes is acted on, and that no other move wipes the streets are only tested.
+- **No move changes a puzzle's words or their order, or exceeds its allowance,** and nor does any save.
+  Laying is refused exactly when it has a word or too many marks, and then changes nothing. Moving a
+  laid mark is never refused, and costs nothing. Where the run lies on its street, that the map shows
+  it with no gap, and which message is given are only tested.
+- **A want is met exactly when it comes true as a wish would, and an objection exactly when it doesn't.**
+  Recording a placing solves its puzzle if it meets every line, and not otherwise. It unsolves none, and
+  leaves the others' marks alone. That each move is recorded, and no preview is, is only tested.
+- **While a puzzle is open, the town is handed no lay, removal, drag, Undo or Redo.** This too rests on
+  the model of a page. That Guide's three controls are out of reach there is only tested.
 
-No other proof covers game.stet or the views. So Undo, saving, the message about an unreadable save,
-the drawings and the phone layout are only tested. So are a giant's height, where residents stand, and
-that all sixteen wishes can be true at once. That every building finds a plot is tested, and checked
-on every call. A saved town's sizes and positions are checked when it's read. That no thing is hidden
-behind another is tested with a box for each figure, and not its outline.
+That every puzzle can be solved with its allowance, and none with fewer marks, isn't proved. But a test
+tries its answer and every placing of fewer marks. Nothing checks that a card's English says what its
+tiles do.
+
+No other proof covers the page's state or the views. So Undo, saving, the message about an unreadable
+save, the drawings and the phone layout are only tested. So are a giant's height, where residents
+stand, and that all sixteen wishes can be true at once. That every building finds a plot is tested, and
+checked on every call. A saved town's sizes and positions are checked when it's read. That no thing is
+hidden behind another is tested with a box for each figure, and not its outline.
 
 ## The code
 
@@ -158,8 +174,10 @@ behind another is tested with a box for each figure, and not its outline.
 | language/ | Tiles, the grammar, meanings, brackets and English. It has no vars or views. |
 | town/ | Streets, moves, residents and plots of land. It has none either. |
 | art/ | The drawn parts, how they're fitted together, and how far they reach. |
-| game.stet | The page's state. |
-| views/ | The map, the tray, the wishes and the dialogs. |
+| puzzles/ | The twenty puzzles, their cards, their moves and what's kept of them. It has no vars or views. |
+| game.stet, puzzling.stet | The town's state, and the puzzles'. |
+| play.stet | Hands the map and the desk to the open puzzle, or else to the town. |
+| views/ | The map, the tray, the wishes, the visitors' cards and the dialogs. |
 
 It uses Stet's look, icons, dialog, toasts, tooltips, shortcuts, extra/zoomable and extra/undo. Of
 extra/sortable it uses only `dragging`, since `Sortable` orders the rows of a list, and a street is
