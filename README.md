@@ -14,6 +14,13 @@ been tried only in Chromium.
     stet test           # some tests need Chromium
     stet release        # writes the site to site/dist
 
+## An open question
+
+Should `matching` take a color from beyond a mark? Its ticket says "before it in the run". But the brief
+says that an adjective never reaches across a comma, and the town keeps the rule that a phrase is read
+from its own tiles and its closing mark alone. The ticket names neither rule, so both stand: in
+`red boat , matching house` the cottage isn't red and `matching` is idle, as it is after `.`, `!` or `?`.
+
 ## Playing
 
 Pick a space and then a tile, drag a tile there, or type the words. Pick a laid tile to slip another
@@ -66,6 +73,13 @@ The brief leaves the grammar open, and these are the choices made.
 - Of several nouns together, the last is built, and the one before says who it's for.
 - An adjective describes the next thing. After `and`, a thing with no adjectives shares those of the
   one before. Colors mix as paints do, and sizes add up or cancel.
+- `matching` is an adjective that gives its thing the color of the nearest colored thing before it,
+  since the last mark. Violet Miller brings it, so any town that she has come to has it.
+  - A color is one that tiles gave, whether it was laid, shared or matched, so a plain duck has none.
+  - Only the color is taken. It mixes with the thing's own, and `and` shares it. The drawing, the
+    English, wishes and Wonders all go by the color that results.
+  - With no color to take, it's idle, and adds no adjective to its thing. It still groups as an
+    adjective does, so that thing shares nothing after `and`.
 - `on`, `in`, `under`, `over` and `beside` pick up everything since the last mark. Things with no
   link between them stand side by side. A word that fits nowhere is idle, and is drawn faded.
 - Where a link is followed by things joined by `and`, and then by another link, the English puts
