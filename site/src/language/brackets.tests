@@ -1,4 +1,4 @@
-import ./words { spell }
+import ./words { Adjective, spell }
 
 fn shown(text: Str) -> Text { bracketed(spell(text)) }
 
@@ -15,6 +15,11 @@ expect shown("tiny cat in tree and whale in teapot")
 
 expect shown("on cat under") == "(on) [cat] (under)"
 
+expect shown("red house beside matching boat under bridge")
+  == "[[[red house] beside [matching boat]] under bridge]"
+
+expect shown("red boat under matching cat and dog") == "[[red boat] under [matching [cat and dog]]]"
+
 test "brackets nest, and never hold a mark" (tiles: List<Tile>) {
   spans = parse(tiles).flat_map(spans_of)
   for span in spans {
@@ -27,16 +32,18 @@ test "an adjective's closest brackets hold just the things that it describes" (
   left: List<Tile>,
   right: List<Tile>,
 ) {
-  red = Tile.adjective(:red)
-  before = left.filter(tile => tile != red)
-  phrases = parse(before + [red] + right.filter(tile => tile != red))
+  // "matching" carries a color out of its brackets, but nothing else.
+  (word, banned) = each<(Adjective, Tile?)>((:red, :matching), (:snowy, none))
+  laid = Tile.adjective(word)
+  before = left.filter(tile => tile != laid)
+  phrases = parse(before + [laid] + right.filter(tile => tile != laid and tile != banned))
   if phrases.any(phrase => phrase.is_idle(before.size)) { return }
 
   around = phrases.flat_map(spans_of).filter(span => span.first <= before.size <= span.last)
   closest = around.min_by(span => span.last - span.first) else panic("it has no brackets")
   for phrase in phrases {
     for term in phrase.terms {
-      expect term.thing.has(:red) == (closest.first <= phrase.start + term.head <= closest.last)
+      expect term.thing.has(word) == (closest.first <= phrase.start + term.head <= closest.last)
     }
   }
 }

@@ -46,3 +46,45 @@ test "“all” comes just after each group of several things that has a link on
 
   expect phrases.map(retell) == [expected]
 }
+
+fn said(text: Str) -> Text { retold(text).join(" · ") }
+
+test "“matching” takes the nearest color, and the English names the one that results" {
+  (text, english) = each(
+    (
+      "red house beside matching boat under bridge",
+      "a red cottage beside a red boat under a bridge",
+    ),
+    ("giant red blue dog on matching mill", "a giant purple dog on a purple mill"),
+    ("blue pond beside red matching mill", "a blue pond beside a purple mill"),
+    (
+      "blue pond beside matching red boat under bridge",
+      "a blue pond beside a purple boat under a bridge",
+    ),
+    (
+      "red cat on blue boat beside duck on matching house",
+      "a red cat on a blue boat beside a duck on a blue cottage",
+    ),
+    (
+      "green tree beside matching house on matching cloud",
+      "a green tree beside a greenhouse on a green cloud",
+    ),
+    ("red boat under matching cat and dog", "a red boat under a red cat and a red dog"),
+    ("giant red cat and matching dog", "a red lion and a red dog"),
+    (
+      "red cat on blue matching dog on matching matching mill",
+      "a red cat on a purple dog on a purple mill",
+    ),
+    ("red duck matching house", "a red duck beside a red cottage"),
+    ("duck on matching house", "a duck on a cottage"),
+    ("giant cat and matching dog", "a lion and a dog"),
+    ("cat red on matching dog on blue boat", "a cat on a dog on a blue boat"),
+  )
+  expect said(text) == english
+}
+
+test "“matching” takes no color from beyond a mark" {
+  expect said("red boat, matching house") == "a red boat · a cottage"
+  expect said("red boat, blue cat on matching house") == "a red boat · a blue cat on a blue cottage"
+  expect retold("red boat {each(".", "!", "?")} matching house")[1] == "a cottage"
+}

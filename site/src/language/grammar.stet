@@ -2,7 +2,7 @@
 //
 //     run    = phrase, { mark, phrase }
 //     phrase = term, { [link], term }
-//     term   = { adjective }, noun, { noun }
+//     term   = { adjective | "matching" }, noun, { noun }
 //
 // Every run has exactly one reading. A word that fits nowhere is left idle, and builds nothing.
 import ./things { Mood, Thing, mood_of }
@@ -30,12 +30,14 @@ spec fn is_noun_at(tiles: [Tile], at: Int) -> Bool {
   0 <= at < tiles.size and tiles[at] is :noun(_)
 }
 
+spec fn is_adjective(tile: Tile) -> Bool { tile is :adjective(_) | :matching }
+
 // The term is a whole row of nouns, and all the adjectives that lead straight up to it. The last
 // noun is built, and the others say who it's for.
 spec fn has_its_words(term: Term, tiles: [Tile]) -> Bool {
   0 <= term.start <= term.first_noun <= term.head < tiles.size
-    and (term.start == 0 or tiles[term.start - 1] is not :adjective(_))
-    and (every at in term.start..term.first_noun { tiles[at] is :adjective(_) })
+    and (term.start == 0 or not is_adjective(tiles[term.start - 1]))
+    and (every at in term.start..term.first_noun { is_adjective(tiles[at]) })
     and not is_noun_at(tiles, term.first_noun - 1)
     and not is_noun_at(tiles, term.head + 1)
     and tiles[term.head] == :noun(term.thing.noun)
@@ -56,22 +58,30 @@ spec fn has_its_link(term: Term, before: Term?, tiles: [Tile]) -> Bool {
   }
 }
 
-// It has just its own adjectives. If there are none after an "and", it has those of the term
-// before.
-spec fn has_its_adjectives(term: Term, before: Term?, tiles: [Tile]) -> Bool {
+// It has just the adjectives that its own words give. If there are none after an "and", it has
+// those of the term before.
+spec fn has_its_adjectives(term: Term, earlier: [Term], tiles: [Tile]) -> Bool {
   if term.link == :plus and term.start == term.first_noun {
-    return before is some(other) and term.thing.adjectives == other.thing.adjectives
+    return earlier.last() is some(other) and term.thing.adjectives == other.thing.adjectives
   }
 
   0 <= term.start <= term.first_noun <= tiles.size
-    and term.thing.adjectives.size == term.first_noun - term.start
-    and every at in term.start..term.first_noun {
-      tiles[at] == :adjective(term.thing.adjectives[at - term.start])
-    }
+    and term.thing.adjectives == adjectives_from(tiles[term.start..term.first_noun], earlier)
 }
 
 spec fn term_before(terms: [Term], i: Int) -> Term? {
   if 0 < i <= terms.size { terms[i - 1] } else { none }
+}
+
+// The colors of the last of these things that has any.
+fn nearest_colors(terms: [Term]) -> List<Adjective> {
+  terms.last_where(term => term.thing.paint() is not none)?.thing.colors() else []
+}
+
+// What these words say of a thing that comes after the `earlier` ones in its phrase.
+fn adjectives_from(words: [Tile], earlier: [Term]) -> List<Adjective> {
+  laid = words.filter_map(tile => if tile is :adjective(word) { word } else { none })
+  if words.has(:matching) { laid + nearest_colors(earlier) } else { laid }
 }
 
 fn read_terms(tiles: [Tile], mood: Mood) -> List<Term> {
@@ -95,20 +105,17 @@ fn read_terms(tiles: [Tile], mood: Mood) -> List<Term> {
 
   claim every term in result { has_its_words(term, tiles) and term.thing.mood == mood }
   claim every i, term in result { has_its_link(term, term_before(result, i), tiles) }
-  claim every i, term in result { has_its_adjectives(term, term_before(result, i), tiles) }
+  claim every i, term in result { has_its_adjectives(term, result[..i], tiles) }
 
-  var terms = List<Term>(), waiting = List<Adjective>()
+  var terms = List<Term>(), start = 0
   var link = Link.beside, link_at: Int? = none
   for at, tile in tiles {
-    // What's waiting is the adjectives just read, and the last link since the last noun.
-    invariant waiting.size <= at and every k in at - waiting.size..at {
-      tiles[k] == :adjective(waiting[k - (at - waiting.size)])
-    }
-
-    invariant waiting.size == at or tiles[at - waiting.size - 1] is not :adjective(_)
+    // What's waiting is the adjectives from `start` on, and the last link since the last noun.
+    invariant 0 <= start <= at and every k in start..at { is_adjective(tiles[k]) }
+    invariant start == 0 or not is_adjective(tiles[start - 1])
     invariant is_noun_at(tiles, at - 1) == (terms.size > 0 and terms[terms.size - 1].head == at - 1)
     invariant match link_at {
-      some(k) => terms[terms.size - 1].head < k < at - waiting.size
+      some(k) => terms[terms.size - 1].head < k < start
         and tiles[k] == :link(link)
         and every j in k + 1..at { tiles[j] is not :link(_) }
       none => link == :beside
@@ -121,9 +128,8 @@ fn read_terms(tiles: [Tile], mood: Mood) -> List<Term> {
     invariant every i, term in terms { has_its_link(term, term_before(terms, i), tiles) }
 
     match tile {
-      :adjective(adjective) => waiting.push(adjective)
+      :adjective(_) | :matching => continue
       :link(word) => {
-        waiting.clear()
         if not terms.is_empty() {
           link = word
           link_at = at
@@ -135,19 +141,20 @@ fn read_terms(tiles: [Tile], mood: Mood) -> List<Term> {
         term.head = at
       }
       :noun(noun) => {
-        thing = Thing { noun, adjectives: waiting, mood }
-        var term = Term { thing, link, link_at, start: at - waiting.size, first_noun: at, head: at }
+        thing = Thing { noun, adjectives: adjectives_from(tiles[start..at], terms), mood }
+        var term = Term { thing, link, link_at, start, first_noun: at, head: at }
         if term.shares_adjectives() {
           term.thing.adjectives = terms[terms.size - 1].thing.adjectives
         }
 
         terms.push(term)
-        waiting.clear()
         link = :beside
         link_at = none
       }
       :mark(_) => panic("a phrase has no marks inside it")
     }
+
+    start = at + 1
   }
 
   terms

@@ -1,3 +1,5 @@
+import ./english { retell }
+import ./things { Paint }
 import ./words { spell }
 
 fn things_of(tiles: [Tile]) -> List<Thing> {
@@ -59,4 +61,50 @@ test "taking out the idle words changes nothing that's built" (tiles: List<Tile>
   expect tidied.map(phrase => phrase.terms.map(term => (term.link, term.thing)))
     == phrases.map(phrase => phrase.terms.map(term => (term.link, term.thing)))
   for at in 0..working.size { expect not tidied.any(phrase => phrase.is_idle(at)) }
+}
+
+// The tiles that a player would have needed for each paint, before there was "matching".
+table wording(paint: Paint) -> Str {
+  :red    => "red"
+  :yellow => "yellow"
+  :blue   => "blue"
+  :orange => "red yellow"
+  :green  => "green"
+  :purple => "red blue"
+  :brown  => "red yellow blue"
+}
+
+// Writes each "matching" out as the color that it stands for, and so never has one read. With no
+// color to take, two sizes that cancel hold its place as an adjective.
+fn spelled_out(tiles: [Tile]) -> List<Tile> {
+  var plain = List<Tile>()
+  for tile in tiles {
+    if tile != :matching {
+      plain.push(tile)
+      continue
+    }
+
+    paints = parse(plain).last()?.terms.filter_map(term => term.thing.paint()) else []
+    plain += spell(if paints.last() is some(paint) { wording(paint) } else { "giant tiny" })
+  }
+
+  plain
+}
+
+fn expect_read_as_spelled_out(tiles: [Tile]) {
+  (matched, laid) = (parse(tiles), parse(spelled_out(tiles)))
+  expect matched.map(retell) == laid.map(retell)
+}
+
+test "“matching” builds what its color would, if that were spelled out" (tiles: List<Tile>) {
+  expect_read_as_spelled_out(tiles)
+}
+
+test "so it does in every short run of the words that it has to do with" {
+  set_time_limit(120s)
+  words = spell("matching red blue giant cat and on ,")
+  for number in 0..words.size.pow(5) {
+    middle = List.filled_by(5, place => words[number / words.size.pow(place) % words.size])
+    expect_read_as_spelled_out(middle + [Tile.matching, Tile.noun(:dog)])
+  }
 }

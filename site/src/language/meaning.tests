@@ -110,3 +110,18 @@ test "a wish stays granted when its things gain a quality, and something is buil
   for start in reverse starts { street.insert(start, :adjective(:snowy)) }
   expect tiles_grant(street + spell("under moon!"), wish)
 }
+
+test "a wish goes by the color that “matching” leaves" {
+  expect grants("red house beside matching boat under bridge", "red boat under bridge")
+  expect grants("green tree beside matching house on matching cloud", "green house on cloud")
+  expect grants(
+    each("giant red blue dog on matching mill", "blue pond beside red matching mill"),
+    "red blue mill",
+  )
+  street = each(
+    "blue house beside matching boat under bridge",
+    "blue pond beside matching red boat under bridge",
+    "red house, matching boat under bridge",
+  )
+  expect not grants(street, "red boat under bridge")
+}

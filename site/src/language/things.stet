@@ -81,6 +81,11 @@ pub fn Thing.paint(self) -> Paint? {
   mix(@has(:red), @has(:yellow) or @has(:green), @has(:blue) or @has(:green))
 }
 
+const color_words: List<Adjective> = [:red, :yellow, :blue, :green]
+
+// The adjectives that its paint is mixed from, once each.
+pub fn Thing.colors(self) -> List<Adjective> { color_words.filter(word => @has(word)) }
+
 // Whether this is all that `wanted` is. It may be more besides: a red boat is still a boat.
 pub fn Thing.counts_as(self, wanted: Thing) -> Bool {
   claim if self == wanted { result }

@@ -36,7 +36,8 @@ pub table Mark | sign: Str | title: Str {
   question     | "?"       | "question mark"
 }
 
-pub type Tile = noun(Noun) | adjective(Adjective) | link(Link) | mark(Mark)
+// "matching" is laid as an adjective is, but no thing has it. It stands for another thing's colors.
+pub type Tile = noun(Noun) | adjective(Adjective) | matching | link(Link) | mark(Mark)
 
 Noun is Json
 Adjective is Json
@@ -46,6 +47,7 @@ Tile is Json
 
 pub const all_tiles: List<Tile> = Noun.all.map(noun => Tile.noun(noun))
   + Adjective.all.map(adjective => Tile.adjective(adjective))
+  + [Tile.matching]
   + Link.all.map(link => Tile.link(link))
   + Mark.all.map(mark => Tile.mark(mark))
 
@@ -54,6 +56,7 @@ pub fn Tile.face(self) -> Text {
   match self {
     :noun(noun) => noun.name
     :adjective(adjective) => adjective.name
+    :matching => "matching"
     :link(link) => link.word
     :mark(mark) => mark.sign
   }
@@ -62,7 +65,7 @@ pub fn Tile.face(self) -> Text {
 pub fn Tile.kind(self) -> Literal {
   match self {
     :noun(_) => "noun"
-    :adjective(_) => "adjective"
+    :adjective(_) | :matching => "adjective"
     :link(_) => "link"
     :mark(_) => "mark"
   }

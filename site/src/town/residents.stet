@@ -27,4 +27,9 @@ const wordings: List<List<Tile>> = Resident.all.map(resident => spell(resident.w
 
 pub fn Resident.tiles(self) -> List<Tile> { wordings[Int(self)] }
 
+// Each brings the tiles that their wish needs. No wish needs "matching", which Violet brings too.
+pub fn Resident.brings(self, tile: Tile) -> Bool {
+  @tiles().has(tile) or (self == :violet and tile == :matching)
+}
+
 pub fn Resident.meaning(self) -> List<Entity> { meaning_of(parse(@tiles())) }

@@ -82,16 +82,13 @@ pub fn Town.has_settled(self, resident: Resident) -> Bool {
 
 pub fn Town.is_complete(self) -> Bool { Resident.all.all(resident => @home(resident) is not none) }
 
-// Each resident brings the tiles that their wish needs.
 pub fn Town.has_tile(self, tile: Tile) -> Bool {
-  @has_all_tiles
-    or first_tiles.has(tile)
-    or @residents().any(resident => resident.tiles().has(tile))
+  @has_all_tiles or first_tiles.has(tile) or @residents().any(resident => resident.brings(tile))
 }
 
 // Whether it was brought by someone who has yet to find a first home.
 pub fn Town.is_new(self, tile: Tile) -> Bool {
-  bringer = @residents().first_where(resident => resident.tiles().has(tile)) else return false
+  bringer = @residents().first_where(resident => resident.brings(tile)) else return false
   not first_tiles.has(tile) and not @has_settled(bringer)
 }
 

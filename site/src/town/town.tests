@@ -47,3 +47,13 @@ test "every resident's own words house them, at either end of any street" {
     }
   }
 }
+
+test "Violet Miller brings “matching”, which is new until she settles" {
+  var town = Town().rebuilt(board_of([(:comma, 0, "giant duck, giant duck house")]))
+  expect not town.residents().has(:violet) and not town.has_tile(:matching)
+  town = town.rebuilt(board_of([(:comma, 0, "red boat under bridge")]))
+  expect town.residents().last() == :violet and town.has_tile(:matching) and town.is_new(:matching)
+  town = town.rebuilt(board_of([(:comma, 0, "blue pond beside red matching mill")]))
+  expect town.home(:violet) == Spot { street: :comma, at: 5 }
+  expect town.has_tile(:matching) and not town.is_new(:matching)
+}
