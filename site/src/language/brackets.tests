@@ -19,6 +19,9 @@ expect shown("red house beside matching boat under bridge")
   == "[[[red house] beside [matching boat]] under bridge]"
 
 expect shown("red boat under matching cat and dog") == "[[red boat] under [matching [cat and dog]]]"
+expect shown("duck on matching house") == "[duck on [(matching) house]]"
+expect shown("giant cat and matching dog") == "[[giant cat] and [(matching) dog]]"
+expect shown("red boat, red matching house") == "[red boat] , [red (matching) house]"
 
 test "brackets nest, and never hold a mark" (tiles: List<Tile>) {
   spans = parse(tiles).flat_map(spans_of)

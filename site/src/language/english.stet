@@ -66,7 +66,12 @@ pub fn advice(tiles: [Tile]) -> Text? {
   phrases = parse(tiles)
   for at, tile in tiles {
     if not phrases.any(phrase => phrase.is_idle(at)) { continue }
-    need = if tile is :link(_) { "a thing on each side" } else { "a noun after it" }
+    need = match tile {
+      :link(_) => "a thing on each side"
+      :matching if phrases.any(phrase => phrase.is_unmatched(at)) => "a colored thing before it"
+      else => "a noun after it"
+    }
+
     return "“{tile.face()}” needs {need}."
   }
 

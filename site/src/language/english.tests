@@ -88,3 +88,13 @@ test "“matching” takes no color from beyond a mark" {
   expect said("red boat, blue cat on matching house") == "a red boat · a blue cat on a blue cottage"
   expect retold("red boat {each(".", "!", "?")} matching house")[1] == "a cottage"
 }
+
+test "an idle “matching” asks for a noun if it has none, and otherwise for a color" {
+  expect advice(
+    spell(each("duck on matching house", "red matching house", "red boat, matching house"))
+  ) == "“matching” needs a colored thing before it."
+  expect advice(
+    spell(each("red boat matching", "matching", "duck matching on hill", "matching, cat"))
+  ) == "“matching” needs a noun after it."
+  expect advice(spell("red boat on red matching house")) is none
+}

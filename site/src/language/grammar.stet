@@ -18,6 +18,8 @@ pub data Term {
   first_noun: Int,
   // Its last noun, which is the one that gets built.
   head: Int,
+  // Each "matching" among its adjectives that found no color to take.
+  unmatched: List<Int>,
 }
 
 // The words from one mark to the next.
@@ -84,6 +86,12 @@ fn adjectives_from(words: [Tile], earlier: [Term]) -> List<Adjective> {
   if words.has(:matching) { laid + nearest_colors(earlier) } else { laid }
 }
 
+// Where "matching" lies from `start` on, if none of the `earlier` things has a color to give it.
+fn unmatched_in(tiles: [Tile], start: Int, earlier: [Term]) -> List<Int> {
+  if not nearest_colors(earlier).is_empty() { return [] }
+  List.filled_by(tiles.size - start, offset => start + offset).filter(at => tiles[at] == :matching)
+}
+
 fn read_terms(tiles: [Tile], mood: Mood) -> List<Term> {
   proved require every tile in tiles { tile is not :mark(_) }
 
@@ -142,7 +150,8 @@ fn read_terms(tiles: [Tile], mood: Mood) -> List<Term> {
       }
       :noun(noun) => {
         thing = Thing { noun, adjectives: adjectives_from(tiles[start..at], terms), mood }
-        var term = Term { thing, link, link_at, start, first_noun: at, head: at }
+        unmatched = unmatched_in(tiles[..at], start, terms)
+        var term = Term { thing, link, link_at, start, first_noun: at, head: at, unmatched }
         if term.shares_adjectives() {
           term.thing.adjectives = terms[terms.size - 1].thing.adjectives
         }
@@ -219,8 +228,14 @@ spec fn reaches(word: Adjective, noun_at: Int, tiles: [Tile]) -> Bool {
   }
 }
 
-// Whether the word at this position in the run belongs to the phrase, but has no part in it.
+// Whether the word at this position in the run is a "matching" that has a noun, but no color.
+pub fn Phrase.is_unmatched(self, at: Int) -> Bool {
+  @terms.any(term => term.unmatched.has(at - @start))
+}
+
+// Whether the word at this position in the run belongs to the phrase, but builds nothing.
 pub fn Phrase.is_idle(self, at: Int) -> Bool {
+  if @is_unmatched(at) { return true }
   offset = at - @start
   @start <= at < @end
     and not @terms.any(term => term.start <= offset <= term.head or term.link_at == offset)

@@ -50,17 +50,20 @@ test "every noun is built, or says what something is for" (tiles: List<Tile>) {
   expect nouns.map(noun => Tile.noun(noun)) == tiles.filter(tile => tile is :noun(_))
 }
 
+// A "matching" that lacks only a color has to stay, since it still groups as an adjective.
 test "taking out the idle words changes nothing that's built" (tiles: List<Tile>) {
   phrases = parse(tiles)
   var working = List<Tile>()
   for at, tile in tiles {
-    if not phrases.any(phrase => phrase.is_idle(at)) { working.push(tile) }
+    if not phrases.any(it => it.is_idle(at) and not it.is_unmatched(at)) { working.push(tile) }
   }
 
   tidied = parse(working)
   expect tidied.map(phrase => phrase.terms.map(term => (term.link, term.thing)))
     == phrases.map(phrase => phrase.terms.map(term => (term.link, term.thing)))
-  for at in 0..working.size { expect not tidied.any(phrase => phrase.is_idle(at)) }
+  for at in 0..working.size {
+    expect tidied.all(it => it.is_idle(at) == it.is_unmatched(at))
+  }
 }
 
 // The tiles that a player would have needed for each paint, before there was "matching".
@@ -107,4 +110,20 @@ test "so it does in every short run of the words that it has to do with" {
     middle = List.filled_by(5, place => words[number / words.size.pow(place) % words.size])
     expect_read_as_spelled_out(middle + [Tile.matching, Tile.noun(:dog)])
   }
+}
+
+test "“matching” is idle just when it has no noun, or no color since the last mark" (
+  left: List<Tile>,
+  right: List<Tile>,
+) {
+  has_color = parse(left).last()?.terms.any(term => term.thing.paint() is not none) == true
+  has_noun = right.first_where(tile => tile.kind() != "adjective") is some(:noun(_))
+  phrases = parse(left + [Tile.matching] + right)
+  expect phrases.any(phrase => phrase.is_idle(left.size)) == not (has_noun and has_color)
+  expect phrases.any(phrase => phrase.is_unmatched(left.size)) == (has_noun and not has_color)
+}
+
+// So a giant beyond the comma is still drawn the taller.
+test "an idle “matching” leaves its thing with no adjectives" {
+  expect things_of(spell("giant red duck, matching house"))[1] == Thing { noun: :house }
 }

@@ -17,3 +17,13 @@ test "an adjective on a crossing is idle until one of its streets gives it a nou
   expect is_idle(survey(board_of([(:high, 4, "red")])), crossing)
   expect not is_idle(survey(board_of([(:high, 4, "red"), (:lane, 3, "boat")])), crossing)
 }
+
+test "“matching” on a crossing is idle until one of its streets gives it a color" {
+  crossing = Cell { column: 4, row: 4 }
+  colorless = (Street.high, 3, "duck matching house")
+  expect is_idle(survey(board_of([colorless, (:lane, 3, "boat")])), crossing)
+  expect not is_idle(
+    survey(board_of([colorless, (:lane, 0, "red cat"), (:lane, 3, "boat")])),
+    crossing,
+  )
+}
