@@ -30,6 +30,10 @@ const examples: List<(Text, List<Tile>)> = [
     spell("red blue cat and dog"),
   ),
   (
+    "“matching” takes the color of the nearest colored thing before it, but not across a mark.",
+    spell("red cat on matching boat"),
+  ),
+  (
     "“!” throws a party, and “?” casts a doubt. Like “.”, they make no neighbors.",
     spell("whale! mill?"),
   ),

@@ -31,3 +31,11 @@ test "all of an example's things are drawn to one scale" {
     }
   }
 }
+
+test "the Guide has one example of “matching”, drawn in the color that it takes" {
+  tab = open_still_tab()
+  tab.click("Guide")
+  expect tab.texts(css(".examples code")).filter(text => text.contains("matching"))
+    == ["[[red cat] on [matching boat]]"]
+  expect tab.count(css(".examples [aria-label='a red cat on a red boat'] .a-boat.paint-red")) == 1
+}

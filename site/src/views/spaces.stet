@@ -54,7 +54,15 @@ view LaidTile(tile: Tile, is_idle: Bool) {
   <g class="laid kind-{tile.kind()}" class.idle={is_idle}>
     <rect class="edge" x="2" y="5" width={cell_width - 4.0} height={cell_height - 7.0} rx="7"/>
     <rect class="face" x="2" y="1" width={cell_width - 4.0} height={cell_height - 7.0} rx="7"/>
-    <text x={cell_width / 2.0} y="25">{tile.face()}</text>
+    // In most fonts the longest word is wider than a tile, so it's given its width.
+    <text
+      x={cell_width / 2.0}
+      y="25"
+      textLength={if tile == :matching { some(cell_width - 12.0) } else { none }}
+      lengthAdjust="spacingAndGlyphs"
+    >
+      {tile.face()}
+    </text>
   </g>
 }
 

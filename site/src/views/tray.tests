@@ -1,4 +1,4 @@
-import test_tabs { BrowserTab, css }
+import test_tabs { BrowserTab, css, wait }
 import ../helpers { holds, open_still_tab, open_window, set_streets }
 import ../language/words { all_tiles }
 import ../town/board { Board }
@@ -51,8 +51,19 @@ test "the marks stay in sight on any screen, whichever tile has been scrolled to
   expect_marks_in_sight(tab, 2)
   set_streets(tab, Board())
   for word in ["house", "wonky", "and", "moon"] {
+    wait(1s)  // Scrolling can put a tile where the last was, and a quick tap there is dropped.
     tab.tap("Lay {word}")
     expect tab.texts(css(".remove")) == ["Remove {word}"]
     expect_marks_in_sight(tab, 4)
   }
+}
+
+test "the whole of “matching” is on its tile, in the tray and on the map, idle or not" {
+  set_time_limit(120s)
+  (width, has_touch) = each((1280, false), (320, true))
+  tab = open_window(width, has_touch)
+  set_streets(tab, board_of([(:comma, 5, "{each("red cat", "tiny cat")} matching dog")]))
+  laid = ".space[aria-label$=matching]"
+  expect holds(tab.bounding_box(css("{laid} .face")), tab.bounding_box(css("{laid} text")))
+  expect not tab.overflows_horizontally(css(".tray .kind-adjective"))
 }
