@@ -5,7 +5,7 @@
 //     term   = { adjective | "matching" }, noun, { noun }
 //
 // Every run has exactly one reading. A word that fits nowhere is left idle, and builds nothing.
-import ./things { Mood, Thing, mood_of }
+import ./things { Mood, Thing, is_color, mood_of }
 import ./words { Adjective, Link, Mark, Tile }
 
 // The words for one thing. Positions count from the start of its phrase.
@@ -68,7 +68,32 @@ spec fn has_its_adjectives(term: Term, earlier: [Term], tiles: [Tile]) -> Bool {
   }
 
   0 <= term.start <= term.first_noun <= tiles.size
-    and term.thing.adjectives == adjectives_from(tiles[term.start..term.first_noun], earlier)
+    and are_given_by(term.thing.adjectives, tiles[term.start..term.first_noun], earlier)
+}
+
+// They're just the words that were laid. If "matching" is one, they have the nearest colors too.
+spec fn are_given_by(adjectives: [Adjective], words: [Tile], earlier: [Term]) -> Bool {
+  if not words.has(:matching) {
+    return adjectives.size == words.size
+      and every at, word in adjectives { words[at] == :adjective(word) }
+  }
+
+  every word: Adjective {
+    if is_color(word) {
+      adjectives.has(word) == (words.has(:adjective(word)) or is_nearest_color(word, earlier))
+    } else {
+      adjectives.count(it => it == word) == words.count(it => it == :adjective(word))
+    }
+  }
+}
+
+// One of these things has the color, and nothing after that one has any.
+spec fn is_nearest_color(color: Adjective, terms: [Term]) -> Bool {
+  any i in 0..terms.size {
+    terms[i].thing.has(color) and every later in i + 1..terms.size {
+      every word in terms[later].thing.adjectives { not is_color(word) }
+    }
+  }
 }
 
 spec fn term_before(terms: [Term], i: Int) -> Term? {
@@ -77,13 +102,30 @@ spec fn term_before(terms: [Term], i: Int) -> Term? {
 
 // The colors of the last of these things that has any.
 fn nearest_colors(terms: [Term]) -> List<Adjective> {
+  claim every word: Adjective {
+    result.has(word) == (is_color(word) and is_nearest_color(word, terms))
+  }
+
   terms.last_where(term => term.thing.paint() is not none)?.thing.colors() else []
 }
 
 // What these words say of a thing that comes after the `earlier` ones in its phrase.
 fn adjectives_from(words: [Tile], earlier: [Term]) -> List<Adjective> {
-  laid = words.filter_map(tile => if tile is :adjective(word) { word } else { none })
-  if words.has(:matching) { laid + nearest_colors(earlier) } else { laid }
+  proved require every tile in words { is_adjective(tile) }
+  claim are_given_by(result, words, earlier)
+
+  var adjectives = List<Adjective>()
+  for at, tile in words {
+    invariant every word: Adjective {
+      adjectives.count(it => it == word) == words[..at].count(it => it == :adjective(word))
+    }
+
+    invariant words.has(:matching) or are_given_by(adjectives, words[..at], earlier)
+
+    if tile is :adjective(word) { adjectives.push(word) }
+  }
+
+  if words.has(:matching) { adjectives + nearest_colors(earlier) } else { adjectives }
 }
 
 // Where "matching" lies from `start` on, if none of the `earlier` things has a color to give it.

@@ -124,7 +124,7 @@ pub fn Thing.counts_as(self, wanted: Thing) -> Bool {
 pub const qualities: List<Adjective> = [:wonky, :snowy, :glowing, :flying]
 
 spec fn is_size(word: Adjective) -> Bool { word is :giant | :tiny }
-spec fn is_color(word: Adjective) -> Bool { word is :red | :yellow | :blue | :green }
+pub spec fn is_color(word: Adjective) -> Bool { word is :red | :yellow | :blue | :green }
 
 // A thing still counts with one more adjective anywhere among its own, unless that's a size or a
 // color, and a size or a color was asked for.
@@ -156,4 +156,21 @@ pub proof fn adjectives_count_in_any_order(
 ) {
   require is_permutation(adjectives, thing.adjectives)
   claim Thing { ..thing, adjectives }.counts_as(wanted) == thing.counts_as(wanted)
+}
+
+// It's the paint that counts, however a thing came by the words that it's mixed from.
+pub proof fn the_same_paint_counts_the_same(
+  thing: Thing,
+  adjectives: List<Adjective>,
+  wanted: Thing,
+) {
+  require Thing { ..thing, adjectives }.paint() == thing.paint()
+  require every word: Adjective {
+    is_color(word) or adjectives.count(it => it == word) == thing.adjectives.count(it => it == word)
+  }
+
+  claim Thing { ..thing, adjectives }.counts_as(wanted) == thing.counts_as(wanted)
+
+  prove Thing { ..thing, adjectives }.growth() == thing.growth()
+  prove every word in qualities { adjectives.has(word) == thing.has(word) }
 }
