@@ -123,9 +123,11 @@ These are proved, for calls that end without a panic. Each ends with where its p
   is built, and the rest say who it's for. A thing has just the adjectives that lead up to it, or if
   there are none after an `and`, those of the thing before. Its mood is its closing mark's. The
   meaning that wishes are judged by has each such thing once. Drawing them is only tested.
+  - `matching` adds just the colors of the nearest colored thing before it in its phrase, and nothing
+    if there's none. Who brings the tile, and that its word fits on it, are only tested.
 - **An adjective never reaches across a comma.** Each adjective that a thing has was laid before its
-  noun, with no comma between. More than that, a phrase is read from its own tiles and its closing
-  mark alone. That the adjective shows on that thing alone is only tested.
+  noun, with no comma between, even a color that it matched. More than that, a phrase is read from its
+  own tiles and its closing mark alone. That the adjective shows on that thing alone is only tested.
 - **A wish is judged by meaning.** It comes true exactly when each wished-for thing can be matched
   with a different built thing that counts as it, keeping every wished-for link.
   - Within a phrase, two things stand as the last link between them says, leaving out `and` and idle
@@ -135,7 +137,8 @@ These are proved, for calls that end without a panic. Each ends with where its p
     link crosses a mark.
   - A thing counts as another exactly when it has the same noun, and whatever owner, size, color,
     mood and other adjectives were asked for. Colors mix and sizes cancel, in any order. So extra
-    detail does no harm, unless it changes something that was asked for.
+    detail does no harm, unless it changes something that was asked for. A color counts the same
+    whether it was laid or matched.
   - A wish asks for every link that its words state, except between things that only `and` joins.
   - That a resident's wording means what the English on their card says is only tested.
 - **Residents settle where their wishes are true,** in a run that's on the board. One who has arrived
