@@ -114,75 +114,87 @@ The brief leaves the grammar open, and these are the choices made.
 
 ## The rules that it keeps
 
-These are proved, for calls that end without a panic. Each ends with where its proof stops.
+The rules below are proved, for calls that end without a panic, and each says where its proof stops. A
+*run* is a row of tiles with no gap, and marks divide it into *phrases*.
+
+One gap is shared by them all. The proofs cover the rules, but that the page hands them the right tiles
+and shows their answers is only tested. So are Undo, saving, the drawings and the phone layout. The page
+also refuses some moves that the rules allow: laying a tile that nobody has brought, and a move in a tab
+that has fallen behind.
 
 - **The same run of tiles always gets the same reading,** wherever it lies. Every run on every street
-  is read, and nothing else is. The grammar never panics or hangs. The brackets, the English and
-  which words are idle are only tested.
+  is read, and nothing else is. The grammar never panics or hangs. The brackets, the English, and
+  which words are idle and faded are only tested.
 - **A reading drops no noun, and gives each adjective to the right thing.** The last of a row of nouns
-  is built, and the rest say who it's for. A thing has just the adjectives that lead up to it, or if
-  there are none after an `and`, those of the thing before. Its mood is its closing mark's. The
-  meaning that wishes are judged by has each such thing once. Drawing them is only tested.
+  is built, and the rest say who it's for. A thing has just the adjectives that lead up to it. If it
+  comes after `and` and has none, it shares those of the thing before. The mark that ends its phrase
+  sets its mood. Wishes are judged by just these things, each counted once.
   - `matching` adds just the colors of the nearest colored thing before it in its phrase, and nothing
-    if there's none. Who brings the tile, and that its word fits on it, are only tested.
-- **An adjective never reaches across a comma.** Each adjective that a thing has was laid before its
-  noun, with no comma between, even a color that it matched. More than that, a phrase is read from its
-  own tiles and its closing mark alone. That the adjective shows on that thing alone is only tested.
-- **A wish is judged by meaning.** It comes true exactly when each wished-for thing can be matched
-  with a different built thing that counts as it, keeping every wished-for link.
+    if there's none. Who brings the tile is only tested.
+- **An adjective never reaches across a comma.** Each adjective that a thing has, even a color that it
+  matched, was laid before its noun with no comma between. More than that, a phrase is read from its
+  own tiles and its closing mark alone.
+- **A wish is judged by meaning.** It comes true exactly when one run has a different thing for each
+  that was wished for, and those things stand to each other as the wish asks.
   - Within a phrase, two things stand as the last link between them says, leaving out `and` and idle
     links. A missing link counts as `beside`, and so does `and` alone. "A under B" is the same as
     "B over A", `on` is a kind of `over`, and `beside` goes both ways.
-  - Things in different phrases are neighbors exactly when a single comma parts them, and no other
-    link crosses a mark.
-  - A thing counts as another exactly when it has the same noun, and whatever owner, size, color,
-    mood and other adjectives were asked for. Colors mix and sizes cancel, in any order. So extra
-    detail does no harm, unless it changes something that was asked for. A color counts the same
-    whether it was laid or matched.
+  - Things in different phrases are beside each other exactly when the only mark between them is one
+    comma. No other link crosses a mark.
+  - A thing will do exactly when it has the right noun, and whatever owner, size, color, mood and
+    other adjectives were asked for. Colors mix and sizes cancel, in any order. So extra detail does
+    no harm, unless it changes something that was asked for. A color counts the same whether it was
+    laid or matched.
   - A wish asks for every link that its words state, except between things that only `and` joins.
-  - That a resident's wording means what the English on their card says is only tested.
-- **Residents settle where their wishes are true,** in a run that's on the board. One who has arrived
-  is without a home only if no run on any street grants the wish. No change of tiles takes back an
-  arrival or a wonder, and until all have come there's always a newcomer waiting. Which of several
-  homes is chosen, how many wait at once, and finding a wonder are only tested.
-- **No move loses or doubles a tile,** on any board.
+  - Each wish is written in tiles. That they say what the English on the resident's card does is only
+    tested.
+- **Residents settle where their wishes are true.** One who has arrived is without a home only if no run
+  on any street grants the wish. No change of tiles takes back an arrival or a wonder, and until all have
+  come there's always a newcomer waiting. Which of several homes is chosen, how many wait at once,
+  finding a wonder, and that all sixteen wishes can be true at once are only tested.
+- **Laying, removing and dragging never lose or double a tile.**
   - Laying puts the new tiles among a street's old ones, which keep their order. It's refused exactly
-    when the street has too few gaps, and then changes nothing.
+    when the street has too few empty spaces, and then changes nothing.
   - Removing takes just one tile. The rest keep their order, and any that a crossing street is using
-    stays put. Neither move changes a cell off its street.
-  - Dragging a laid tile is a removal and then a lay, or just the removal if it's back to the tray.
+    stays put.
+  - Neither changes a space off its street. But a crossing is on two streets, so either move can change
+    what the other one says.
+  - Dragging a laid tile removes it and then lays it, or just removes it if it goes back to the tray.
     Only a full street refuses a drop. Moving the cursor changes no tile.
-  - A drag or a first pick at a crossing never goes by a street on which the tile there stands alone,
-    if the other has a run through it. Telling whether it stands alone is only tested.
-  - Which street is chosen otherwise, which tile Remove chooses, how far the other tiles shuffle, and
-    which cell the pointer is over are only tested.
-- **A building's plot covers no street or other plot, and is on its words' side of each fence** that was
-  found on its street. A puzzle's map has just the one street to keep off. Finding the fences and the
-  words, choosing a plot near them, and fitting the building to it are only tested. Tests in Chromium
-  measure each shape at rest, with signs, wings and balloons. They leave out light, smoke and shadows,
-  which may fall on a street.
-- **Clear the streets and New town wipe nothing until the player has said yes** to a question, whichever
-  control calls them. This rests on Stet's experimental model of a page. What the question says, that a
-  yes is acted on, and that no other move wipes the streets are only tested.
-- **No move changes a puzzle's words or their order, or exceeds its allowance,** and nor does any save.
-  Laying is refused exactly when it has a word or too many marks, and then changes nothing. Moving a
-  laid mark is never refused, and costs nothing. Where the run lies on its street, that the map shows
-  it with no gap, and which message is given are only tested.
+  - If a crossing's tile is in a run on one street and stands alone on the other, a drag or a first pick
+    there goes by the street with the run. A drop is judged once the dragged tile has been lifted.
+  - These are only tested: telling whether a tile stands alone, which street is chosen otherwise, that
+    Remove finds a tile and which one, and how far the other tiles shuffle.
+- **A building's plot covers no street or other plot, and is on its words' side of its street's fences.**
+  On a street that reads down, only the plot's foot has to be. A puzzle has just the one street to keep
+  off. Finding the fences and the words, choosing a plot near them, and fitting the building to it are
+  only tested. Those tests measure each shape at rest, with signs, wings and balloons. They leave out
+  light, smoke and shadows, which may fall on a street.
+- **Clear the streets and New town wipe nothing until the player has said yes** to a question. Redo can
+  then repeat a Clear without asking. What the question says, that a yes is acted on, and that nothing
+  else wipes the streets are only tested.
+- **No move or save changes a puzzle's words or their order, or exceeds its allowance.** A lay is refused
+  exactly when it has a word or too many marks, and then changes nothing. Dragging a laid mark along the
+  street is never refused, and costs nothing. That it lands where it's dropped, that Remove takes a mark,
+  and where the run lies on its street are only tested.
 - **A want is met exactly when it comes true as a wish would, and an objection exactly when it doesn't.**
-  Recording a placing solves its puzzle if it meets every line, and not otherwise. It unsolves none, and
-  leaves the others' marks alone. That each move is recorded, and no preview is, is only tested.
-- **While a puzzle is open, the town is handed no lay, removal, drag, Undo or Redo.** This too rests on
-  the model of a page. That Guide's three controls are out of reach there is only tested.
+  A move in a puzzle never unsolves one, or changes another's marks. That a puzzle is solved just when
+  the player's own marks meet every line, and never by a mark in the air, is only tested.
+- **While a puzzle is open, no lay, removal, drag, Undo or Redo reaches the town.** That Guide's switch,
+  Clear the streets and New town are out of reach there is only tested.
 
-That every puzzle can be solved with its allowance, and none with fewer marks, isn't proved. But a test
-tries its answer and every placing of fewer marks. Nothing checks that a card's English says what its
-tiles do.
+The rule about saying yes, and the last one, rest on Stet's experimental model of a page.
 
-No other proof covers the page's state or the views. So Undo, saving, the message about an unreadable
-save, the drawings and the phone layout are only tested. So are a giant's height, where residents
-stand, and that all sixteen wishes can be true at once. That every building finds a plot is tested, and
-checked on every call. A saved town's sizes and positions are checked when it's read. That no thing is
-hidden behind another is tested with a box for each figure, and not its outline.
+These aren't proved:
+
+- Every puzzle can be solved with its allowance, and none with fewer marks. A test tries its answer and
+  every placing of fewer marks.
+- A giant's height, and where residents stand, are tested.
+- A third of each thing stays in sight behind the others. That's tested with a box for each figure, and
+  not its outline.
+- Every building finds a plot. That's tested, and checked on every call.
+- A saved town's sizes and positions are checked when it's read.
+- Nothing checks that the English on a puzzle's card says what its tiles do.
 
 ## The code
 
