@@ -45,3 +45,59 @@ README.md names each of these, and each was tried.
 - Without the page: 6,000 random towns, and 1,000 random plays of the puzzles. None panicked or was slow.
   In the towns, no building crossed a fence, and no giant lost its lead.
 - By reading: the English of all twenty visitors' cards says what their tiles do.
+
+## 2027-01-08, a second review, of af325f1
+
+The code is the same as above, so that bug stands. This review drove the released site in Chromium, and
+looked where the first didn't. It found three small bugs. None loses anything or misjudges a wish.
+
+### The bugs
+
+1. **On a phone held sideways, the map jumps right off the town.**
+   - Input: a first visit on a touch screen of 667 by 375, or 740 by 360. Tap `house`, `on`, `hill`, the
+     comma, `cat`, `in` and `tree`, which brings the cursor to Comma Street 15. Or just tap the part of
+     Comma Street 1 that shows at the left edge.
+   - Right answer: the map moves to show the cursor, as it does on an upright phone.
+   - What it did: it moves far past the cursor, and shows only grass and bare road. No space, tile or
+     building is in sight, so the town looks wiped. At 640 by 360 it overshoots too, leaving three spaces.
+2. **Closing a message brings back an older one that's no longer true.**
+   - Input: on a first visit, lay `house`, and then Undo within five seconds. Press × on "Mrs. Mallard has
+     moved out."
+   - Right answer: no message. README.md says that only the latest shows, and she has no home.
+   - What it did: it shows "Mrs. Mallard has settled on Comma Street!", beside "0 of 16 at home". With a
+     mouse, that stays until the pointer is moved away. After Undo and Redo it's the other way round.
+3. **On a short phone, the marks aren't in sight.**
+   - Input: on a touch screen of 360 by 640, open puzzle 7, 12, 15, 16, 17 or 20. Or at 375 by 667, turn
+     on "Give me every tile now".
+   - Right answer: all four marks show. README.md says that on a phone the tray's marks stay in sight.
+   - What it did: in those puzzles, the marks and "Marks left" are all below the window, and the screen
+     ends neatly at Remove as if nothing followed. In town, `?` is below the window and `!` is cut off.
+     Scrolling the whole page reaches them. The town's are all in sight at 360 by 740.
+
+### For the owner to decide
+
+1. **The first review's question 1 didn't arise with two real builds.** I left a tab open on b668e63, from
+   before `matching`. In a second tab, on this build, I finished the town and laid `matching`. The old
+   tab's next move said "Your changes couldn't be saved on this device", and the saved town was untouched.
+   The old tab does go on showing its own streets, and nothing tells the player to reload.
+2. **Outside README.md's one rule for giants, sizes can be drawn the wrong way round,** when a phrase lies
+   between two marks at a crossing. Should the rule cover more? These are on empty streets, at 1280 by 800:
+   - `, giant duck , red house` from Question Quay 3 has a duck 33 pixels tall, and a cottage of 61. The
+     rule leaves it out only because the cottage is red.
+   - `, giant house . house` from High Street 3 has a mansion of 40, and a cottage of 61.
+   - `, house , tiny house` from High Street 4 has a cottage of 27, and a tiny one of 36.
+3. **A drag along one street can put the tile in the other.** Lay `red house` from High Street 4, and `cat`
+   on Linking Lane 4. Drag `cat` up onto `house`. The lane doesn't become `cat house`: High Street becomes
+   `red cat house`. README.md allows it, since a drop is judged once the tile has been lifted.
+4. **A slow tap on the tray lays nothing, and says nothing.** A finger that rests for 0.3 seconds, or a click
+   that slips by 6 pixels, counts as a drag back to the tray. On the map, a click that slips still picks.
+
+### What else was tried, with no bug found
+
+- README.md's gap about hiding: some 4,000 pairs of things `in`, `on` or `under` each other, plain, tiny,
+  giant, flying or glowing, sampled by their real outlines. Each kept over a third in sight.
+- Following the cursor at each zoom on upright phones, a tablet, and desktop windows up to 2560 wide.
+- Storage that's refused outright. The game goes on and says so, though the notice covers part of the tray
+  until it's dismissed.
+- Dark mode, Ctrl+Z while typing, a hint left open as the next resident comes, and the same message twice.
+- A drag and a Remove in the finished town, with the processor slowed six times. Neither was slow.
