@@ -12,10 +12,10 @@ pub fn open_still_tab() -> BrowserTab {
 }
 
 // Controls are larger on a touch screen.
-pub fn open_window(width: Int, has_touch: Bool) -> BrowserTab {
+pub fn open_window(width: Int, has_touch: Bool, height: Int = 800) -> BrowserTab {
   tab = open_blank_tab()
   if has_touch { tab.add_touch_screen() }
-  tab.resize(width, 800)
+  tab.resize(width, height)
   tab.set_reduced_motion(true)
   tab.visit("/")
   tab

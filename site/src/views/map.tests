@@ -1,6 +1,6 @@
 import json
 import test_tabs { BrowserTab, css, open_tab }
-import ../helpers { building_box, holds, open_still_tab, set_streets, space, write }
+import ../helpers { building_box, holds, open_still_tab, open_window, set_streets, space, write }
 import ../language/words { spell }
 import ../town/samples { board_of, solution }
 import ../town/streets { Street, paved_cells }
@@ -181,4 +181,17 @@ test "a whale is inside its teapot, and a tree that can't fit comes out of the t
   trunk = tab.bounding_box(css(".scene .a-tree .wood"))
   expect lip.overlaps(pot) and lip.y < trunk.y + trunk.height < lip.y + lip.height
   expect lip.x < trunk.x and trunk.x + trunk.width < lip.x + lip.width
+}
+
+fn is_in_frame(tab: BrowserTab, target: Str) -> Bool {
+  holds(tab.bounding_box(css(".zoomable-frame")), tab.bounding_box(target))
+}
+
+test "on a phone held sideways, the map follows the cursor to the end of Comma Street" {
+  set_time_limit(120s)
+  (width, height) = each((667, 375), (740, 360), (640, 360))
+  tab = open_window(width, true, height: height)
+  for word in ["house", "on", "hill", "comma", "cat", "in", "tree"] { tab.tap("Lay {word}") }
+  expect tab.attribute(space("Comma Street", 15), "tabindex") == "0"
+  expect is_in_frame(tab, space("Comma Street", 15))
 }
