@@ -1,6 +1,8 @@
 import json
-import test_tabs { BrowserTab, css, open_tab }
-import ../helpers { building_box, holds, open_still_tab, open_window, set_streets, space, write }
+import test_tabs { BoundingBox, BrowserTab, css, open_tab }
+import ../helpers {
+  building_box, holds, open_puzzle, open_still_tab, open_window, set_streets, space, write,
+}
 import ../language/words { spell }
 import ../town/samples { board_of, solution }
 import ../town/streets { Street, paved_cells }
@@ -194,4 +196,65 @@ test "on a phone held sideways, the map follows the cursor to the end of Comma S
   for word in ["house", "on", "hill", "comma", "cat", "in", "tree"] { tab.tap("Lay {word}") }
   expect tab.attribute(space("Comma Street", 15), "tabindex") == "0"
   expect is_in_frame(tab, space("Comma Street", 15))
+}
+
+// Where the town is drawn in the map's frame, however the page has been scrolled.
+fn town_offset(tab: BrowserTab) -> (F64, F64) {
+  [frame, town] = tab.bounding_boxes(css(".zoomable-frame, #town-grid")) else panic("it has both")
+  (town.x - frame.x, town.y - frame.y)
+}
+
+// After each press the cursor's space is whole in the frame, and the map has moved only if it had
+// to.
+fn expect_map_to_follow(tab: BrowserTab, key: Str, presses: Int) {
+  for _ in 0..presses {
+    (left, top) = town_offset(tab)
+    tab.press(key)
+    [frame, town, ring] = tab.bounding_boxes(css(".zoomable-frame, #town-grid, .space:focus"))
+      else panic("the cursor has the focus")
+    expect holds(frame, ring)
+
+    (right, down) = (town.x - frame.x - left, town.y - frame.y - top)
+    unmoved = BoundingBox { ..ring, x: ring.x - right, y: ring.y - down }
+    expect right.hypot(down) < 0.1 or not holds(frame, unmoved)
+  }
+}
+
+const screens = [(667, 375), (740, 360), (640, 360), (320, 568), (390, 800), (1280, 800)]
+
+// A phone starts zoomed in, and a desktop doesn't. One more press takes either to the limit.
+fn zoom_in(tab: BrowserTab, is_to_limit: Bool) {
+  if tab.is_disabled("Zoom out") { tab.click("Zoom in") }
+  if is_to_limit { tab.click("Zoom in") }
+  expect tab.is_disabled("Zoom in") == is_to_limit
+}
+
+test "at any size and zoom, the map follows the cursor to both ends of every street" {
+  set_time_limit(240s)
+  (width, height) = each(screens)
+  tab = open_window(width, true, height: height)
+  zoom_in(tab, each(false, true))
+  for (key, presses, street, number) in [
+    ("left", 7, "Comma Street", 1), ("up", 1, "High Street", 1), ("right", 4, "Linking Lane", 3),
+    ("up", 2, "Linking Lane", 1), ("right", 1, "Adjective Alley", 1),
+    ("down", 2, "High Street", 11), ("right", 4, "High Street", 15),
+    ("down", 1, "Comma Street", 15), ("down", 1, "Question Quay", 15),
+    ("left", 4, "Adjective Alley", 13), ("left", 6, "Linking Lane", 13),
+    ("left", 4, "Question Quay", 1),
+  ] {
+    expect_map_to_follow(tab, key, presses)
+    expect tab.is_focused(space(street, number))
+  }
+}
+
+test "at any size and zoom, the map follows the cursor to both ends of a puzzle's street" {
+  set_time_limit(240s)
+  (width, height) = each(screens)
+  tab = open_window(width, true, height: height)
+  open_puzzle(tab, 1)
+  zoom_in(tab, each(false, true))
+  for (key, presses, number) in [("left", 5, 1), ("right", 14, 15)] {
+    expect_map_to_follow(tab, key, presses)
+    expect tab.is_focused(space("Comma Street", number))
+  }
 }
