@@ -28,6 +28,9 @@ in before it, or to remove it. **Brackets** shows how the run at the cursor is r
 street's name steps down out of their way. **Wonders** collects things that have no tile, such as a
 lighthouse. **Guide** has examples, the keys, and a switch that gives you every tile at once.
 
+Whenever the cursor moves, the map brings its whole space into the frame, at any size and zoom. If it's
+there already, the map stays still.
+
 On a phone, the tray's words scroll while its marks stay in sight. However long the brackets are, the
 first line of the English shows, and the rest of each can be scrolled to.
 

@@ -22,6 +22,35 @@ fn phone_zoom() -> Zoom {
   Zoom(scale, (F64(run.start) - 0.3) / F64(columns) + 0.5 / scale, puzzle_middle)
 }
 
+// Where a space lies across or down the picture, and how much the frame spans at a scale of 1.
+// They're shares of the picture, as a Zoom's are, so they hold even while the map is gliding.
+data Stretch { middle: F64, size: F64, frame: F64 }
+
+// Whether the space is whole in a frame that looks at `aim`.
+fn Stretch.is_shown(self, scale: F64, aim: F64) -> Bool {
+  (@middle - aim).abs() + @size / 2.0 <= @frame / scale / 2.0
+}
+
+// The picture is always as wide as its frame, so in a low one the town fills only the middle of it.
+// That's why the cursor's space has to be measured.
+fn cursor_stretches() -> (Stretch, Stretch)? {
+  (frame, picture) = (try page.rect(".zoomable-frame"), try page.rect("#town-plan"))
+  space = try page.rect(".space[tabindex='0']")
+  across = Stretch {
+    middle: (space.x + space.width / 2.0 - picture.x) / picture.width,
+    size: space.width / picture.width,
+    frame: 1.0,
+  }
+
+  down = Stretch {
+    middle: (space.y + space.height / 2.0 - picture.y) / picture.height,
+    size: space.height / picture.height,
+    frame: (frame.height / frame.width) / (picture.height / picture.width),
+  }
+
+  (across, down)
+}
+
 pub view TownMap() {
   var zoom = if Window.matches_media("(max-width: 760px)") { phone_zoom() } else { Zoom() }
 
@@ -31,14 +60,10 @@ pub view TownMap() {
 
     if @zoom.scale == 1.0 { return }
     await next_draw()
-    frame = page.rect(".map") else return
-    ring = page.rect(".space[tabindex='0']") else return
-    is_in_view = 0.0 <= ring.x - frame.x <= frame.width - ring.width
-      and 0.0 <= ring.y - frame.y <= frame.height - ring.height
-    if is_in_view { return }
-    cell = play.editor.cursor.cell()
-    down = if play.is_town { F64(cell.row) / F64(rows) } else { puzzle_middle }
-    @zoom = Zoom(@zoom.scale, (F64(cell.column) + 0.5) / F64(columns), down)
+    (across, down) = cursor_stretches() else return
+    if across.is_shown(@zoom.scale, @zoom.x) and down.is_shown(@zoom.scale, @zoom.y) { return }
+    can_see_both = not play.is_town and down.is_shown(@zoom.scale, puzzle_middle)
+    @zoom = Zoom(@zoom.scale, across.middle, if can_see_both { puzzle_middle } else { down.middle })
   }
 
   <div class="map">
@@ -52,6 +77,7 @@ pub view TownMap() {
 
 view TownPlan() {
   <svg
+    id="town-plan"
     viewBox={if play.is_town { "-12 -6 1104 692" } else { "-12 110 1104 420" }}
     role="group"
     aria-label={if play.is_town { "The town" } else { "The puzzle's street" }}
