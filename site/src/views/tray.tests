@@ -1,5 +1,5 @@
-import test_tabs { BrowserTab, css, wait }
-import ../helpers { holds, open_still_tab, open_window, set_streets }
+import test_tabs { BoundingBox, BrowserTab, css, wait }
+import ../helpers { holds, open_puzzle, open_still_tab, open_window, set_streets }
 import ../language/words { all_tiles }
 import ../town/board { Board }
 import ../town/samples { board_of }
@@ -56,6 +56,13 @@ test "the marks stay in sight on any screen, whichever tile has been scrolled to
     expect tab.texts(css(".remove")) == ["Remove {word}"]
     expect_marks_in_sight(tab, 4)
   }
+}
+
+test "on a short phone, the longest puzzle's marks and the town's are in the window" {
+  screen = BoundingBox { x: 0.0, y: 0.0, width: 360.0, height: 640.0 }
+  tab = open_window(360, true, height: 640)
+  if each(true, false) { open_puzzle(tab, 20) } else { set_streets(tab, Board()) }
+  expect holds(screen, tab.bounding_box("Lay question mark"))
 }
 
 test "the whole of “matching” is on its tile, in the tray and on the map, idle or not" {
