@@ -34,6 +34,12 @@ there already, the map stays still.
 On a phone, the tray's words scroll while its marks stay in sight. However long the brackets are, the
 first line of the English shows, and the rest of each can be scrolled to.
 
+- In an upright window of 320 by 568 or more, every mark in the tray is whole without scrolling, and so is
+  "Marks left" in a puzzle. The map shrinks to make room, and then the visitor's card or the wishes scroll.
+- From 360 by 640, a puzzle's wants, objections and cursor show with them, unless a notice about a save
+  has taken their room.
+- In a shorter window, such as a sideways phone's, the page may scroll.
+
 ## Puzzles
 
 **Puzzles** lists twenty in which the words are given, and you place the marks. All are open from the

@@ -69,6 +69,22 @@
   .tray .marks { display: grid; gap: 5px; padding: 5px 0 3px }
   .tray.only-marks .words { display: none }
   .tray.only-marks .marks { flex: 1; grid-auto-flow: column }
+
+  /* From this height the desk is always in the window. The map gives way first, and then what's above it. */
+  @media (height >= 568px) {
+    .game { grid-template-rows: minmax(0, auto) minmax(7.5rem, 1fr) auto; min-height: 0 }
+    .sidebar { min-height: 0; overflow-y: auto }
+    .puzzle { grid-template-rows: auto minmax(0, auto) }
+    .visitor { overflow-y: auto }
+  }
+
+  /* A short screen has a lower desk, to leave room for the map. */
+  @media (568px <= height < 720px) {
+    .reader > div { height: 3.4rem }
+    .tray .words { max-height: 6.4rem }
+    .tray:not(.only-marks) .marks { grid-template-rows: auto auto; grid-auto-flow: column; gap: 8px 5px }
+    .answer { height: 3.5rem }
+  }
 }
 
 @media (prefers-reduced-motion: reduce) {

@@ -1,4 +1,4 @@
-.map { position: relative; min-height: 0; overflow: hidden; background: #c4dc9b }
+.map { position: relative; display: grid; grid-template: minmax(0, 1fr) auto / minmax(0, 1fr); min-height: 0; overflow: hidden; background: #c4dc9b }
 .map svg[role=group] { display: block; width: 100%; height: 100%; overflow: visible; user-select: none }
 /* The zoom buttons go in the sky, where they cover no street. */
 .map :has(> button) { inset: 8px 8px auto auto }

@@ -23,5 +23,6 @@
 .visitor .met { background: #e1efcc }
 .visitor .met svg { color: #2c6b2f }
 
-.whole-run { position: absolute; inset: auto 0 0; margin: 0; padding: 2px 10px; background: #fbf4e4d9; font: 700 0.85rem / 1.15 var(--serif); text-align: center; pointer-events: none }
+/* It's below the map's frame, so it can't cover the cursor. It keeps room for two lines, so that the map doesn't jump. */
+.whole-run { align-content: center; min-height: calc(2lh + 4px); margin: 0; padding: 2px 10px; background: var(--paper); font: 700 0.85rem / 1.15 var(--serif); text-align: center }
 @media (width > 760px) { .whole-run { display: none } }

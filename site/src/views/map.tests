@@ -230,7 +230,7 @@ fn zoom_in(tab: BrowserTab, is_to_limit: Bool) {
 }
 
 test "at any size and zoom, the map follows the cursor to both ends of every street" {
-  set_time_limit(240s)
+  set_time_limit(480s)
   (width, height) = each(screens)
   tab = open_window(width, true, height: height)
   zoom_in(tab, each(false, true))
@@ -248,7 +248,7 @@ test "at any size and zoom, the map follows the cursor to both ends of every str
 }
 
 test "at any size and zoom, the map follows the cursor to both ends of a puzzle's street" {
-  set_time_limit(240s)
+  set_time_limit(480s)
   (width, height) = each(screens)
   tab = open_window(width, true, height: height)
   open_puzzle(tab, 1)

@@ -56,8 +56,8 @@ test "on any upright screen the town's marks are whole, however far its words ar
 }
 
 test "every puzzle's marks are whole from 320 by 568, and its lines and cursor from 360 by 640" {
-  set_time_limit(240s)
-  (width, height) = each((320, 568), (360, 640), (375, 667))
+  set_time_limit(480s)
+  (width, height) = each((320, 568), (360, 640), (375, 667), (360, 720))
   screen = open_screen(width, height)
   open_puzzle(screen.tab, 1)
   for puzzle in Puzzle.all {
