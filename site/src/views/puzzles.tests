@@ -65,6 +65,26 @@ test "a mark in the air previews the ticks, and solves nothing until it's let go
   expect tab.texts(css(".idle")) == ["blue"]
 }
 
+test "both colors that a comma cuts off are faded, though one is where the town has a crossing" {
+  tab = open_still_tab()
+  open_puzzle(tab, 9)
+  for target in [space("Comma Street", 6), "Lay comma"] { tab.click(target) }
+  expect laid(tab) == "red yellow , blue moon over mill pond"
+  expect tab.texts(css(".idle")) == ["red", "yellow"]
+  tab.click("Undo")
+  expect tab.count(css(".idle")) == 0
+}
+
+test "just the links that marks cut off are faded in puzzles 13 and 16" {
+  set_time_limit(120s)
+  (puzzle, faded) = each((Puzzle.wedding, "under"), (Puzzle.circus, "on on"))
+  tab = open_still_tab()
+  open_puzzle(tab, puzzle.number())
+  solve(tab, puzzle)
+  expect tab.texts(css(".idle")).join(" ") == faded
+  expect tab.texts(css(".space:has(.kind-mark) + .space .idle")).join(" ") == faded
+}
+
 test "all twenty are solved one after another, and the town is never written to" {
   set_time_limit(240s)
   tab = open_still_tab()
