@@ -1,3 +1,4 @@
+import ../language/brackets { bracketed }
 import ./samples { board_of }
 
 test "the same tiles read alike on any street, laid in either order" (
@@ -10,6 +11,22 @@ test "the same tiles read alike on any street, laid in either order" (
   found = survey(board).filter(reading => reading.street == street)
   expect found.size == min(tiles.size, 1)
   expect found.all(reading => reading.start == 3 and reading.phrases == parse(tiles))
+}
+
+test "on a map of one street, a word is idle exactly when the brackets put it in parentheses" (
+  drawn: List<Tile>,
+  street: Street,
+) {
+  tiles = drawn[..min(drawn.size, street.length)]
+  words = bracketed(tiles).words().list()
+  for start in 0..=street.length - tiles.size {
+    var board = Board()
+    _ = board.lay(Spot { street, at: start }, tiles)
+    readings = survey_of(board, [street])
+    for at in 0..street.length {
+      expect is_idle(readings, street.cell(at)) == (words.get(at - start)?.has('(') == true)
+    }
+  }
 }
 
 test "an adjective on a crossing is idle until one of its streets gives it a noun" {

@@ -85,6 +85,26 @@ test "just the links that marks cut off are faded in puzzles 13 and 16" {
   expect tab.texts(css(".space:has(.kind-mark) + .space .idle")).join(" ") == faded
 }
 
+fn expect_faded_as_bracketed(tab: BrowserTab) {
+  for index, word in tab.texts(css(".reader code"))[0].words().list() {
+    tile = ":nth-child({index + 1} of .space:has(.laid))"
+    expect tab.count(css("{tile} > .idle")) == Int(word.has('('))
+  }
+}
+
+test "in every puzzle, bare or solved, the faded words are those in parentheses" {
+  set_time_limit(240s)
+  tab = open_still_tab()
+  open_puzzle(tab, 1)
+  tab.click("Brackets")
+  for puzzle in Puzzle.all {
+    expect_faded_as_bracketed(tab)
+    solve(tab, puzzle)
+    expect_faded_as_bracketed(tab)
+    if puzzle.number() < 20 { tab.click("Next puzzle") }
+  }
+}
+
 test "all twenty are solved one after another, and the town is never written to" {
   set_time_limit(240s)
   tab = open_still_tab()
