@@ -52,6 +52,7 @@ the town's rules. Playing one never changes the town.
   allowance. If it would do both, the player is told about the word.
 - A visitor's card lists wants and objections. Each is judged by itself, as a wish is, and a move that
   leaves them all met solves the puzzle. A mark in the air previews the ticks, but isn't counted yet.
+- A word is faded exactly when the brackets put it in parentheses.
 - The visitor stands by the buildings while every line is met. The puzzle stays solved for good.
 - **Hint** draws one answer's buildings and fences.
 - A phone shows a part of the street, which can be panned, with the whole run written out beneath it.

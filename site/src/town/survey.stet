@@ -81,10 +81,13 @@ pub fn Reading.covers(self, spot: Spot) -> Bool {
   spot.street == @street and @start <= spot.at < @start + @tiles.size
 }
 
-// A word on a crossing is at work if either of its streets has a use for it.
+// A word on a crossing is at work if either of its streets has a use for it. A street that isn't on
+// the map has no reading, and so no say.
 pub fn is_idle(readings: [Reading], cell: Cell) -> Bool {
-  cell.spots().all(spot => {
-    reading = readings.first_where(it => it.covers(spot)) else return false
+  verdicts = cell.spots().filter_map(spot => {
+    reading = try readings.first_where(it => it.covers(spot))
     reading.phrases.any(phrase => phrase.is_idle(spot.at - reading.start))
   })
+
+  verdicts.has(true) and not verdicts.has(false)
 }
