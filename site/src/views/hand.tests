@@ -1,5 +1,7 @@
 import test_tabs { BrowserTab, css, open_blank_tab, open_tab, wait }
-import ../helpers { built_on, carry, labels, open_still_tab, space, write }
+import ../helpers {
+  built_on, carry, labels, laid, open_puzzle, open_still_tab, open_window, space, write,
+}
 
 with test_tabs
 
@@ -116,4 +118,38 @@ test "on a phone, a finger taps tiles, and rests on one to carry it" {
   expect built_on(tab, "Comma Street") == ["a cottage", "a giant duck"]
   expect tab.bounding_box(css("#town-grid")).x == before.x
   expect not tab.overflows_horizontally(css("html"))
+}
+
+fn expect_one_house_laid(tab: BrowserTab) {
+  expect built_on(tab, "Comma Street") == ["a mansion for a duck"]
+  expect laid(tab).contains("giant duck house duck in") and tab.is_visible("1 of 16 at home")
+  tab.press("ctrl+z")
+  expect built_on(tab, "Comma Street") == ["a giant duck"] and tab.is_disabled("Undo")
+}
+
+test "a finger that rests on a tray tile lays it" {
+  tab = open_window(390, true)
+  tab.finger_down("Lay house", 20, 15)
+  wait(each(350ms, 2s))
+  tab.finger_up()
+  expect_one_house_laid(tab)
+}
+
+test "a click that slips within a tray tile lays it" {
+  tab = open_still_tab()
+  tab.point_at("Lay house", 20, 15)
+  tab.pointer_down()
+  tab.point_at("Lay house", 27, 15)
+  tab.pointer_up()
+  expect_one_house_laid(tab)
+}
+
+test "a finger that rests on a puzzle's mark lays it" {
+  tab = open_window(390, true)
+  open_puzzle(tab, 1)
+  wait(1s)
+  tab.finger_down("Lay comma", 20, 15)
+  wait(1s)
+  tab.finger_up()
+  expect laid(tab) == ", giant duck house" and tab.is_visible("Marks left: 0")
 }
