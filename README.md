@@ -28,6 +28,11 @@ in before it, or to remove it. **Brackets** shows how the run at the cursor is r
 street's name steps down out of their way. **Wonders** collects things that have no tile, such as a
 lighthouse. **Guide** has examples, the keys, and a switch that gives you every tile at once.
 
+A press that never leaves its tray tile lays it once, at the cursor, however long it lasts, and one Undo
+takes it back. Nothing is laid if Escape is pressed first, if the tray is scrolled, or if the tile is carried
+away and brought back. A finger that swipes up or down counts as scrolling. If a tap puts another tile under
+the finger, a second tap there within half a second is dropped.
+
 Whenever the cursor moves, the map brings its whole space into the frame, at any size and zoom. If it's
 there already, the map stays still.
 

@@ -24,10 +24,8 @@ pub live commands: List<Command<Shortcut>> = [
 var listener = shortcuts.Listener()
 
 pub fn press(event: KeyEvent) {
-  if hand.carried is not none {
-    if event.key == "Escape" { hand.let_go() }
-    return
-  }
+  if event.key == "Escape" { hand.let_go() }
+  if hand.carried is not none { return }
 
   shortcut = @listener.press(event, @commands) else return
   match shortcut {

@@ -40,6 +40,7 @@
   font: 700 16px / 1 var(--serif);
   cursor: grab;
   user-select: none;
+  touch-action: pan-y pinch-zoom; /* A finger that slips sideways is still pressing. */
   transition: translate 0.1s;
 }
 .tile.kind-mark { font-size: 24px }

@@ -1,12 +1,24 @@
-// Dragging a tile. The town shows what a drop would build, but nothing changes until the drop.
-import page
+// Pressing and dragging a tile. The town shows what a drop would build, but nothing changes until
+// the drop.
+import page { Rect }
 import extra/sortable/dragging { Point }
+import ../language/words { Tile }
 import ../play
 import ../town/editor { Carried }
 import ../town/streets { Cell, columns, rows }
 
 pub var carried: Carried? = none
-var has_dragged = false
+
+// A quick, still press is left to the browser's click. Any other is taken over and judged here,
+// since the browser may or may not report a click for it.
+var is_taken_over = false
+
+// How many pixels a pointer can move and count as still.
+const tremor = 3.0
+
+// The presses that haven't left their tray tiles, by the id of the pointer.
+data TrayPress { start: Point, tile: Rect }
+var tray_presses = Map<Int, TrayPress>()
 
 live drag = dragging.drag<Carried>(
   on.lift: lift(value),
@@ -17,21 +29,58 @@ live drag = dragging.drag<Carried>(
 
 // Every press on a space or a tile comes here, even if there's nothing to pick up.
 pub fn grab(pressed: Carried?, event: PointerEvent) {
-  @has_dragged = false
+  @is_taken_over = false
   if pressed is some(tile) { @drag.begin(tile, event.handle) }
 }
 
-// Wherever a drag ends, the browser also reports a click where it began.
-pub fn is_end_of_drag(click: PointerEvent) -> Bool { @has_dragged and click.click_count > 0 }
+pub fn press_tray(tile: Tile, event: PointerEvent) {
+  grab(Carried { tile }, event)
+  if event.button != 0 { return }
+  if not @tray_presses.is_empty() { @is_taken_over = true }  // Two fingers make no click.
+  start = Point { x: event.client_x, y: event.client_y }
+  box = Rect {
+    x: start.x - event.x,
+    y: start.y - event.y,
+    width: event.width,
+    height: event.height,
+  }
+
+  @tray_presses[event.id] = TrayPress { start, tile: box }
+}
+
+pub fn slide_on_tray(event: PointerEvent) {
+  press = copy @tray_presses.get(event.id) else return
+  point = Point { x: event.client_x, y: event.client_y }
+  if (point.x - press.start.x).hypot(point.y - press.start.y) <= tremor { return }
+  @is_taken_over = true
+  if not is_in(point, press.tile) { _ = @tray_presses.swap_remove(event.id) }
+}
+
+pub fn release_tray(tile: Tile, event: PointerEvent) {
+  slide_on_tray(event)
+  if @tray_presses.swap_remove(event.id) is not none and @is_taken_over { play.lay([tile]) }
+}
+
+// After this, the presses that are under way lay nothing at the cursor.
+pub fn cancel_presses() {
+  if not @tray_presses.is_empty() { @is_taken_over = true }
+  @tray_presses.clear()
+}
+
+// A click from the keyboard has no count, and follows no press.
+pub fn should_heed(click: PointerEvent) -> Bool { not @is_taken_over or click.click_count == 0 }
 
 fn lift(tile: Carried) {
   @carried = tile
-  @has_dragged = true
+  @is_taken_over = true
+}
+
+fn is_in(point: Point, box: Rect) -> Bool {
+  0.0 <= point.x - box.x <= box.width and 0.0 <= point.y - box.y <= box.height
 }
 
 fn is_within(point: Point, selector: Str) -> Bool {
-  box = page.rect(selector) else return false
-  0.0 <= point.x - box.x <= box.width and 0.0 <= point.y - box.y <= box.height
+  is_in(point, page.rect(selector) else return false)
 }
 
 // The space under the pointer, or one that it has only just missed.
@@ -62,10 +111,15 @@ fn put_down() {
     play.put_back(tile)
   }
 
-  let_go()
+  end_drag()
 }
 
 pub fn let_go() {
+  cancel_presses()
+  end_drag()
+}
+
+fn end_drag() {
   @drag.stop()
   @carried = none
   play.try_out(none)

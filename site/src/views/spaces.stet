@@ -39,7 +39,7 @@ pub view Space(cell: Cell) {
     tabindex={if cell == play.editor.cursor.cell() { 0 } else { -1 }}
     on.pointerdown={press(event)}
     on.pointermove={if hand.carried is not none { event.stop_propagation() }}
-    on.click={if not hand.is_end_of_drag(event) { play.pick(cell) }}
+    on.click={if hand.should_heed(event) { play.pick(cell) }}
     on.keydown.enter={play.pick(cell)}
     on.keydown.space.prevent={play.pick(cell)}
   >

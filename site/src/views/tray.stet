@@ -5,12 +5,11 @@ import ../game
 import ../play
 import ../puzzling
 import ../language/words { Tile, spell }
-import ../town/editor { Carried }
 import ./hand
 
 pub view Tray() {
   <section class="tray" class.only-marks={not play.is_town} aria-label="Tiles">
-    <div class="words">
+    <div class="words" on.wheel={hand.cancel_presses()}>
       for tile in play.tray.filter(it => it is not :mark(_)) key tile.face() {
         <TrayTile tile={tile}/>
       }
@@ -29,8 +28,11 @@ view TrayTile(tile: Tile) {
     class="plain tile kind-{tile.kind()}"
     class.new={play.is_town and game.town.is_new(tile)}
     aria-label="Lay {tile.title()}"
-    on.pointerdown={hand.grab(Carried { tile }, event)}
-    on.click={if not hand.is_end_of_drag(event) { play.lay([tile]) }}
+    on.pointerdown={hand.press_tray(tile, event)}
+    on.pointermove={hand.slide_on_tray(event)}
+    on.pointerup={hand.release_tray(tile, event)}
+    on.pointercancel={hand.cancel_presses()}
+    on.click={if hand.should_heed(event) { play.lay([tile]) }}
   >
     {tile.face()}
   </button>
