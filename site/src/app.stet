@@ -29,6 +29,9 @@ claim before game.drop_on(_, _) { puzzling.current is none }
 claim before game.undo_move() { puzzling.current is none }
 claim before game.redo_move() { puzzling.current is none }
 
+// A plain toast can't be taken back, so it would outlive the message that replaces it.
+claim never uses toasts.show
+
 view Page() {
   <main
     class="game light"

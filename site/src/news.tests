@@ -1,4 +1,5 @@
 import test_tabs { BrowserTab, css, open_tab, wait }
+import ./helpers { open_puzzle, write }
 
 with test_tabs
 
@@ -32,4 +33,45 @@ test "nor is it the other way round after Redo, and the same news can come again
   expect tab.is_visible("1 of 16 at home")
   tab.click("Undo")
   expect_last_message(tab, "Mrs. Mallard has moved out.")
+}
+
+// Something to type, in town or in the first puzzle, and what the page says to it.
+table Cause   | is_in_puzzle: Bool | words: Str | message: Str {
+  settling    | false              | "house"    | "has settled"
+  no_tile     | false              | "herring"  | "no tile for “herring”"
+  not_brought | false              | "moon"     | "Nobody has brought"
+  no_room     | false              | "cat cat cat cat cat cat cat cat cat cat cat cat cat cat" | "no room"
+  refusal     | true               | "cat"      | "Only marks"
+  solving     | true               | ","        | "Solved!"
+}
+
+fn bring_about(tab: BrowserTab, cause: Cause) {
+  if cause.is_in_puzzle {
+    open_puzzle(tab, 1)
+  } else if tab.is_visible("Back to town") {
+    tab.click("Back to town")
+  }
+
+  write(tab, "Comma Street", 8, cause.words)
+}
+
+test "whichever message replaces another, the first is gone for good" {
+  set_time_limit(240s)
+  (first, second) = (each(Cause.all), each(Cause.all))
+  if first == second { return }
+  tab = open_tab("/")
+  for cause in [first, second] { bring_about(tab, cause) }
+  expect_last_message(tab, second.message)
+}
+
+test "a message goes by itself, five seconds after it came and not after the one that it replaced" {
+  tab = open_tab("/")
+  for label in ["Lay house", "Undo"] {
+    tab.click(label)
+    wait(4s)
+  }
+
+  expect tab.texts(css(".toast")) == ["Mrs. Mallard has moved out. ×"]
+  wait(2s)
+  expect tab.texts(css(".toast")).is_empty()
 }
