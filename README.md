@@ -33,6 +33,9 @@ takes it back. Nothing is laid if Escape is pressed first, if the tray is scroll
 away and brought back. A finger that swipes up or down counts as scrolling. If a tap puts another tile under
 the finger, a second tap there within half a second is dropped.
 
+Only the latest message shows, and one that has been replaced never returns. The notices about saves are
+apart from these.
+
 Whenever the cursor moves, the map brings its whole space into the frame, at any size and zoom. If it's
 there already, the map stays still.
 
@@ -220,6 +223,7 @@ These aren't proved:
 | art/ | The drawn parts, how they're fitted together, and how far they reach. |
 | puzzles/ | The twenty puzzles, their cards, their moves and what's kept of them. It has no vars or views. |
 | game.stet, puzzling.stet | The town's state, and the puzzles'. |
+| news.stet | Shows one message at a time. |
 | play.stet | Hands the map and the desk to the open puzzle, or else to the town. |
 | views/ | The map, the tray, the wishes, the visitors' cards and the dialogs. |
 

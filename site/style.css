@@ -26,11 +26,12 @@
 .game button:not(.plain, .ghost, .danger, [aria-pressed=true]) { background: #fffdf6; box-shadow: inset 0 0 0 1px #dccba4 }
 .game button:not(.plain, .ghost, .danger, [aria-pressed=true], :disabled):hover { background: #fff0c9 }
 
-/* Only the latest news is shown, and in the sky, so that it never gets in the way of a move. */
+/* News is shown in the sky, so that it never gets in the way of a move. */
 .toasts { --toasts-inset: 0.25rem 19rem auto 0; width: min(40rem, 100vw); margin-inline: auto }
 .toasts, .toast { pointer-events: none }
-.toast ~ .toast { display: none }
 .toast button { pointer-events: auto }
+/* These are the blank button that news.stet gives a toast, and the key for it. */
+.toast :is(button:empty, kbd) { display: none }
 
 /* On a phone or an upright tablet, the wishes are a strip above the map. */
 @media (max-width: 760px), (orientation: portrait) {

@@ -1,8 +1,8 @@
 // The town's state, and the only ways to change it.
 import storage
 import extra/undo
-import widgets/toasts
 import ./language/words { Tile }
+import ./news
 import ./town/board { Board }
 import ./town/editor { Carried, Editor }
 import ./town/opening { first_spot }
@@ -53,14 +53,14 @@ fn save(board: Board) -> Bool {
   seen = copy @town.board
   if discovers_loss() { return false }
   if @town.board != seen {
-    toasts.show("The town was changed in another tab. Have a look, and then try again.")
+    news.show("The town was changed in another tab. Have a look, and then try again.")
     return false
   }
 
   before = copy @town
   @saved.set(before.rebuilt(board))
-  news = @town.news_since(before)
-  if not news.is_empty() { toasts.show(news) }
+  text = @town.news_since(before)
+  if not text.is_empty() { news.show(text) }
   true
 }
 
@@ -82,13 +82,13 @@ fn commit(next: Editor) -> ignorable Bool {
 // Returns false, and says why, if the tiles can't be laid.
 pub fn lay(tiles: [Tile]) -> ignorable Bool {
   if tiles.first_where(tile => not @town.has_tile(tile)) is some(missing) {
-    toasts.show("Nobody has brought “{missing.face()}” to town yet.")
+    news.show("Nobody has brought “{missing.face()}” to town yet.")
     return false
   }
 
   var next = copy @editor
   next.lay(tiles) catch _ {
-    toasts.show("There's no room for that on {@editor.cursor.street.title}.")
+    news.show("There's no room for that on {@editor.cursor.street.title}.")
     return false
   }
 
@@ -109,7 +109,7 @@ pub fn put_back(tile: Carried) { change(it => it.put_back(tile)) }
 pub fn try_out(drop: (Carried, Cell)?) { @trial = drop }
 
 pub fn drop_on(tile: Carried, cell: Cell) {
-  commit(@editor.dropping(tile, cell)) catch _ { toasts.show("That street is full.") }
+  commit(@editor.dropping(tile, cell)) catch _ { news.show("That street is full.") }
 }
 
 pub fn undo_move() {

@@ -1,5 +1,5 @@
 import test_tabs { BrowserTab, css, open_tab, wait }
-import ./helpers { open_puzzle, write }
+import ./helpers { open_puzzle, open_still_tab, write }
 
 with test_tabs
 
@@ -59,7 +59,8 @@ test "whichever message replaces another, the first is gone for good" {
   set_time_limit(240s)
   (first, second) = (each(Cause.all), each(Cause.all))
   if first == second { return }
-  tab = open_tab("/")
+  tab = open_still_tab()
+  tab.set_frame_rate(4)
   for cause in [first, second] { bring_about(tab, cause) }
   expect_last_message(tab, second.message)
 }
@@ -74,4 +75,12 @@ test "a message goes by itself, five seconds after it came and not after the one
   expect tab.texts(css(".toast")) == ["Mrs. Mallard has moved out. ×"]
   wait(2s)
   expect tab.texts(css(".toast")).is_empty()
+}
+
+test "a message that comes twice shows once, with nothing to press but its ×" {
+  tab = open_tab("/")
+  tab.type("Type words", "herring")
+  for _ in 0..2 { tab.press("enter") }
+  expect tab.texts(css(".toast :is(button, kbd)")) == ["×"]
+  expect_last_message(tab, "no tile for “herring”")
 }

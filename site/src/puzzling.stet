@@ -1,7 +1,7 @@
 // The puzzles' state, and the only ways to change it. Nothing here can reach the town's.
 import storage
 import extra/undo
-import widgets/toasts
+import ./news
 import ./puzzles/attempts { Attempt, Refusal }
 import ./puzzles/catalog { Puzzle }
 import ./puzzles/progress { Progress }
@@ -55,14 +55,14 @@ fn save(next: Attempt) -> Bool {
   @saved.read_again()
   if @reports_loss and not was_reported { return false }
   if @attempt?.run != seen {
-    toasts.show("This puzzle was changed in another tab. Have a look, and then try again.")
+    news.show("This puzzle was changed in another tab. Have a look, and then try again.")
     return false
   }
 
   was_solved = @progress.is_solved(next.puzzle)
   @saved.change(it => it.record(next))
   if @progress.is_solved(next.puzzle) and not was_solved {
-    toasts.show("Solved! {next.puzzle.card().visitor} has come to see.")
+    news.show("Solved! {next.puzzle.card().visitor} has come to see.")
   }
 
   true
@@ -79,7 +79,7 @@ pub fn change(move: fn(edit Attempt) fails Refusal) -> ignorable Bool {
   before = copy @sitting else return false
   var next = copy before
   move(edit next.attempt) catch refusal {
-    toasts.show(refusal.message)
+    news.show(refusal.message)
     return false
   }
 

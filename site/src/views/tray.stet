@@ -1,7 +1,7 @@
 // The tiles to choose from, and the tools that go with them.
 import icons { Icon }
-import widgets/toasts
 import ../game
+import ../news
 import ../play
 import ../puzzling
 import ../language/words { Tile, spell }
@@ -83,7 +83,7 @@ view Typewriter() {
 
   fn lay_text() {
     tiles = spell(@text) catch unknown {
-      toasts.show("There's no tile for “{unknown.word}”. Can you say it with the ones you have?")
+      news.show("There's no tile for “{unknown.word}”. Can you say it with the ones you have?")
       return
     }
 
