@@ -14,13 +14,6 @@ been tried only in Chromium.
     stet test           # some tests need Chromium
     stet release        # writes the site to site/dist
 
-## An open question
-
-Should `matching` take a color from beyond a mark? Its ticket says "before it in the run". But the brief
-says that an adjective never reaches across a comma, and the town keeps the rule that a phrase is read
-from its own tiles and its closing mark alone. The ticket names neither rule, so both stand: in
-`red boat , matching house` the cottage isn't red and `matching` is idle, as it is after `.`, `!` or `?`.
-
 ## Playing
 
 Pick a space and then a tile, drag a tile there, or type the words. Pick a laid tile to slip another
@@ -93,6 +86,8 @@ The brief leaves the grammar open, and these are the choices made.
   one before. Colors mix as paints do, and sizes add up or cancel.
 - `matching` is an adjective that gives its thing the color of the nearest colored thing before it,
   since the last mark. Violet Miller brings it, so any town that she has come to has it.
+  - It takes no color from beyond any mark. In `red boat , matching house` the cottage isn't red and
+    `matching` is idle, as it is after `.`, `!` or `?`.
   - A color is one that tiles gave, whether it was laid, shared or matched, so a plain duck has none.
   - Only the color is taken. It mixes with the thing's own, and `and` shares it. The drawing, the
     English, wishes and Wonders all go by the color that results.
@@ -130,15 +125,30 @@ The brief leaves the grammar open, and these are the choices made.
 - What's on an animal leaves its face in sight, so a dog carries things on its head.
 - A resident never hides a tile's word. Those who share a home keep to its plot.
 
+## Limits
+
+- **Sizes can be drawn the wrong way round,** outside the one rule for giants above, since each building
+  shrinks to fit its own plot. From Question Quay 3, `, giant duck , red house` has a duck about half as tall
+  as the cottage. Wishes go by the words, and not by the drawing.
+- **A drop on a crossing may go into the other street.** It's judged once the dragged tile has been lifted. If
+  just one street then has a run through the crossing's tile, that street takes it, even if the tile was
+  dragged along the other. Otherwise it goes by the street that it was dragged along, or failing that, by the
+  one that runs the same way as the cursor's.
+- **A thing that's in several things is drawn only in the widest,** though it counts as in each. So
+  `tiny cat in tree and boat` grants a wish for a kitten in a tree, while the kitten is drawn in the boat.
+- **An open tab writes over a save that it can't read, and doesn't say so.** If the town's save goes bad under
+  a tab that already has it, that tab's next change replaces it. The old text is left under `town.unread`,
+  which the page never offers back.
+
 ## The rules that it keeps
 
 The rules below are proved, for calls that end without a panic, and each says where its proof stops. A
 *run* is a row of tiles with no gap, and marks divide it into *phrases*.
 
 One gap is shared by them all. The proofs cover the rules, but that the page hands them the right tiles
-and shows their answers is only tested. So are Undo, saving, the drawings and the phone layout. The page
-also refuses some moves that the rules allow: laying a tile that nobody has brought, and a move in a tab
-that has fallen behind.
+and shows their answers is only tested. So are Undo, saving, the drawings, the phone layout, the map's
+following the cursor, and what a press on the tray does. The page also refuses some moves that the rules
+allow: laying a tile that nobody has brought, and a move in a tab that has fallen behind.
 
 - **The same run of tiles always gets the same reading,** wherever it lies. Every run on every street
   is read, and nothing else is. The grammar never panics or hangs. The brackets, the English, and
@@ -207,6 +217,8 @@ These aren't proved:
 
 - Every puzzle can be solved with its allowance, and none with fewer marks. A test tries its answer and
   every placing of fewer marks.
+- That a replaced message never returns is tested. The compiler checks only that the page shows no plain
+  toast, which couldn't be taken back.
 - A giant's height, and where residents stand, are tested.
 - A third of each thing stays in sight behind the others. That's tested with a box for each figure, and
   not its outline.
