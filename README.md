@@ -138,7 +138,7 @@ The brief leaves the grammar open, and these are the choices made.
   `tiny cat in tree and boat` grants a wish for a kitten in a tree, while the kitten is drawn in the boat.
 - **An open tab writes over a save that it can't read, and doesn't say so.** If the town's save goes bad under
   a tab that already has it, that tab's next change replaces it. The old text is left under `town.unread`,
-  which the page never offers back.
+  which the page never offers back. The same goes for the puzzles' save, and `puzzles.unread`.
 
 ## The rules that it keeps
 
