@@ -24,6 +24,15 @@ test "a word on a crossing is built by both of its streets" {
   expect tab.count(css(".scene .a-house.paint-red")) == 1
 }
 
+test "a word on a crossing is faded only once neither of its streets has a use for it" {
+  tab = open_tab("/")
+  set_streets(tab, board_of([(:high, 3, "red blue boat"), (:lane, 1, "tiny")]))
+  expect built_on(tab, "High Street") == ["a purple boat"]
+  expect built_on(tab, "Linking Lane").is_empty() and tab.texts(css(".idle")) == ["tiny"]
+  for label in ["High Street 6, boat", "Remove boat"] { tab.click(label) }
+  expect tab.texts(css(".idle")) == ["tiny", "red", "blue"]
+}
+
 test "moves are removed, undone and redone, by buttons or keys" {
   tab = open_tab("/")
   expect tab.is_disabled("Undo")

@@ -105,17 +105,19 @@ test "a town that was saved before there were puzzles opens as it was" {
   expect tab.count(css(".loss, .toast")) == 0 and tab.stored(:local, "town") == text
 }
 
+const unread_message = "Your saved puzzles couldn't be read, so they start afresh."
+
 test "puzzles that can't be read are reported before they're written over" {
-  message = "Your saved puzzles couldn't be read, so they start afresh."
   tab = open_tab("/")
   open_puzzle(tab, 1)
   is_heard = each(true, false)
   tab.store(:local, "puzzles", "not puzzles", is_heard: is_heard)
   if not is_heard { tab.press_in("Lay comma", "enter") }
-  expect tab.is_visible(message) and tab.stored(:local, "puzzles") == "not puzzles"
+  expect tab.is_visible(unread_message) and tab.stored(:local, "puzzles") == "not puzzles"
 
   solve(tab, :mansion)
-  expect not tab.is_visible(message) and tab.stored(:local, "puzzles.unread") == "not puzzles"
+  expect not tab.is_visible(unread_message)
+    and tab.stored(:local, "puzzles.unread") == "not puzzles"
 }
 
 test "a puzzle that's solved with no room to save it is saved once there's room" {
@@ -128,4 +130,35 @@ test "a puzzle that's solved with no room to save it is saved once there's room"
   tab.click("Undo")
   tab.reload()
   expect tab.is_visible("Puzzles 1/20")
+}
+
+test "the two notices about saves are dismissed apart, and a puzzle's save leaves the town's alone" {
+  towns = "Your saved town couldn't be read, so this is a new one."
+  tab = open_blank_tab()
+  tab.store(:local, "town", "not a town")
+  tab.store(:local, "puzzles", "not puzzles")
+  tab.visit("/")
+  expect tab.texts(css(".loss p")) == [towns, unread_message]
+  tab.click(css(".loss:last-child button"))
+  expect tab.texts(css(".loss p")) == [towns]
+
+  open_puzzle(tab, 1)
+  solve(tab, :mansion)
+  expect tab.texts(css(".loss p")) == [towns] and tab.stored(:local, "town") == "not a town"
+  expect tab.stored(:local, "puzzles.unread") == "not puzzles"
+  expect tab.stored(:local, "town.unread") is none
+}
+
+test "a tab that has the puzzles open keeps them when their save goes bad, and shows no notice" {
+  tab = open_tab("/")
+  open_puzzle(tab, 1)
+  solve(tab, :mansion)
+  tab.store(:local, "puzzles", "not puzzles", is_heard: each(true, false))
+  expect tab.count(css(".loss")) == 0
+  open_puzzle(tab, 2)
+  tab.press_in("Lay comma", "enter")
+  expect tab.count(css(".loss")) == 0
+  tab.reload()
+  expect tab.is_visible("Puzzles 1/20") and tab.count(css(".loss")) == 0
+  expect tab.stored(:local, "puzzles.unread") == "not puzzles"
 }

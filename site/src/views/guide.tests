@@ -39,3 +39,10 @@ test "the Guide has one example of “matching”, drawn in the color that it ta
     == ["[[red cat] on [matching boat]]"]
   expect tab.count(css(".examples [aria-label='a red cat on a red boat'] .a-boat.paint-red")) == 1
 }
+
+test "an example's picture is labeled with the English of each phrase that builds something" {
+  tab = open_still_tab()
+  tab.click("Guide")
+  expect tab.attribute(css(".examples li:last-child svg"), "aria-label")
+    == "a whale, having a party · a mill, perhaps"
+}

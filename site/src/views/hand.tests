@@ -4,6 +4,7 @@ import ../helpers {
   write,
 }
 import ../town/board { Board }
+import ../town/samples { board_of }
 
 with test_tabs
 
@@ -44,6 +45,15 @@ test "after a drag, Remove takes the tile that was dragged" {
   carry(tab, space("Comma Street", 7), space("Question Quay", 2))
   tab.pointer_up()
   expect tab.texts(css(".remove")) == ["Remove duck"]
+}
+
+test "a full street refuses a drop, says so, and leaves nothing to undo" {
+  tab = open_still_tab()
+  set_streets(tab, board_of([(:high, 0, "cat ".repeat(15))]))
+  carry(tab, "Lay house", space("High Street", 2))
+  tab.pointer_up()
+  expect tab.is_visible("That street is full.") and tab.is_disabled("Undo")
+  expect laid(tab) == "cat ".repeat(15).trim()
 }
 
 // The tiles, and where the cursor is, which way it points and whether it's ringed.
@@ -144,6 +154,17 @@ test "a click that slips within a tray tile lays it" {
   tab.point_at("Lay house", 27, 15)
   tab.pointer_up()
   expect_one_house_laid(tab)
+}
+
+test "after a click that slips, Enter and Space on the tray each lay a tile" {
+  tab = open_still_tab()
+  tab.point_at("Lay house", 20, 15)
+  tab.pointer_down()
+  tab.point_at("Lay house", 27, 15)
+  tab.pointer_up()
+  tab.press_in("Lay on", "enter")
+  tab.press_in("Lay hill", "space")
+  expect built_on(tab, "Comma Street") == ["a mansion for a duck on a hill"]
 }
 
 test "a finger that rests on a puzzle's mark lays it" {

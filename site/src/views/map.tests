@@ -1,9 +1,11 @@
 import json
 import test_tabs { BoundingBox, BrowserTab, css, open_tab }
 import ../helpers {
-  building_box, holds, open_puzzle, open_still_tab, open_window, set_streets, space, write,
+  building_box, built_on, holds, open_puzzle, open_still_tab, open_window, set_streets, space,
+  write,
 }
 import ../language/words { spell }
+import ../town/board { Board }
 import ../town/samples { board_of, solution }
 import ../town/streets { Street, paved_cells }
 import ../town/town { Town }
@@ -183,6 +185,17 @@ test "a whale is inside its teapot, and a tree that can't fit comes out of the t
   trunk = tab.bounding_box(css(".scene .a-tree .wood"))
   expect lip.overlaps(pot) and lip.y < trunk.y + trunk.height < lip.y + lip.height
   expect lip.x < trunk.x and trunk.x + trunk.width < lip.x + lip.width
+}
+
+test "a kitten in a tree and a boat is drawn once, in the boat" {
+  tab = open_still_tab()
+  set_streets(tab, Board())
+  write(tab, "Comma Street", 1, "tiny cat in tree and boat")
+  expect built_on(tab, "Comma Street") == ["a kitten in a tree and a boat"]
+  [kitten] = tab.bounding_boxes(css(".scene .a-cat")) else panic("there's one kitten")
+  (tree, boat) =
+    (tab.bounding_box(css(".scene .a-tree")), tab.bounding_boxes(css(".scene .a-boat"))[0])
+  expect holds(boat, kitten) and not tree.overlaps(kitten) and tree.x + tree.width <= boat.x
 }
 
 fn is_in_frame(tab: BrowserTab, target: Str) -> Bool {

@@ -1,10 +1,25 @@
 import test_tabs { BoundingBox, BrowserTab, becomes_true, css }
-import ../helpers { holds, open_still_tab, open_window, set_streets, space, write }
+import ../helpers { built_on, holds, open_still_tab, open_window, set_streets, space, write }
 import ../town/board { Board }
 import ../town/samples { board_of }
 import ../town/streets { Street }
 
 with test_tabs
+
+test "phrases with no noun have a fence each, but no English and no building" {
+  tab = open_still_tab()
+  set_streets(tab, Board())
+  write(tab, "Comma Street", 1, ", , red ! cat ? on")
+  tab.click("Brackets")
+  expect tab.texts(css(".reader code")) == [", , (red) ! [cat] ? (on)"]
+  expect tab.texts(css(".reader strong")) == ["a cat, perhaps"]
+  expect tab.texts(css(".reader em")) == ["“red” needs a noun after it."]
+  expect tab.texts(css(".idle")) == ["red", "on"]
+  expect tab.count(css(".fence")) == 4 and built_on(tab, "Comma Street") == ["a cat, perhaps"]
+
+  // The cat lies on a crossing, so the lane builds one of its own.
+  expect built_on(tab, "Linking Lane") == ["a cat"] and tab.count(css(".scene")) == 2
+}
 
 fn expect_brackets_on_map(tab: BrowserTab, pairs: Int) {
   (frame, brackets) = (tab.bounding_box(css(".map")), tab.bounding_boxes(css(".bracket")))
