@@ -67,16 +67,16 @@ view Page() {
 
 view LossNotices() {
   <div role="alert">
-    if game.reports_loss {
+    if game.keeper.reports_loss {
       <LossNotice
         text="Your saved town couldn't be read, so this is a new one."
-        on.dismiss={game.dismiss_loss()}
+        on.dismiss={game.keeper.dismiss_loss()}
       />
     }
-    if puzzling.reports_loss {
+    if puzzling.keeper.reports_loss {
       <LossNotice
         text="Your saved puzzles couldn't be read, so they start afresh."
-        on.dismiss={puzzling.dismiss_loss()}
+        on.dismiss={puzzling.keeper.dismiss_loss()}
       />
     }
   </div>

@@ -1,6 +1,6 @@
 // The town's state, and the only ways to change it.
 import storage
-import extra/undo
+import ./keeping
 import ./language/words { Tile }
 import ./news
 import ./town/board { Board }
@@ -11,19 +11,14 @@ import ./town/town { Town }
 
 // Undo must not wipe out what was built in another tab.
 live saved = storage.slot("town", Town(), on.outside_change: @history.clear())
-
-// The player is told for as long as a new town stands in for a save that can't be read.
-var is_loss_dismissed = false
-pub live reports_loss = @saved.is_unreadable and @saved.found is none and not @is_loss_dismissed
-
-pub fn dismiss_loss() { @is_loss_dismissed = true }
+pub live keeper = keeping.keeper(@saved, "The town")
 
 // Homes are worked out afresh, since what was saved may be from another version of the page.
 pub live town = @saved.value.rebuilt(@saved.value.board)
 
 var cursor = first_spot
 var is_picked = false
-pub var history = undo.History<Editor>.new(max_steps: 200)
+pub var history = keeping.new_history<Editor>()
 
 pub live editor = Editor { board: @town.board, cursor: @cursor, is_picked: @is_picked }
 
@@ -39,23 +34,9 @@ pub live shown = if @trial is some((tile, cell)) {
 pub live shown_town = @town.rebuilt(@board)
 live board = @shown.board
 
-// Reads the newest save, and returns true if it has only now turned out to be unreadable. Writing
-// over it at once would leave the player untold.
-fn discovers_loss() -> Bool {
-  was_reported = @reports_loss
-  @saved.read_again()
-  @reports_loss and not was_reported
-}
-
-// A tab that was asleep hasn't heard what the others saved. Its move was meant for streets that
-// are gone, so it catches up instead, and this returns false.
+// Returns false if the move is refused. All the streets count, since they share their crossings.
 fn save(board: Board) -> Bool {
-  seen = copy @town.board
-  if discovers_loss() { return false }
-  if @town.board != seen {
-    news.show("The town was changed in another tab. Have a look, and then try again.")
-    return false
-  }
+  if not @keeper.allows_move(it => it.board) { return false }
 
   before = copy @town
   @saved.set(before.rebuilt(board))
@@ -64,7 +45,7 @@ fn save(board: Board) -> Bool {
   true
 }
 
-fn show(next: Editor) -> ignorable Bool {
+fn save_and_apply(next: Editor) -> ignorable Bool {
   if next.board != @town.board and not save(next.board) { return false }
   @cursor = next.cursor
   @is_picked = next.is_picked
@@ -74,7 +55,7 @@ fn show(next: Editor) -> ignorable Bool {
 // Makes a move, as one step for Undo.
 fn commit(next: Editor) -> ignorable Bool {
   before = copy @editor
-  if not show(next) { return false }
+  if not save_and_apply(next) { return false }
   if next.board != before.board { @history.record(before) }
   true
 }
@@ -104,7 +85,11 @@ fn change(move: fn(edit Editor)) {
 pub fn remove() { change(it => it.remove()) }
 pub fn pick(cell: Cell) { change(it => it.pick(cell)) }
 pub fn step(right: Int, down: Int) { change(it => it.step(right, down)) }
-pub fn visit(home: Spot) { show(Editor { ..@editor, cursor: home, is_picked: true }) }
+
+pub fn visit(home: Spot) {
+  save_and_apply(Editor { ..@editor, cursor: home, is_picked: true })
+}
+
 pub fn put_back(tile: Carried) { change(it => it.put_back(tile)) }
 pub fn try_out(drop: (Carried, Cell)?) { @trial = drop }
 
@@ -114,18 +99,18 @@ pub fn drop_on(tile: Carried, cell: Cell) {
 
 pub fn undo_move() {
   var next = copy @editor
-  if @history.undo(edit next) { show(next) }
+  if @history.undo(edit next) { save_and_apply(next) }
 }
 
 pub fn redo_move() {
   var next = copy @editor
-  if @history.redo(edit next) { show(next) }
+  if @history.redo(edit next) { save_and_apply(next) }
 }
 
 pub fn clear_streets() { change(it => it.board = Board()) }
 
 pub fn set_all_tiles(is_on: Bool) {
-  if not discovers_loss() { @saved.change(it => it.has_all_tiles = is_on) }
+  if not @keeper.discovers_loss() { @saved.change(it => it.has_all_tiles = is_on) }
 }
 
 pub fn start_over() {

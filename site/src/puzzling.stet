@@ -1,6 +1,7 @@
 // The puzzles' state, and the only ways to change it. Nothing here can reach the town's.
 import storage
 import extra/undo
+import ./keeping
 import ./news
 import ./puzzles/attempts { Attempt, Refusal }
 import ./puzzles/catalog { Puzzle }
@@ -9,12 +10,8 @@ import ./town/editor { Carried }
 import ./town/streets { Cell }
 
 live saved = storage.slot("puzzles", Progress())
+pub live keeper = keeping.keeper(@saved, "This puzzle")
 pub live progress = @saved.value
-
-var is_loss_dismissed = false
-pub live reports_loss = @saved.is_unreadable and @saved.found is none and not @is_loss_dismissed
-
-pub fn dismiss_loss() { @is_loss_dismissed = true }
 
 // It's none while the player is in town.
 pub var current: Puzzle? = none
@@ -31,7 +28,7 @@ live sitting = @current.map(puzzle => sitting_at(puzzle))
 fn sitting_at(puzzle: Puzzle) -> Sitting {
   newest = @progress.attempt_at(puzzle)
   if @sittings.get(puzzle) is some(left) and left.attempt.run == newest.run { return left }
-  Sitting { attempt: newest, history: undo.History<Attempt>.new(max_steps: 200) }
+  Sitting { attempt: newest, history: keeping.new_history<Attempt>() }
 }
 
 pub live attempt = @sitting?.attempt
@@ -48,16 +45,9 @@ pub live shown = @attempt.map(laid => {
 
 pub fn try_out(drop: (Carried, Cell)?) { @trial = drop }
 
-// As in town, a tab that was asleep catches up instead, and this returns false. It does so too if
-// the save has only now turned out to be unreadable, so that the player is told.
+// Returns false if the move is refused. Only this puzzle counts, so another tab may play the rest.
 fn save(next: Attempt) -> Bool {
-  (seen, was_reported) = (copy @attempt?.run, @reports_loss)
-  @saved.read_again()
-  if @reports_loss and not was_reported { return false }
-  if @attempt?.run != seen {
-    news.show("This puzzle was changed in another tab. Have a look, and then try again.")
-    return false
-  }
+  if not @keeper.allows_move(it => it.attempt_at(next.puzzle).run) { return false }
 
   was_solved = @progress.is_solved(next.puzzle)
   @saved.change(it => it.record(next))
@@ -68,7 +58,7 @@ fn save(next: Attempt) -> Bool {
   true
 }
 
-fn show(next: Sitting) -> ignorable Bool {
+fn save_and_apply(next: Sitting) -> ignorable Bool {
   if next.attempt.run != @attempt?.run and not save(next.attempt) { return false }
   @sittings[next.attempt.puzzle] = next
   true
@@ -84,15 +74,15 @@ pub fn change(move: fn(edit Attempt) fails Refusal) -> ignorable Bool {
   }
 
   if next.attempt.run != before.attempt.run { next.history.record(before.attempt) }
-  show(next)
+  save_and_apply(next)
 }
 
 pub fn undo_move() {
   var next = copy @sitting else return
-  if next.history.undo(edit next.attempt) { show(next) }
+  if next.history.undo(edit next.attempt) { save_and_apply(next) }
 }
 
 pub fn redo_move() {
   var next = copy @sitting else return
-  if next.history.redo(edit next.attempt) { show(next) }
+  if next.history.redo(edit next.attempt) { save_and_apply(next) }
 }
