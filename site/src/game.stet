@@ -22,18 +22,6 @@ pub var history = keeping.new_history<Editor>()
 
 pub live editor = Editor { board: @town.board, cursor: @cursor, is_picked: @is_picked }
 
-// A tile that's being held over a cell. What's drawn is the town as that drop would leave it.
-var trial: (Carried, Cell)? = none
-
-pub live shown = if @trial is some((tile, cell)) {
-  @editor.dropping(tile, cell) catch _ { @editor }
-} else {
-  @editor
-}
-
-pub live shown_town = @town.rebuilt(@board)
-live board = @shown.board
-
 // Returns false if the move is refused. All the streets count, since they share their crossings.
 fn save(board: Board) -> Bool {
   if not @keeper.allows_move(it => it.board) { return false }
@@ -85,13 +73,11 @@ fn change(move: fn(edit Editor)) {
 pub fn remove() { change(it => it.remove()) }
 pub fn pick(cell: Cell) { change(it => it.pick(cell)) }
 pub fn step(right: Int, down: Int) { change(it => it.step(right, down)) }
+pub fn put_back(tile: Carried) { change(it => it.put_back(tile)) }
 
 pub fn visit(home: Spot) {
   save_and_apply(Editor { ..@editor, cursor: home, is_picked: true })
 }
-
-pub fn put_back(tile: Carried) { change(it => it.put_back(tile)) }
-pub fn try_out(drop: (Carried, Cell)?) { @trial = drop }
 
 pub fn drop_on(tile: Carried, cell: Cell) {
   commit(@editor.dropping(tile, cell)) catch _ { news.show("That street is full.") }

@@ -16,7 +16,29 @@ pub live cells = cells_of(@streets)
 pub fn spots_in(cell: Cell) -> List<Spot> { cell.spots().filter(spot => @streets.has(spot.street)) }
 
 pub live editor = puzzling.attempt?.editor() else game.editor
-pub live shown = puzzling.shown?.editor() else game.shown
+
+// A tile that's being held over a cell. What's shown is what that drop would leave, unless it would
+// be refused.
+var trial: (Carried, Cell)? = none
+
+pub fn try_out(drop: (Carried, Cell)?) { @trial = drop }
+
+pub live shown_attempt = puzzling.attempt.map(laid => {
+  (tile, cell) = @trial else return laid
+  laid.dropping(tile, cell) catch _ { laid }
+})
+
+live shown_in_town = if @trial is some((tile, cell)) {
+  game.editor.dropping(tile, cell) catch _ { game.editor }
+} else {
+  game.editor
+}
+
+// The board is a step of its own, so that moving the cursor doesn't rebuild the town.
+live town_board = @shown_in_town.board
+pub live shown_town = game.town.rebuilt(@town_board)
+
+pub live shown = @shown_attempt?.editor() else @shown_in_town
 pub live board = @shown.board
 pub live readings = survey_of(@board, @streets)
 pub live scenes = scenes_of(@readings, streets: @streets)
@@ -45,10 +67,6 @@ pub fn step(right: Int, down: Int) {
 
 pub fn put_back(tile: Carried) {
   if @is_town { game.put_back(tile) } else { puzzling.change(it => it.put_back(tile)) }
-}
-
-pub fn try_out(drop: (Carried, Cell)?) {
-  if @is_town { game.try_out(drop) } else { puzzling.try_out(drop) }
 }
 
 pub fn drop_on(tile: Carried, cell: Cell) {

@@ -6,8 +6,6 @@ import ./news
 import ./puzzles/attempts { Attempt, Refusal }
 import ./puzzles/catalog { Puzzle }
 import ./puzzles/progress { Progress }
-import ./town/editor { Carried }
-import ./town/streets { Cell }
 
 live saved = storage.slot("puzzles", Progress())
 pub live keeper = keeping.keeper(@saved, "This puzzle")
@@ -24,7 +22,8 @@ data Sitting { attempt: Attempt, history: undo.History<Attempt> }
 var sittings = Map<Puzzle, Sitting>()
 live sitting = @current.map(puzzle => sitting_at(puzzle))
 
-// If another tab has moved the marks, it starts afresh, so that Undo can't wipe out that work.
+// If another tab has moved the marks, it starts afresh, so that Undo can't wipe out that work. The
+// town drops its Undo at any outside change, but here the other puzzles keep theirs.
 fn sitting_at(puzzle: Puzzle) -> Sitting {
   newest = @progress.attempt_at(puzzle)
   if @sittings.get(puzzle) is some(left) and left.attempt.run == newest.run { return left }
@@ -34,16 +33,6 @@ fn sitting_at(puzzle: Puzzle) -> Sitting {
 pub live attempt = @sitting?.attempt
 pub live can_undo = @sitting?.history.can_undo() == true
 pub live can_redo = @sitting?.history.can_redo() == true
-
-// A mark that's being held over a cell. What's drawn is the puzzle as that drop would leave it.
-var trial: (Carried, Cell)? = none
-
-pub live shown = @attempt.map(laid => {
-  (tile, cell) = @trial else return laid
-  laid.dropping(tile, cell) catch _ { laid }
-})
-
-pub fn try_out(drop: (Carried, Cell)?) { @trial = drop }
 
 // Returns false if the move is refused. Only this puzzle counts, so another tab may play the rest.
 fn save(next: Attempt) -> Bool {

@@ -69,7 +69,7 @@ pub view TownMap() {
   <div class="map">
     <Zoomable label="Map" zoom={edit @zoom} most={4.0} fills={true}><TownPlan/></Zoomable>
     // A phone shows only a part of a long run, and a puzzle has to be read whole.
-    if puzzling.shown is some(shown) {
+    if play.shown_attempt is some(shown) {
       <p class="whole-run">{shown.run.tiles.map(tile => tile.face()).join(" ")}</p>
     }
   </div>
@@ -163,7 +163,7 @@ view Residents() {
   <g class="art residents">
     for scene in play.scenes key (scene.street, scene.first) {
       household = game.town.residents()
-        .filter(it => game.shown_town.home(it) is some(home) and scene.covers(home))
+        .filter(it => play.shown_town.home(it) is some(home) and scene.covers(home))
       for index, resident in household key resident {
         <Admirer
           name={resident.title}
@@ -181,7 +181,7 @@ view Residents() {
 view Visitor() {
   attempt = puzzling.attempt else return
 
-  if not attempt.is_answer() or puzzling.shown?.is_answer() == false { return }
+  if not attempt.is_answer() or play.shown_attempt?.is_answer() == false { return }
 
   at = play.editor.cursor.at
   scene = play.scenes.min_by(it => max(it.first - at, at - it.last)) else return

@@ -1,6 +1,7 @@
 // The list of puzzles, and the card of the one that's open.
 import icons { Icon }
 import ../art/people { Portrait, visitor_look }
+import ../play
 import ../puzzles/attempts { Attempt }
 import ../puzzles/cards { Line }
 import ../puzzles/catalog { Puzzle }
@@ -68,7 +69,7 @@ pub view PuzzlePanel(attempt: Attempt) {
       <h2 aria-live="polite">"{puzzle.number()}. {puzzle.card().title}"</h2>
       <Solved puzzle={puzzle}/>
     </header>
-    <VisitorCard key={puzzle} shown={puzzling.shown else attempt}/>
+    <VisitorCard key={puzzle} shown={play.shown_attempt else attempt}/>
     <footer>
       <button class="small" on.click={go_to(none)}>"Back to town"</button>
       <button
