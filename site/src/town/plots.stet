@@ -1,29 +1,26 @@
 // Shares out the land between the streets, so that each building is near its words, on their side
 // of every fence, and as close to its full size as its neighbors allow.
 import ./streets { Cell, Spot, Street, columns, rows }
-
-// The size of a cell on the map.
-pub const cell_width = 72.0
-pub const cell_height = 44.0
+import ./units {
+  cell_height, cell_width, column_of, first_strip_of, middle_strip_of, rows_to_pixels,
+  starts_mid_column, strips_to_pixels,
+}
 
 // The rows above this one are sky, which a building may rise into but can't stand on.
 const first_ground_row = 2
 
-// A rectangle of land, which stops short of `right` and `bottom`. It's measured down the map in
-// rows, and across it in strips. A strip is half a column, since a fence runs down a column's
-// middle.
+// A rectangle of land, which stops short of `right` and `bottom`. It's measured across the map in
+// strips, and down it in rows.
 pub data Plot { left: Int, top: Int, right: Int, bottom: Int }
 
-pub const strip_width = cell_width / 2.0
-
-fn middle_of(cell: Cell) -> Int { 2 * cell.column + 1 }
-
 // How many cells it has a part of.
-fn Plot.area(self) -> Int { ((@right + 1) / 2 - @left / 2) * (@bottom - @top) }
+fn Plot.area(self) -> Int {
+  (column_of(@right + 1) - column_of(@left)) * (@bottom - @top)
+}
 
-fn Plot.starts_at_fence(self) -> Bool { @left % 2 == 1 }
-fn Plot.ends_at_fence(self) -> Bool { @right % 2 == 1 }
-pub fn Plot.ends_at(self, fence: Cell) -> Bool { @right == middle_of(fence) }
+fn Plot.starts_at_fence(self) -> Bool { starts_mid_column(@left) }
+fn Plot.ends_at_fence(self) -> Bool { starts_mid_column(@right) }
+pub fn Plot.ends_at(self, fence: Cell) -> Bool { @right == middle_strip_of(fence) }
 
 fn Plot.overlaps(self, other: Plot) -> Bool {
   @left < other.right and other.left < @right and @top < other.bottom and other.top < @bottom
@@ -76,19 +73,21 @@ fn possible_plots(streets: [Street]) -> List<Plot> {
   for (top, bottom) in ranges_between(road_rows, rows) {
     if bottom <= first_ground_row { continue }
     for (left, right) in ranges_between(road_columns, columns) {
-      plots.push(Plot { left: 2 * left, top, right: 2 * right, bottom })
+      plots.push(Plot { left: first_strip_of(left), top, right: first_strip_of(right), bottom })
     }
   }
 
   plots
 }
 
-// A building that needs a plot. Its words are from `first` to `last` on its street.
+// A building that needs a plot. Its words are from `first` to `last` on its street, and its full
+// size is in pixels.
 pub data Request { street: Street, first: Int, last: Int, width: F64, height: F64 }
 
-// Where the middle of a building's foot goes, and how much it has to shrink.
+// The pixel where the middle of a building's foot goes, and how much it has to shrink.
 pub data Site { plot: Plot, x: F64, y: F64, scale: F64 }
 
+// The pixel at the middle of its words.
 fn Request.middle(self) -> (F64, F64) {
   (first, last) = (@street.cell(@first), @street.cell(@last))
   (
@@ -102,8 +101,8 @@ fn Request.middle(self) -> (F64, F64) {
 fn Request.may_stand_on(self, plot: Plot, fence: Cell) -> Bool {
   mark = @street.spot_at(fence) else return true
   match (@street.is_across, mark.at < @first) {
-    (true, true) => middle_of(fence) <= plot.left
-    (true, false) => plot.right <= middle_of(fence)
+    (true, true) => middle_strip_of(fence) <= plot.left
+    (true, false) => plot.right <= middle_strip_of(fence)
     (false, true) => fence.row < plot.bottom
     (false, false) => plot.bottom <= fence.row
   }
@@ -114,37 +113,56 @@ fn Request.fenced_in(self, plot: Plot, own_fences: [Cell]) -> Plot {
   claim if plot.left < plot.right and plot.is_whole_cells() { result.is_cut_from(plot) }
 
   if not @street.is_across { return plot }
-  words = middle_of(@street.cell(@first))
-  (left, right) = (plot.left + 1, plot.right - 1)
+  words = middle_strip_of(@street.cell(@first))
+  (left, right) = (plot.left + 1, plot.right - 1)  // These are a strip in from each side.
   var part = plot
-  if left < words and own_fences.any(fence => middle_of(fence) == left) { part.left = left }
-  if words < right and own_fences.any(fence => middle_of(fence) == right) { part.right = right }
+  if left < words and own_fences.any(fence => middle_strip_of(fence) == left) { part.left = left }
+  if words < right and own_fences.any(fence => middle_strip_of(fence) == right) {
+    part.right = right
+  }
+
   part
 }
 
+// A building leaves this many pixels free on each side, and shrinks if it must.
+const side_margin = 2.0
+
+// Its foot is this far behind its plot's front edge, which leaves that much less room for its top.
+const front_margin = 6.0
+
+// As it slides toward its words, it stops this far from the plot's side. On a plot that's too
+// narrow for that, it stands in the middle.
+const elbow_room = 14.0
+
 fn Request.site_on(self, plot: Plot, most: F64 = 1.0) -> Site {
-  (left, right) = (F64(plot.left) * strip_width, F64(plot.right) * strip_width)
-  headroom = F64(plot.bottom - plot.top) * cell_height - 6.0
-  scale = min(most, min((right - left - 4.0) / @width, headroom / @height))
-  half = min(@width * scale / 2.0 + 14.0, (right - left) / 2.0)
+  (left, right) = (strips_to_pixels(plot.left), strips_to_pixels(plot.right))
+  headroom = rows_to_pixels(plot.bottom - plot.top) - front_margin
+  scale = min(most, min((right - left - 2.0 * side_margin) / @width, headroom / @height))
+  half = min(@width * scale / 2.0 + elbow_room, (right - left) / 2.0)
   Site {
     plot,
     x: @middle().0.clamp(left + half, right - half),
-    y: F64(plot.bottom) * cell_height - 6.0,
+    y: rows_to_pixels(plot.bottom) - front_margin,
     scale,
   }
 }
 
-// How far a site seems from the words. Each cell back from the street counts as 200.
+// Each cell back from the street seems as far as this many pixels.
+const distance_per_cell_back = 200.0
+
+// How far a site seems from the words, in pixels. A pixel along the street counts as less than one.
 fn Request.distance_to(self, site: Site) -> F64 {
   plot = site.plot
   (x, y) = @middle()
   if @street.is_across {
-    (site.x - x).abs() * 0.6 + F64((plot.bottom - @street.row).abs()) * 200.0
+    rows_back = (plot.bottom - @street.row).abs()
+    (site.x - x).abs() * 0.6 + F64(rows_back) * distance_per_cell_back
   } else {
-    setback =
-      min((plot.left / 2 - @street.column - 1).abs(), (@street.column - plot.right / 2).abs())
-    (site.y - y - cell_height).abs() * 0.9 + F64(setback) * 200.0
+    columns_back = min(
+      (column_of(plot.left) - @street.column - 1).abs(),
+      (@street.column - column_of(plot.right)).abs(),
+    )
+    (site.y - y - cell_height).abs() * 0.9 + F64(columns_back) * distance_per_cell_back
   }
 }
 
@@ -154,8 +172,9 @@ fn Request.drawback(self, plot: Plot, fences: [Cell]) -> Int {
 
   // Standing right up against a fence hides less of it than standing on it does.
   hugged = Int(plot.starts_at_fence())
-  trampled =
-    fences.count(fence => fence.row == plot.bottom and plot.left < middle_of(fence) < plot.right)
+  trampled = fences.count(
+    fence => fence.row == plot.bottom and plot.left < middle_strip_of(fence) < plot.right
+  )
   (@distance_to(site) + (1.0 - site.scale) * 300.0).to_int_clamped(0, 100_000)
     + trampled * 150
     + hugged * 60
@@ -226,7 +245,7 @@ const furthest_step_aside = 250.0
 
 // A fence runs two rows back from its street.
 fn Plot.stands_on(self, fence: Cell) -> Bool {
-  fence.row - 1 <= @bottom <= fence.row and @left < middle_of(fence) < @right
+  fence.row - 1 <= @bottom <= fence.row and @left < middle_strip_of(fence) < @right
 }
 
 type Allotment { requests: [Request], fences: [Cell], choices: [List<Plot>], plots: List<Plot?> }

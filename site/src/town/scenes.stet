@@ -6,9 +6,10 @@ import ../language/english { retell }
 import ../language/grammar { Phrase }
 import ../language/meaning { meaning_of }
 import ../language/things { Thing }
-import ./plots { Pair, Request, Site, allot, strip_width }
+import ./plots { Pair, Request, Site, allot }
 import ./streets { Cell, Spot, Street }
 import ./survey { Reading }
+import ./units { strips_to_pixels }
 
 // All that one phrase builds. Its words are from `first` to `last` on its street.
 pub data Scene {
@@ -33,8 +34,8 @@ pub fn Scene.origin(self) -> (F64, F64) {
 // plot.
 pub fn Scene.resident_x(self, index: Int, household: Int) -> F64 {
   width = 20.0
-  first = F64(@site.plot.left) * strip_width + width / 2.0
-  last = F64(@site.plot.right) * strip_width - width / 2.0
+  first = strips_to_pixels(@site.plot.left) + width / 2.0
+  last = strips_to_pixels(@site.plot.right) - width / 2.0
   row = min(F64(household - 1) * width, last - first)
   start = max(first, min(@site.x - @extent.width() * @site.scale / 2.0 + 6.0, last - row))
   start + row * F64(index) / F64(max(household - 1, 1))

@@ -1,6 +1,6 @@
 // The parts of the map that never change.
-import ../town/plots { cell_height, cell_width }
 import ../town/streets { Cell, Street }
+import ../town/units { cell_height, cell_width }
 
 pub fn corner_of(cell: Cell) -> Text {
   "translate({F64(cell.column) * cell_width} {F64(cell.row) * cell_height})"

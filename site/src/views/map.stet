@@ -5,9 +5,9 @@ import ../art/people { Look, Person, look_of, visitor_look }
 import ../game
 import ../play
 import ../puzzling
-import ../town/plots { cell_height, cell_width }
 import ../town/scenes { Scene }
 import ../town/streets { Cell, Street, columns, rows }
+import ../town/units { cell_height, cell_width }
 import ./landscape { BackFence, Bunting, Course, Landscape, SideFence, StreetName, corner_of }
 import ./reader { MapBrackets, depth_above_name }
 import ./spaces { Cursor, Space }

@@ -3,9 +3,9 @@ import icons { Icon }
 import ../play
 import ../language/brackets { Span, bracketed, spans_of }
 import ../language/english { advice, retell }
-import ../town/plots { cell_height, cell_width }
 import ../town/streets { Street }
 import ../town/survey { Reading }
+import ../town/units { cell_height, cell_width }
 import ./landscape { corner_of }
 
 var shows_brackets = false

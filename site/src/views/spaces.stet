@@ -2,9 +2,9 @@
 import ../play
 import ../language/words { Tile }
 import ../town/editor { Carried }
-import ../town/plots { cell_height, cell_width }
 import ../town/streets { Cell }
 import ../town/survey { is_idle }
+import ../town/units { cell_height, cell_width }
 import ./hand
 import ./landscape { corner_of }
 
