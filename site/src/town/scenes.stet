@@ -6,7 +6,9 @@ import ../language/english { retell }
 import ../language/grammar { Phrase }
 import ../language/meaning { meaning_of }
 import ../language/things { Thing }
-import ./plots { Pair, Request, Site, allot }
+import ./allotment { allot }
+import ./giants { Pair }
+import ./sites { Request, Site }
 import ./streets { Cell, Spot, Street }
 import ./survey { Reading }
 import ./units { strips_to_pixels }
