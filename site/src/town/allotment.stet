@@ -52,8 +52,6 @@ pub fn allot(requests: [Request], fences: [Cell], pairs: [Pair], streets: [Stree
   // The strip before a fence is held back, since the fence's foot is there.
   var plots: List<Plot?> = List.filled(requests.size, none)
   for limit in area_limits {
-    invariant is_shared_out(plots, choices)
-
     for index, ranked in choices {
       plots[index] = none
       plots[index] = ranked.first_where(

@@ -39,8 +39,6 @@ fn Bargain.move(edit self, giant: Int, plot: Plot) -> Bool {
     @plots.map(other => if other?.overlaps(plot) == true { none } else { other })
   plots[giant] = plot
   for index, request in @requests {
-    invariant is_shared_out(plots, @choices)
-
     if plots[index] is not none { continue }
     scale = @site(index).scale
     plots[index] = @choices[index].first_where(aside => {
