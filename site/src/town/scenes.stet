@@ -62,47 +62,65 @@ fn height_ratio(giant: Phrase, plain: Phrase) -> F64? {
   ratios.filter(ratio => ratio > 1.0).min()
 }
 
-// They're in order from the back of the map to the front. `streets` are those that the map has.
-pub fn scenes_of(readings: [Reading], streets: [Street] = Street.all) -> List<Scene> {
-  var requests = List<Request>(), contents = List<(Text, Picture, Extent)>(), fences = List<Cell>()
+// A scene that has no site yet.
+data Draft { phrase: Phrase, start: Spot, request: Request, picture: Picture, extent: Extent }
+
+fn Draft.new(reading: Reading, phrase: Phrase) -> Draft {
+  start = reading.spot(phrase.start)
+  picture = compose(meaning_of([phrase]))
+  extent = extent_of(picture)
+  request = Request {
+    street: start.street,
+    first: start.at + phrase.terms[0].start,
+    last: start.at + phrase.terms[phrase.terms.size - 1].head,
+    width: extent.width(),
+    height: extent.height(),
+  }
+
+  Draft { phrase, start, request, picture, extent }
+}
+
+fn Draft.built_on(take self, site: Site) -> Scene {
+  Draft { phrase, request, picture, extent, .. } = take self
+  Request { street, first, last, .. } = request
+  Scene { street, first, last, caption: retell(phrase), picture, extent, site }
+}
+
+// Where the next phrase starts, if this one ends with a comma.
+fn Draft.beyond_comma(self) -> Spot? {
+  if @phrase.mark != :comma { return none }
+  comma_at = @start.at + @phrase.end - @phrase.start
+  Spot { ..@start, at: comma_at + 1 }
+}
+
+// Each giant that has to stay taller than its neighbor, on either side of a comma.
+fn pairs_among(drafts: [Draft]) -> List<Pair> {
   var pairs = List<Pair>()
-  for reading in readings {
-    for place, phrase in reading.phrases {
-      if phrase.mark is not none { fences.push(reading.spot(phrase.end).cell()) }
-      if phrase.terms.is_empty() { continue }
-
-      if reading.phrases.get(place - 1) is some(before) and before.mark == :comma {
-        (last, next) = (requests.size - 1, requests.size)
-        if height_ratio(before, phrase) is some(ratio) {
-          pairs.push(Pair { giant: last, neighbor: next, ratio })
-        }
-
-        if height_ratio(phrase, before) is some(ratio) {
-          pairs.push(Pair { giant: next, neighbor: last, ratio })
-        }
-      }
-
-      picture = compose(meaning_of([phrase]))
-      extent = extent_of(picture)
-      start = reading.start + phrase.start
-      requests.push(Request {
-        street: reading.street,
-        first: start + phrase.terms[0].start,
-        last: start + phrase.terms[phrase.terms.size - 1].head,
-        width: extent.width(),
-        height: extent.height(),
-      })
-
-      contents.push((retell(phrase), picture, extent))
+  for before, draft in drafts {
+    beyond = draft.beyond_comma() else continue
+    after = drafts.find_where(it => it.start == beyond) else continue
+    for (giant, neighbor) in [(before, after), (after, before)] {
+      ratio = height_ratio(drafts[giant].phrase, drafts[neighbor].phrase) else continue
+      pairs.push(Pair { giant, neighbor, ratio })
     }
   }
 
-  var scenes = List<Scene>()
-  for index, site in allot(requests, fences, pairs, streets) {
-    Request { street, first, last, .. } = requests[index]
-    (caption, picture, extent) = contents[index]
-    scenes.push(Scene { street, first, last, caption, picture, extent, site })
+  pairs
+}
+
+// They're in order from the back of the map to the front. `streets` are those that the map has.
+pub fn scenes_of(readings: [Reading], streets: [Street] = Street.all) -> List<Scene> {
+  var drafts = List<Draft>(), fences = List<Cell>()
+  for reading in readings {
+    for phrase in reading.phrases {
+      if phrase.mark is not none { fences.push(reading.spot(phrase.end).cell()) }
+      if not phrase.terms.is_empty() { drafts.push(Draft(reading, phrase)) }
+    }
   }
+
+  sites = allot(drafts.map(draft => draft.request), fences, pairs_among(drafts), streets)
+  var scenes = List<Scene>()
+  for index, draft in take drafts { scenes.push(draft.built_on(sites[index])) }
 
   scenes.sorted_by(scene => scene.site.plot.bottom)
 }
