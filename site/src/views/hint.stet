@@ -6,7 +6,7 @@ import ../language/english { retell }
 import ../language/grammar { parse }
 import ../language/meaning { meaning_of }
 import ../language/words { Tile }
-import ./landscape { BackFence }
+import ./fences { BackFence }
 
 const fence_room = 56.0
 const margin = 10.0

@@ -1,4 +1,4 @@
-// The parts of the map that never change.
+// The country that the streets lie in, with its roads, their names and the bunting.
 import ../town/streets { Cell, Street }
 import ../town/units { cell_height, cell_width }
 
@@ -49,37 +49,6 @@ pub view StreetName(street: Street, room: Int) {
     }
   </g>
 }
-
-// How a fence runs back from its mark. It's drawn back if a building needs all the land before the
-// mark's middle, and is short if a tile lies in its way.
-pub table Course | foot: Int | slant: Int | rise: Int | pickets: Int {
-  usual          | 18        | 8          | 11        | 6
-  drawn_back     | 39        | 6          | 11        | 6
-  short          | 24        | 8          | 7         | 4
-}
-
-// A mark fences off the land on its two sides. This fence is for a street that reads across.
-pub view BackFence(course: Course) {
-  last = course.pickets - 1
-
-  <path
-    class="rail"
-    d="M{course.foot} -7 l{last * course.slant} {-last * course.rise} v-5 L{course.foot} -12 Z"
-  />
-  for step in reverse 0..course.pickets {
-    <Picket x={course.foot + step * course.slant} y={-1 - step * course.rise}/>
-  }
-}
-
-// This one runs out to each side of a street that reads down.
-pub view SideFence() {
-  for left in [-62, 76] {
-    <rect class="rail" x={left} y="18" width="58" height="4"/>
-    for step in 0..5 { <Picket x={left + 5 + step * 12} y={31}/> }
-  }
-}
-
-view Picket(x: Int, y: Int) { <path d="M{x - 3} {y} v-19 l3 -4 l3 4 v19 Z"/> }
 
 pub view Bunting() {
   <g class="bunting" aria-hidden="true">

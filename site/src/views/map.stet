@@ -6,9 +6,10 @@ import ../game
 import ../play
 import ../puzzling
 import ../town/scenes { Scene }
-import ../town/streets { Cell, Street, columns, rows }
+import ../town/streets { columns, rows }
 import ../town/units { cell_height, cell_width }
-import ./landscape { BackFence, Bunting, Course, Landscape, SideFence, StreetName, corner_of }
+import ./fences { Fences }
+import ./landscape { Bunting, Landscape, StreetName }
 import ./reader { MapBrackets, depth_above_name }
 import ./spaces { Cursor, Space }
 
@@ -106,38 +107,6 @@ view TownPlan() {
     <MapBrackets/>
     <Cursor/>
   </svg>
-}
-
-// A mark on a crossing has the down street's fence, unless only the other has a run through it.
-fn fenced_street(cell: Cell) -> Street {
-  spots = play.spots_in(cell)
-  if spots.size == 1 or play.board.is_sideways(spots[1]) {
-    spots[0].street
-  } else {
-    spots[1].street
-  }
-}
-
-fn course_from(cell: Cell, street: Street) -> Course {
-  if play.board.tile(Cell { ..cell, row: cell.row - 2 }) is not none { return :short }
-  is_crowded = play.scenes.any(it => it.street == street and it.site.plot.ends_at(cell))
-  if is_crowded { :drawn_back } else { :usual }
-}
-
-// Most fences are on the grass, behind the buildings. One that runs back from a crossing is in the
-// road, where it stands on empty spaces.
-view Fences(are_in_road: Bool) {
-  for cell in play.cells key (cell.column, cell.row) {
-    some(:mark(mark)) = play.board.tile(cell) else continue
-    (street, is_crossing) = (fenced_street(cell), play.spots_in(cell).size > 1)
-    if are_in_road != (is_crossing and street.is_across) { continue }
-    <g
-      class="fence fence-{mark.name}"
-      transform="{corner_of(cell)} translate(0 {if is_crossing and not street.is_across { -33 } else { 0 }})"
-    >
-      if street.is_across { <BackFence course={course_from(cell, street)}/> } else { <SideFence/> }
-    </g>
-  }
 }
 
 view Building(scene: Scene) {
