@@ -9,7 +9,7 @@ import ./puzzling
 import ./views/album { AlbumButton }
 import ./views/guide { GuideButton }
 import ./views/hand { Hand }
-import ./views/map { TownMap }
+import ./views/map { PuzzleMap, TownMap }
 import ./views/puzzles { PuzzlePanel, PuzzlesButton }
 import ./views/reader { Reader }
 import ./views/tray { Tools, Tray }
@@ -38,7 +38,11 @@ view Page() {
     on.keydown={keys.press(event)}
     on.touchmove={if hand.carried is not none { event.prevent_default() }}
   >
-    <TownMap key={puzzling.current}/>
+    if puzzling.attempt is some(attempt) {
+      <PuzzleMap key={attempt.puzzle} attempt={attempt}/>
+    } else {
+      <TownMap/>
+    }
     <div class="sidebar">
       <header class="masthead">
         <h1>"Comma Street" <span aria-hidden="true">","</span></h1>

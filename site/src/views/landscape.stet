@@ -7,13 +7,13 @@ pub fn corner_of(cell: Cell) -> Text {
 }
 
 // The country runs well past the town, to fill a frame of any shape.
-pub view Landscape(streets: [Street], extra_sky: Int) {
+pub view Landscape(streets: [Street], horizon_drop: Int) {
   <g class="landscape" aria-hidden="true">
     <pattern id="meadow" width="190" height="130" patternUnits="userSpaceOnUse">
       <path class="tuft" d="M24 30 l-3 -6 m3 6 v-8 m0 8 l4 -6 M130 96 l-3 -6 m3 6 v-8 m0 8 l4 -6"/>
       <path class="daisies" d="M96 22 h0 m7 5 h0 M48 104 h0 M168 58 h0"/>
     </pattern>
-    <g transform="translate(0 {extra_sky})">
+    <g transform="translate(0 {horizon_drop})">
       <rect class="sky" x="-1500" y="-1500" width="4080" height="1600"/>
       for (x, y) in [(90, 26), (470, 24), (850, 30)] key x {
         <path class="wisp" d="M{x} {y} a9 9 0 0 1 10 -11 a15 15 0 0 1 28 -2 a11 11 0 0 1 18 13 Z"/>
