@@ -1,6 +1,9 @@
 import json
-import test_tabs { BrowserTab, css, open_blank_tab, open_tab, wait }
-import ./helpers { built_on, carry, labels, open_still_tab, space, write }
+import test_tabs { css, open_tab, wait }
+import ./helpers {
+  built_on, carry, labels, open_still_tab, open_with_saves, space, store_town, take_every_tile,
+  write,
+}
 import ./town/samples { board_of, solution }
 
 with test_tabs
@@ -17,7 +20,7 @@ test "the town outlasts a reload, and Undo leaves another tab's work alone" {
 
 test "a tab that slept while the town was finished in another doesn't save over it" {
   tab = open_tab("/")
-  tab.store(:local, "town", json.encode(Town().rebuilt(board_of(solution))), is_heard: false)
+  store_town(tab, Town().rebuilt(board_of(solution)), is_heard: false)
   tab.click("Lay house")
   tab.reload()
   expect tab.texts(css(".wishes h2")) == ["16 of 16 at home"]
@@ -31,7 +34,7 @@ test "whatever is done in a tab that has fallen behind, it catches up and loses 
   tab = open_still_tab()
   for label in ["Lay house", "Lay cat", "Undo"] { tab.click(label) }
   var newest = Town().rebuilt(board_of(solution))
-  tab.store(:local, "town", json.encode(newest), is_heard: false)
+  store_town(tab, newest, is_heard: false)
 
   match move {
     :lay => tab.click("Lay tree")
@@ -43,9 +46,7 @@ test "whatever is done in a tab that has fallen behind, it catches up and loses 
     :drag => carry(tab, space("Comma Street", 7), space("Comma Street", 1))
     :put_back => carry(tab, space("Comma Street", 7), "Lay cat")
     :clear => for label in ["Guide", "Clear the streets", "Clear"] { tab.click(label) }
-    :take_every_tile => for label in ["Guide", "Give me every tile now", "Close"] {
-      tab.click(label)
-    }
+    :take_every_tile => take_every_tile(tab)
   }
 
   if move is :drop | :drag | :put_back { tab.pointer_up() }
@@ -111,15 +112,8 @@ test "Undo takes back a home, but not the resident who came next, or their tiles
 
 const unread_message = "Your saved town couldn't be read, so this is a new one."
 
-fn open_with_save(text: Str) -> BrowserTab {
-  tab = open_blank_tab()
-  tab.store(:local, "town", text)
-  tab.visit("/")
-  tab
-}
-
 test "a save that can't be read is reported until the town is changed, and its text is kept" {
-  tab = open_with_save("not a town")
+  tab = open_with_saves([("town", "not a town")])
   expect built_on(tab, "Comma Street") == ["a giant duck"] and tab.is_visible(unread_message)
   wait(1m)
   expect tab.is_visible(unread_message)
@@ -146,9 +140,7 @@ test "however a new tab meets a save that it can't read, it says so before writi
     :reload => tab.reload()
     :hear => {}
     :lay => tab.press_in("Lay cat", "enter")
-    :take_every_tile => for label in ["Guide", "Give me every tile now", "Close"] {
-      tab.click(label)
-    }
+    :take_every_tile => take_every_tile(tab)
   }
 
   expect tab.is_visible(unread_message) and tab.stored(:local, "town") == text
@@ -158,7 +150,7 @@ test "however a new tab meets a save that it can't read, it says so before writi
 }
 
 test "that message outlasts whatever changes no town, until it's dismissed" {
-  tab = open_with_save("not a town")
+  tab = open_with_saves([("town", "not a town")])
   for label in ["Brackets", "Guide", "New town", "Cancel", "Close"] { tab.click(label) }
   tab.press("left")
   tab.type("Type words", "herring")
@@ -169,7 +161,7 @@ test "that message outlasts whatever changes no town, until it's dismissed" {
 }
 
 test "that message goes at the first change, even if there's no room to save it" {
-  tab = open_with_save("not a town")
+  tab = open_with_saves([("town", "not a town")])
   tab.set_storage_full(true)
   expect tab.is_visible(unread_message)
   for label in ["Lay house", "Lay on", "Lay hill"] {

@@ -21,11 +21,34 @@ pub fn open_window(width: Int, has_touch: Bool, height: Int = 800) -> BrowserTab
   tab
 }
 
+// Each save is a key and its text, and is there before the page loads.
+pub fn open_with_saves(saves: [(Text, Text)]) -> BrowserTab {
+  tab = open_blank_tab()
+  for (key, text) in saves { tab.store(:local, key, text) }
+  tab.visit("/")
+  tab
+}
+
+// Saves a town as another tab would. Unless it `is_heard`, this tab sleeps through that.
+pub fn store_town(tab: BrowserTab, town: Town, is_heard: Bool = true) {
+  tab.store(:local, "town", json.encode(town), is_heard: is_heard)
+}
+
 // Shows a town with these streets, and every tile in its tray.
 pub fn set_streets(tab: BrowserTab, board: Board) {
   var town = Town().rebuilt(board)
   town.has_all_tiles = true
-  tab.store(:local, "town", json.encode(town))
+  store_town(tab, town)
+}
+
+// Turns on Guide's switch, and leaves Guide by closing it or by clearing the streets.
+pub fn take_every_tile(tab: BrowserTab, clears_streets: Bool = false) {
+  for label in ["Guide", "Give me every tile now"] { tab.click(label) }
+  if clears_streets {
+    for label in ["Clear the streets", "Clear"] { tab.click(label) }
+  } else {
+    tab.click("Close")
+  }
 }
 
 // Spaces are numbered from 1, as the page does aloud.
@@ -81,10 +104,15 @@ pub fn labels(tab: BrowserTab, selector: Str) -> List<Text> {
   })
 }
 
-// The box around a building, but for its light, smoke and shadow.
-pub fn building_box(tab: BrowserTab, label: Str) -> BoundingBox {
+// Every shape in the building that matches, but for its light, smoke and shadow.
+pub fn shapes_in(tab: BrowserTab, selector: Str) -> List<BoundingBox> {
   solid = ":is(path, rect, circle, ellipse):not(.halo, .beam, .smoke, .shadow)"
-  shapes = tab.bounding_boxes(css(".scene[aria-label='{label}'] {solid}"))
+  tab.bounding_boxes(css("{selector} {solid}"))
+}
+
+// The box around those shapes, for the building that has this label.
+pub fn building_box(tab: BrowserTab, label: Str) -> BoundingBox {
+  shapes = shapes_in(tab, ".scene[aria-label='{label}']")
   var left = shapes[0].x, top = shapes[0].y, right = left, bottom = top
   for shape in shapes {
     (left, right) = (min(left, shape.x), max(right, shape.x + shape.width))

@@ -1,7 +1,8 @@
 // Plays with the "matching" tile on the page. What it means is tested in language/.
-import json
-import test_tabs { BrowserTab, css, open_blank_tab, open_tab }
-import ./helpers { built_on, carry, laid, open_puzzle, space, write }
+import test_tabs { BrowserTab, css, open_tab }
+import ./helpers {
+  built_on, carry, laid, open_puzzle, open_with_saves, space, store_town, take_every_tile, write,
+}
 import ./town/board { Board }
 import ./town/samples { board_of, solution }
 import ./town/town { Town }
@@ -11,7 +12,7 @@ with test_tabs
 // Everyone has come, with their tiles, and the streets have been cleared.
 fn open_cleared_town() -> BrowserTab {
   tab = open_tab("/")
-  tab.store(:local, "town", json.encode(Town().rebuilt(board_of(solution)).rebuilt(Board())))
+  store_town(tab, Town().rebuilt(board_of(solution)).rebuilt(Board()))
   tab
 }
 
@@ -40,7 +41,7 @@ test "a matched greenhouse houses Fern" {
 
 test "a matched greenhouse joins Wonders" {
   tab = open_tab("/")
-  for label in ["Guide", "Give me every tile now", "Close"] { tab.click(label) }
+  take_every_tile(tab)
   write(tab, "Question Quay", 1, "green tree beside matching house on matching cloud")
   tab.click("Wonders 1/16")
   expect tab.texts(css(".album .found b")) == ["greenhouse"]
@@ -107,9 +108,7 @@ test "a town that Violet Miller came to before there was such a tile opens as it
     + `{"home":{"street":"quay","at":2},"has_settled":true},`
     + `{"has_settled":false},{"has_settled":false},{"has_settled":false}],`
     + `"wonders":["mansion"],"has_all_tiles":false}`
-  tab = open_blank_tab()
-  tab.store(:local, "town", text)
-  tab.visit("/")
+  tab = open_with_saves([("town", text)])
   expect laid(tab) == "red boat under bridge ," and tab.is_visible("Visit Captain Rosa")
   expect tab.count(css(".loss, .toast")) == 0 and tab.stored(:local, "town") == text
   expect tab.is_visible("Lay matching")

@@ -1,6 +1,6 @@
 import json
-import test_tabs { BrowserTab, css, open_blank_tab, open_tab }
-import ./helpers { labels, laid, open_puzzle, open_still_tab, solve, ticks }
+import test_tabs { BrowserTab, css, open_tab }
+import ./helpers { labels, laid, open_puzzle, open_still_tab, open_with_saves, solve, ticks }
 import ./town/board { Run }
 
 with test_tabs
@@ -97,9 +97,7 @@ test "a town that was saved before there were puzzles opens as it was" {
     + ",null".repeat(82)
     + `]},"stays":[{"home":{"street":"comma","at":7},"has_settled":true},{"has_settled":false}],`
     + `"wonders":["mansion"],"has_all_tiles":false}`
-  tab = open_blank_tab()
-  tab.store(:local, "town", text)
-  tab.visit("/")
+  tab = open_with_saves([("town", text)])
   expect laid(tab) == "giant duck house" and tab.is_visible("1 of 16 at home")
   expect tab.is_visible("Wonders 1/16") and tab.is_visible("Puzzles 0/20")
   expect tab.count(css(".loss, .toast")) == 0 and tab.stored(:local, "town") == text
@@ -134,10 +132,7 @@ test "a puzzle that's solved with no room to save it is saved once there's room"
 
 test "the two notices about saves are dismissed apart, and a puzzle's save leaves the town's alone" {
   towns = "Your saved town couldn't be read, so this is a new one."
-  tab = open_blank_tab()
-  tab.store(:local, "town", "not a town")
-  tab.store(:local, "puzzles", "not puzzles")
-  tab.visit("/")
+  tab = open_with_saves([("town", "not a town"), ("puzzles", "not puzzles")])
   expect tab.texts(css(".loss p")) == [towns, unread_message]
   tab.click(css(".loss:last-child button"))
   expect tab.texts(css(".loss p")) == [towns]

@@ -1,8 +1,7 @@
 // Measures what the browser draws, since the tests of the plots take each building's size on trust.
-import json
 import random
 import test_tabs { BoundingBox, BrowserTab, css }
-import ../helpers { open_still_tab }
+import ../helpers { holds, open_still_tab, shapes_in, store_town }
 import ../language/words { Noun, all_tiles }
 import ../town/board { Board }
 import ../town/samples { board_filled_with, board_of, solution }
@@ -12,12 +11,6 @@ import ../town/survey { survey }
 import ../town/town { Town }
 
 with test_tabs
-
-// Every shape in a building, but for its light, smoke and shadow.
-fn shapes_in(tab: BrowserTab, index: Int) -> List<BoundingBox> {
-  solid = ":is(path, rect, circle, ellipse):not(.halo, .beam, .smoke, .shadow)"
-  tab.bounding_boxes(css(":nth-child({index + 1} of .scene) {solid}"))
-}
 
 // The part of the screen that a building was given. It may go past that by the width of an outline.
 fn room_for(scene: Scene, grid: BoundingBox) -> BoundingBox {
@@ -33,7 +26,7 @@ fn room_for(scene: Scene, grid: BoundingBox) -> BoundingBox {
 }
 
 fn expect_drawn_on_plots(tab: BrowserTab, board: Board) {
-  tab.store(:local, "town", json.encode(Town().rebuilt(board)))
+  store_town(tab, Town().rebuilt(board))
   scenes = scenes_of(survey(board))
   expect tab.count(css(".scene")) == scenes.size
 
@@ -41,13 +34,12 @@ fn expect_drawn_on_plots(tab: BrowserTab, board: Board) {
   expect spaces.size == paved_cells.size
   grid = tab.bounding_box(css("#town-grid"))
   for index, scene in scenes {
-    shapes = shapes_in(tab, index)
+    shapes = shapes_in(tab, ":nth-child({index + 1} of .scene)")
     expect not shapes.is_empty()
     room = room_for(scene, grid)
     for shape in shapes {
       expect not spaces.any(space => space.overlaps(shape))
-      expect room.x <= shape.x and shape.x + shape.width <= room.x + room.width
-      expect room.y <= shape.y and shape.y + shape.height <= room.y + room.height
+      expect holds(room, shape)
     }
   }
 }

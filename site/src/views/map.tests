@@ -1,8 +1,7 @@
-import json
 import test_tabs { BoundingBox, BrowserTab, css, open_tab }
 import ../helpers {
   building_box, built_on, holds, open_puzzle, open_still_tab, open_window, set_streets, space,
-  write,
+  store_town, take_every_tile, write,
 }
 import ../language/words { spell }
 import ../town/board { Board }
@@ -32,10 +31,7 @@ test "the cursor rings the space that the next tile will fill" {
 
 test "each adjective and mark shows on its own thing, and not beyond a comma" {
   tab = open_tab("/")
-  for label in ["Guide", "Give me every tile now", "Clear the streets", "Clear"] {
-    tab.click(label)
-  }
-
+  take_every_tile(tab, clears_streets: true)
   write(tab, "High Street", 1, "snowy dog, wonky cat, glowing mill, flying duck, yellow blue whale")
   write(tab, "Comma Street", 1, "teapot! moon?")
   for (look, owner) in [
@@ -90,7 +86,7 @@ fn crowd_a_tower(tab: BrowserTab, street: Street, at: Int) {
     if board.tile(cell) is none { _ = board.lay(cell.spots()[0], filler) }
   }
 
-  tab.store(:local, "town", json.encode(Town().rebuilt(board_of(solution)).rebuilt(board)))
+  store_town(tab, Town().rebuilt(board_of(solution)).rebuilt(board))
   expect tab.count(css(".resident")) == 3
 }
 

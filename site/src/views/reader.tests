@@ -1,5 +1,7 @@
 import test_tabs { BoundingBox, BrowserTab, becomes_true, css }
-import ../helpers { built_on, holds, open_still_tab, open_window, set_streets, space, write }
+import ../helpers {
+  built_on, holds, open_still_tab, open_window, set_streets, space, take_every_tile, write,
+}
 import ../town/board { Board }
 import ../town/samples { board_of }
 import ../town/streets { Street }
@@ -24,15 +26,12 @@ test "phrases with no noun have a fence each, but no English and no building" {
 fn expect_brackets_on_map(tab: BrowserTab, pairs: Int) {
   (frame, brackets) = (tab.bounding_box(css(".map")), tab.bounding_boxes(css(".bracket")))
   expect brackets.size == pairs
-  for bracket in brackets {
-    expect frame.x <= bracket.x and bracket.x + bracket.width <= frame.x + frame.width
-    expect frame.y <= bracket.y and bracket.y + bracket.height <= frame.y + frame.height
-  }
+  for bracket in brackets { expect holds(frame, bracket) }
 }
 
 test "a long phrase's brackets aren't cut off below Question Quay" {
   tab = open_still_tab()
-  for label in ["Guide", "Give me every tile now", "Close"] { tab.click(label) }
+  take_every_tile(tab)
   write(tab, "Question Quay", 1, "red cat duck house on hill in pond over tree on")
   tab.click("Brackets")
   expect_brackets_on_map(tab, 8)

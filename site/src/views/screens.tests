@@ -1,6 +1,6 @@
 // What has to be in the window of an upright screen, without scrolling.
 import test_tabs { BoundingBox, BrowserTab, css }
-import ../helpers { holds, laid, open_puzzle, open_window, set_streets, solve }
+import ../helpers { holds, laid, open_puzzle, open_window, set_streets, solve, take_every_tile }
 import ../puzzles/catalog { Puzzle }
 import ../town/samples { board_of, solution }
 
@@ -44,7 +44,7 @@ test "on any upright screen the town's marks are whole, however far its words ar
   screen = open_screen(width, height)
   tab = screen.tab
   screen.expect_marks(2)
-  for label in ["Guide", "Give me every tile now", "Close"] { tab.click(label) }
+  take_every_tile(tab)
   screen.expect_marks(4)
 
   tab.scroll_by("Lay house", 0, 1000)

@@ -1,5 +1,5 @@
 import test_tabs { css, open_tab }
-import ../helpers { labels, space, write }
+import ../helpers { labels, space, take_every_tile, write }
 import ../town/samples { solution }
 
 with test_tabs
@@ -45,10 +45,7 @@ test "a wish is granted in other words than its hint's, once its tiles have come
 
 test "the town celebrates for as long as everyone is at home" {
   tab = open_tab("/")
-  for label in ["Guide", "Give me every tile now", "Clear the streets", "Clear"] {
-    tab.click(label)
-  }
-
+  take_every_tile(tab, clears_streets: true)
   for (street, at, text) in solution { write(tab, street.title, at + 1, text) }
   expect tab.is_visible("16 of 16 at home") and tab.is_visible("Happily ever after.")
   expect tab.count(css(".resident")) == 16 and tab.count(css(".bunting")) == 1
