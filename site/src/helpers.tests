@@ -128,3 +128,33 @@ pub fn holds(outer: BoundingBox, inner: BoundingBox) -> Bool {
     and outer.y <= inner.y
     and inner.y + inner.height <= outer.y + outer.height
 }
+
+// A tab, and the bounds of its window.
+pub data Screen { tab: BrowserTab, window: BoundingBox }
+
+pub fn open_screen(width: Int, height: Int, has_touch: Bool = true) -> Screen {
+  Screen {
+    tab: open_window(width, has_touch, height: height),
+    window: BoundingBox { x: 0.0, y: 0.0, width: F64(width), height: F64(height) },
+  }
+}
+
+// Each match is whole in the window and in all of its `frames`, and nothing lies over it.
+pub fn Screen.expect_whole(self, selector: Str, count: Int, frames: Str) {
+  boxes = @tab.bounding_boxes(css(selector))
+  expect boxes.size == count
+  for frame in @tab.bounding_boxes(css(".game, {frames}")) + [@window] {
+    expect boxes.all(box => holds(frame, box))
+  }
+
+  for cover in @tab.bounding_boxes(css(".map button, .whole-run, .answer, .loss, .toast")) {
+    expect not boxes.any(box => box.overlaps(cover))
+  }
+}
+
+// The tray has this many marks, which are whole without scrolling. In a puzzle, so is "Marks left".
+pub fn Screen.expect_marks_in_sight(self, count: Int, is_puzzle: Bool = false) {
+  expect holds(@window, @tab.bounding_box(css(".game")))
+  expect @tab.count(css(".tray .kind-mark")) == count
+  @expect_whole(".tray .kind-mark, .allowance", count + Int(is_puzzle), ".tray")
+}

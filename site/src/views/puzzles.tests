@@ -1,6 +1,6 @@
-import test_tabs { BoundingBox, BrowserTab, css, open_tab }
+import test_tabs { BrowserTab, css, open_tab }
 import ../helpers {
-  building_box, built_on, carry, holds, labels, laid, open_puzzle, open_still_tab, open_window,
+  building_box, built_on, carry, holds, labels, laid, open_puzzle, open_screen, open_still_tab,
   solve, space, ticks, write,
 }
 
@@ -140,22 +140,21 @@ test "Hint draws an answer's buildings and fences, lays nothing, and closes for 
 
 test "on a phone, every puzzle's marks, lines and first word are in sight" {
   set_time_limit(240s)
-  width = each(320, 390)
-  screen = BoundingBox { x: 0.0, y: 0.0, width: F64(width), height: 800.0 }
-  tab = open_window(width, true)
+  screen = open_screen(each(320, 390), 800)
+  tab = screen.tab
   open_puzzle(tab, 1)
   for puzzle in Puzzle.all {
     expect tab.texts(css(".whole-run")) == [laid(tab)]
     for shows_hint in [false, true] {
       if shows_hint { tab.press_in("Hint", "enter") }
       expect tab.is_visible(css(".answer")) == shows_hint
-      marks = tab.bounding_boxes(css(".tray .tile"))
-      expect marks.size == 4 and marks.all(mark => holds(screen, mark))
+      expect tab.count(css(".tray .tile")) == 4
+      screen.expect_marks_in_sight(4, is_puzzle: true)
 
       panel = tab.bounding_box(css(".puzzle"))
       lines = tab.bounding_boxes(css(".visitor li p"))
       expect lines.size == puzzle.card().lines.size and lines.all(line => holds(panel, line))
-      expect holds(screen, panel)
+      expect holds(screen.window, panel)
       expect not tab.overflows_horizontally(css("html, .puzzle, .visitor li p"))
 
       word = tab.bounding_boxes(css(".laid"))[0]

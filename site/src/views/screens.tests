@@ -1,37 +1,10 @@
 // What has to be in the window of an upright screen, without scrolling.
-import test_tabs { BoundingBox, BrowserTab, css }
-import ../helpers { holds, laid, open_puzzle, open_window, set_streets, solve, take_every_tile }
+import test_tabs { css }
+import ../helpers { holds, laid, open_puzzle, open_screen, set_streets, solve, take_every_tile }
 import ../puzzles/catalog { Puzzle }
 import ../town/samples { board_of, solution }
 
 with test_tabs
-
-data Screen { tab: BrowserTab, window: BoundingBox }
-
-fn open_screen(width: Int, height: Int) -> Screen {
-  Screen {
-    tab: open_window(width, true, height: height),
-    window: BoundingBox { x: 0.0, y: 0.0, width: F64(width), height: F64(height) },
-  }
-}
-
-// Each match is whole in the window and in all of its `frames`, and nothing lies over it.
-fn Screen.expect_whole(self, selector: Str, count: Int, frames: Str) {
-  boxes = @tab.bounding_boxes(css(selector))
-  expect boxes.size == count
-  for frame in @tab.bounding_boxes(css(".game, {frames}")) + [@window] {
-    expect boxes.all(box => holds(frame, box))
-  }
-
-  for cover in @tab.bounding_boxes(css(".map button, .whole-run, .answer, .loss, .toast")) {
-    expect not boxes.any(box => box.overlaps(cover))
-  }
-}
-
-fn Screen.expect_marks(self, count: Int) {
-  expect holds(@window, @tab.bounding_box(css(".game")))
-  @expect_whole(".tray .kind-mark, .allowance", count, ".tray")
-}
 
 // Two of these lie either side of the height at which the tray is cut down.
 const upright = [
@@ -43,16 +16,16 @@ test "on any upright screen the town's marks are whole, however far its words ar
   (width, height) = each(upright)
   screen = open_screen(width, height)
   tab = screen.tab
-  screen.expect_marks(2)
+  screen.expect_marks_in_sight(2)
   take_every_tile(tab)
-  screen.expect_marks(4)
+  screen.expect_marks_in_sight(4)
 
   tab.scroll_by("Lay house", 0, 1000)
   tab.tap("Lay and")
   expect laid(tab).contains("giant duck and")
-  screen.expect_marks(4)
+  screen.expect_marks_in_sight(4)
   set_streets(tab, board_of(solution))
-  screen.expect_marks(4)
+  screen.expect_marks_in_sight(4)
 }
 
 test "every puzzle's marks are whole from 320 by 568, and its lines and cursor from 360 by 640" {
@@ -64,7 +37,7 @@ test "every puzzle's marks are whole from 320 by 568, and its lines and cursor f
     for stage in ["bare", "hinted", "solved"] {
       if stage == "hinted" { screen.tab.press_in("Hint", "enter") }
       if stage == "solved" { solve(screen.tab, puzzle) }
-      screen.expect_marks(5)
+      screen.expect_marks_in_sight(4, is_puzzle: true)
       if height < 640 { continue }
       screen.expect_whole(".visitor li", puzzle.card().lines.size, ".sidebar, .visitor")
       screen.expect_whole(".space[tabindex='0']", 1, ".zoomable-frame")
@@ -83,10 +56,10 @@ test "the marks stay whole even with both notices about saves, brackets and a hi
   tab.reload()
   tab.click("Brackets")
   expect tab.count(css(".loss")) == 2
-  screen.expect_marks(2)
+  screen.expect_marks_in_sight(2)
 
   open_puzzle(tab, 20)
   tab.click("Hint")
-  screen.expect_marks(5)
+  screen.expect_marks_in_sight(4, is_puzzle: true)
   expect holds(tab.bounding_box(css(".sidebar")), tab.bounding_box(css(".answer")))
 }

@@ -1,5 +1,5 @@
-import test_tabs { BoundingBox, BrowserTab, css, wait }
-import ../helpers { holds, open_puzzle, open_still_tab, open_window, set_streets }
+import test_tabs { BrowserTab, css, wait }
+import ../helpers { holds, open_puzzle, open_screen, open_still_tab, open_window, set_streets }
 import ../language/words { all_tiles }
 import ../town/board { Board }
 import ../town/samples { board_of }
@@ -30,39 +30,31 @@ test "Remove's label is whole for every tile, on any screen" {
   }
 }
 
-fn expect_marks_in_sight(tab: BrowserTab, count: Int) {
-  marks = tab.bounding_boxes(css(".tray .kind-mark"))
-  expect marks.size == count
-  for mark in marks {
-    expect mark.y + mark.height <= 800.0
-    for frame in tab.bounding_boxes(css(".tray, .game")) { expect holds(frame, mark) }
-  }
-}
-
 test "on a phone with every tile, all four marks are in sight" {
-  tab = open_window(390, each(true, false))
-  set_streets(tab, Board())
-  expect_marks_in_sight(tab, 4)
+  screen = open_screen(390, 800, has_touch: each(true, false))
+  set_streets(screen.tab, Board())
+  screen.expect_marks_in_sight(4)
 }
 
 test "the marks stay in sight on any screen, whichever tile has been scrolled to" {
   set_time_limit(120s)
-  tab = open_window(each(320, 390, 760, 1280), true)
-  expect_marks_in_sight(tab, 2)
+  screen = open_screen(each(320, 390, 760, 1280), 800)
+  tab = screen.tab
+  screen.expect_marks_in_sight(2)
   set_streets(tab, Board())
   for word in ["house", "wonky", "and", "moon"] {
     wait(1s)  // Scrolling can put a tile where the last was, and a quick tap there is dropped.
     tab.tap("Lay {word}")
     expect tab.texts(css(".remove")) == ["Remove {word}"]
-    expect_marks_in_sight(tab, 4)
+    screen.expect_marks_in_sight(4)
   }
 }
 
 test "on a short phone, the longest puzzle's marks and the town's are in the window" {
-  screen = BoundingBox { x: 0.0, y: 0.0, width: 360.0, height: 640.0 }
-  tab = open_window(360, true, height: 640)
-  if each(true, false) { open_puzzle(tab, 20) } else { set_streets(tab, Board()) }
-  expect holds(screen, tab.bounding_box("Lay question mark"))
+  screen = open_screen(360, 640)
+  is_puzzle = each(true, false)
+  if is_puzzle { open_puzzle(screen.tab, 20) } else { set_streets(screen.tab, Board()) }
+  screen.expect_marks_in_sight(4, is_puzzle: is_puzzle)
 }
 
 test "the whole of “matching” is on its tile, in the tray and on the map, idle or not" {
