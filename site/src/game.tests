@@ -149,7 +149,7 @@ test "however a new tab meets a save that it can't read, it says so before writi
   expect not tab.is_visible(unread_message) and tab.stored(:local, "town.unread") == text
 }
 
-test "that message outlasts whatever changes no town, until it's dismissed" {
+test "the notice of an unreadable town outlasts whatever changes no town, until it's dismissed" {
   tab = open_with_saves([("town", "not a town")])
   for label in ["Brackets", "Guide", "New town", "Cancel", "Close"] { tab.click(label) }
   tab.press("left")
@@ -160,7 +160,7 @@ test "that message outlasts whatever changes no town, until it's dismissed" {
   expect not tab.is_visible(unread_message) and tab.stored(:local, "town") == "not a town"
 }
 
-test "that message goes at the first change, even if there's no room to save it" {
+test "the notice of an unreadable town goes at the first change, even with no room to save it" {
   tab = open_with_saves([("town", "not a town")])
   tab.set_storage_full(true)
   expect tab.is_visible(unread_message)

@@ -47,7 +47,7 @@ test "a matched greenhouse joins Wonders" {
   expect tab.texts(css(".album .found b")) == ["greenhouse"]
 }
 
-test "with no color to take, it's faded and has advice" {
+test "with no color to take, “matching” is faded and has advice" {
   tab = open_cleared_town()
   write(tab, "Comma Street", 1, each("duck on matching house", "red duck, duck on matching house"))
   tab.click("Brackets")
@@ -57,7 +57,7 @@ test "with no color to take, it's faded and has advice" {
   expect tab.texts(css(".reader em")) == ["“matching” needs a colored thing before it."]
 }
 
-test "on a crossing it takes each street's own color, and outlasts a reload" {
+test "on a crossing “matching” takes each street's own color, and outlasts a reload" {
   tab = open_cleared_town()
   write(tab, "High Street", 2, "red boat under matching bridge")
   write(tab, "Linking Lane", 1, "blue cat")
@@ -69,7 +69,7 @@ test "on a crossing it takes each street's own color, and outlasts a reload" {
   }
 }
 
-test "it's dragged from the tray, along its street, and back" {
+test "“matching” is dragged from the tray, along its street, and back" {
   tab = open_cleared_town()
   write(tab, "Comma Street", 1, "red cat on dog on boat")
   for (from, to, english) in [
@@ -83,7 +83,7 @@ test "it's dragged from the tray, along its street, and back" {
   }
 }
 
-test "nobody has it until Violet Miller arrives, and it can't be laid in a puzzle" {
+test "nobody has “matching” until Violet Miller arrives, and it can't be laid in a puzzle" {
   tab = open_tab("/")
   write(tab, "Comma Street", 8, "house, giant duck")
   write(tab, "Question Quay", 1, "matching")
@@ -99,7 +99,7 @@ test "nobody has it until Violet Miller arrives, and it can't be laid in a puzzl
   expect tab.is_visible("Only marks can change here.") and laid(tab) == "giant duck house"
 }
 
-test "a town that Violet Miller came to before there was such a tile opens as it was, and has it" {
+test "a town that Violet Miller came to before “matching” opens as it was, and has that tile" {
   text = `{"board":{"cells":[`
     + "null,".repeat(211)
     + `{"adjective":"red"},{"noun":"boat"},{"link":"under"},{"noun":"bridge"},{"mark":"comma"}`

@@ -22,7 +22,7 @@ test "closing “has moved out” doesn't bring back “has settled”" {
   expect tab.is_visible("0 of 16 at home")
 }
 
-test "nor is it the other way round after Redo, and the same news can come again" {
+test "closing “has settled” after Redo doesn't bring back “has moved out”, which can come again" {
   tab = open_tab("/")
   for label in ["Lay house", "Undo", "Redo"] {
     wait(1s)

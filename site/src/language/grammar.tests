@@ -103,7 +103,7 @@ test "“matching” builds what its color would, if that were spelled out" (til
   expect_read_as_spelled_out(tiles)
 }
 
-test "so it does in every short run of the words that it has to do with" {
+test "“matching” builds what its color would, in every short run of the words that bear on it" {
   set_time_limit(120s)
   words = spell("matching red blue giant cat and on ,")
   for number in 0..words.size.pow(5) {

@@ -26,7 +26,7 @@ test "many wordings put a red boat under a bridge" {
   expect grants(street, "red boat under bridge")
 }
 
-test "the right words with the wrong meaning don't" {
+test "the right words with the wrong meaning don't put a red boat under a bridge" {
   street = each(
     "red, boat under bridge",
     "red boat, under bridge",

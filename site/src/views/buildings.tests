@@ -65,7 +65,7 @@ test "every noun keeps to its plot, whatever is added to it" {
   }
 }
 
-test "so does whatever a town of random tiles builds" {
+test "whatever a town of random tiles builds keeps to its plot" {
   set_time_limit(120s)
   tab = open_still_tab()
   var rng = random.new(1)
@@ -75,7 +75,7 @@ test "so does whatever a town of random tiles builds" {
   }
 }
 
-test "so does every noun that something bursts out of" {
+test "every noun keeps to its plot when something bursts out of it" {
   set_time_limit(120s)
   tab = open_still_tab()
   for noun in Noun.all.map(it => it.name) {
