@@ -24,7 +24,7 @@ pub live commands: List<Command<Shortcut>> = [
 var listener = shortcuts.Listener()
 
 pub fn press(event: KeyEvent) {
-  if event.key == "Escape" { hand.let_go() }
+  if event.key == "Escape" { hand.cancel_drag_and_presses() }
   if hand.carried is not none { return }
 
   shortcut = @listener.press(event, @commands) else return

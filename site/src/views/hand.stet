@@ -1,91 +1,35 @@
-// Pressing and dragging a tile. The town shows what a drop would build, but nothing changes until
-// the drop.
-import page { Rect }
+// Carrying a tile. The map shows what a drop would build, but nothing changes until the drop.
+import page
 import extra/sortable/dragging { Point }
-import ../language/words { Tile }
 import ../play
 import ../town/editor { Carried }
 import ../town/streets { Cell, columns, rows }
+import ./presses { is_in_box }
 
 pub var carried: Carried? = none
-
-// A quick, still press is left to the browser's click. Any other is taken over and judged here,
-// since the browser may or may not report a click for it.
-var is_taken_over = false
-
-// How many pixels a pointer can move and count as still.
-const tremor = 3.0
-
-// The presses that haven't left their tray tiles, by the id of the pointer.
-data TrayPress { start: Point, tile: Rect }
-var tray_presses = Map<Int, TrayPress>()
 
 live drag = dragging.drag<Carried>(
   on.lift: lift(value),
   on.follow: aim(),
   on.drop: put_down(),
-  on.cancel: let_go(),
+  on.cancel: cancel_drag_and_presses(),
 )
 
-// Every press on a space or a tile comes here, even if there's nothing to pick up.
-pub fn grab(pressed: Carried?, event: PointerEvent) {
-  @is_taken_over = false
-  if pressed is some(tile) { @drag.begin(tile, event.handle) }
-}
-
-pub fn press_tray(tile: Tile, event: PointerEvent) {
-  grab(Carried { tile }, event)
-  if event.button != 0 { return }
-  if not @tray_presses.is_empty() { @is_taken_over = true }  // Two fingers make no click.
-  start = Point { x: event.client_x, y: event.client_y }
-  box = Rect {
-    x: start.x - event.x,
-    y: start.y - event.y,
-    width: event.width,
-    height: event.height,
-  }
-
-  @tray_presses[event.id] = TrayPress { start, tile: box }
-}
-
-pub fn slide_on_tray(event: PointerEvent) {
-  press = copy @tray_presses.get(event.id) else return
-  point = Point { x: event.client_x, y: event.client_y }
-  if (point.x - press.start.x).hypot(point.y - press.start.y) <= tremor { return }
-  @is_taken_over = true
-  if not is_in(point, press.tile) { _ = @tray_presses.swap_remove(event.id) }
-}
-
-pub fn release_tray(tile: Tile, event: PointerEvent) {
-  slide_on_tray(event)
-  if @tray_presses.swap_remove(event.id) is not none and @is_taken_over { play.lay([tile]) }
-}
-
-// After this, the presses that are under way lay nothing at the cursor.
-pub fn cancel_presses() {
-  if not @tray_presses.is_empty() { @is_taken_over = true }
-  @tray_presses.clear()
-}
-
-// A click from the keyboard has no count, and follows no press.
-pub fn should_heed(click: PointerEvent) -> Bool { not @is_taken_over or click.click_count == 0 }
+// The tile is lifted only if this press turns into a drag.
+pub fn grab(tile: Carried, event: PointerEvent) { @drag.begin(tile, event.handle) }
 
 fn lift(tile: Carried) {
   @carried = tile
-  @is_taken_over = true
+  presses.forgo_click()
 }
 
-fn is_in(point: Point, box: Rect) -> Bool {
-  0.0 <= point.x - box.x <= box.width and 0.0 <= point.y - box.y <= box.height
-}
-
-fn is_within(point: Point, selector: Str) -> Bool {
-  is_in(point, page.rect(selector) else return false)
+fn is_over_element(point: Point, selector: Str) -> Bool {
+  is_in_box(point, page.rect(selector) else return false)
 }
 
 // The space under the pointer, or one that it has only just missed.
 fn cell_near(point: Point) -> Cell? {
-  if not is_within(point, ".map") { return none }
+  if not is_over_element(point, ".map") { return none }
   grid = try page.rect("#town-grid")
   column = (point.x - grid.x) / grid.width * F64(columns) - 0.5
   row = (point.y - grid.y) / grid.height * F64(rows) - 0.5
@@ -107,19 +51,21 @@ fn put_down() {
   tile = @carried else return
   if cell_near(@drag.pointer) is some(cell) {
     if tile.from == cell { play.pick(cell) } else { play.drop_on(tile, cell) }
-  } else if is_within(@drag.pointer, ".desk") {
+  } else if is_over_element(@drag.pointer, ".desk") {
     play.put_back(tile)
   }
 
-  end_drag()
+  empty_hand()
 }
 
-pub fn let_go() {
-  cancel_presses()
-  end_drag()
+// Whatever the pointers are doing comes to nothing.
+pub fn cancel_drag_and_presses() {
+  presses.cancel_on_tray()
+  empty_hand()
 }
 
-fn end_drag() {
+// A press that's still on its tray tile outlives this, and lays the tile as it's released.
+fn empty_hand() {
   @drag.stop()
   @carried = none
   play.try_out(none)

@@ -12,7 +12,7 @@ import ./hint { Hint }
 
 // A tile that's in the air mustn't land on another map.
 fn go_to(puzzle: Puzzle?) {
-  hand.let_go()
+  hand.cancel_drag_and_presses()
   puzzling.open(puzzle)
 }
 

@@ -7,6 +7,7 @@ import ../town/survey { is_idle }
 import ../town/units { cell_height, cell_width }
 import ./hand
 import ./landscape { corner_of }
+import ./presses
 
 fn id_of(cell: Cell) -> HtmlName { "space-{cell.column}-{cell.row}" }
 
@@ -27,7 +28,8 @@ pub view Space(cell: Cell) {
   // finger may still pan or pinch, since it lifts a tile only by resting on it.
   fn press(event: PointerEvent) {
     if not event.touch or play.spots_in(cell).size > 1 { event.stop_propagation() }
-    hand.grab(@tile.map(tile => Carried { tile, from: cell }), event)
+    if @tile is some(tile) { hand.grab(Carried { tile, from: cell }, event) }
+    presses.begin()
   }
 
   <g
@@ -39,7 +41,7 @@ pub view Space(cell: Cell) {
     tabindex={if cell == play.editor.cursor.cell() { 0 } else { -1 }}
     on.pointerdown={press(event)}
     on.pointermove={if hand.carried is not none { event.stop_propagation() }}
-    on.click={if hand.should_heed(event) { play.pick(cell) }}
+    on.click={if presses.should_heed(event) { play.pick(cell) }}
     on.keydown.enter={play.pick(cell)}
     on.keydown.space.prevent={play.pick(cell)}
   >

@@ -5,11 +5,13 @@ import ../news
 import ../play
 import ../puzzling
 import ../language/words { Tile, spell }
+import ../town/editor { Carried }
 import ./hand
+import ./presses
 
 pub view Tray() {
   <section class="tray" class.only-marks={not play.is_town} aria-label="Tiles">
-    <div class="words" on.wheel={hand.cancel_presses()}>
+    <div class="words" on.wheel={presses.cancel_on_tray()}>
       for tile in play.tray.filter(it => it is not :mark(_)) key tile.face() {
         <TrayTile tile={tile}/>
       }
@@ -24,15 +26,20 @@ pub view Tray() {
 }
 
 view TrayTile(tile: Tile) {
+  fn press(event: PointerEvent) {
+    hand.grab(Carried { tile }, event)
+    presses.begin_on_tray(event)
+  }
+
   <button
     class="plain tile kind-{tile.kind()}"
     class.new={play.is_town and game.town.is_new(tile)}
     aria-label="Lay {tile.title()}"
-    on.pointerdown={hand.press_tray(tile, event)}
-    on.pointermove={hand.slide_on_tray(event)}
-    on.pointerup={hand.release_tray(tile, event)}
-    on.pointercancel={hand.cancel_presses()}
-    on.click={if hand.should_heed(event) { play.lay([tile]) }}
+    on.pointerdown={press(event)}
+    on.pointermove={presses.slide_on_tray(event)}
+    on.pointerup={presses.release_on_tray(tile, event)}
+    on.pointercancel={presses.cancel_on_tray()}
+    on.click={presses.click_on_tray(tile, event)}
   >
     {tile.face()}
   </button>
