@@ -1,6 +1,7 @@
 // Fits the things of a phrase together as its links say. Here x counts from a picture's middle, and
 // y up from the ground.
-import ../language/meaning { Entity }
+import ../language/grammar { Phrase }
+import ../language/meaning { Entity, meaning_of }
 import ../language/things { Thing }
 import ./shapes {
   Mouth, Opening, depth_of, floats, is_animal, neck_of, scale_of, seat_of, shape_of,
@@ -270,7 +271,7 @@ pub fn Picture.scale_to_fit(self, width: F64, height: F64) -> F64 {
 
 pub fn picture_of(thing: Thing) -> Picture { alone(thing, scale_of(thing)) }
 
-pub fn row_of(pictures: [Picture]) -> Picture {
+fn row_of(pictures: [Picture]) -> Picture {
   var row = Picture {}
   for picture in pictures { row = beside(row, picture) }
 
@@ -294,4 +295,11 @@ pub fn compose(phrase: [Entity]) -> Picture {
   }
 
   row_of(stacks)
+}
+
+pub fn picture_of_phrase(phrase: Phrase) -> Picture { compose(meaning_of([phrase])) }
+
+// All that a run builds, in a row with no fences.
+pub fn picture_of_run(phrases: [Phrase]) -> Picture {
+  row_of(phrases.filter(phrase => not phrase.terms.is_empty()).map(picture_of_phrase))
 }

@@ -61,6 +61,11 @@ pub fn retell(phrase: Phrase) -> Text {
   }
 }
 
+// The English of a whole run, which leaves out any phrase that has no noun.
+pub fn retell_run(phrases: [Phrase]) -> Text {
+  phrases.map(retell).filter(text => not text.is_empty()).join(" · ")
+}
+
 // Says what the first idle word is waiting for.
 pub fn advice(tiles: [Tile]) -> Text? {
   phrases = parse(tiles)

@@ -1,10 +1,9 @@
 // What stands along the streets.
 import ../art/extents { Extent, extent_of }
-import ../art/pictures { Picture, compose, picture_of }
+import ../art/pictures { Picture, picture_of, picture_of_phrase }
 import ../art/shapes { scale_of, shape_of }
 import ../language/english { retell }
 import ../language/grammar { Phrase }
-import ../language/meaning { meaning_of }
 import ../language/things { Thing }
 import ./allotment { allot }
 import ./giants { Pair }
@@ -67,7 +66,7 @@ data Draft { phrase: Phrase, start: Spot, request: Request, picture: Picture, ex
 
 fn Draft.new(reading: Reading, phrase: Phrase) -> Draft {
   start = reading.spot(phrase.start)
-  picture = compose(meaning_of([phrase]))
+  picture = picture_of_phrase(phrase)
   extent = extent_of(picture)
   request = Request {
     street: start.street,

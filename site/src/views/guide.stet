@@ -3,13 +3,12 @@ import icons { Icon }
 import widgets/dialog
 import widgets/shortcuts
 import ../art/drawing { Sketch }
-import ../art/pictures { compose, row_of }
+import ../art/pictures { picture_of_run }
 import ../game
 import ../keys
 import ../language/brackets { bracketed }
-import ../language/english { retell }
+import ../language/english { retell_run }
 import ../language/grammar { parse }
-import ../language/meaning { meaning_of }
 import ../language/words { Tile, spell }
 import ../play
 import ../town/board { Board }
@@ -111,13 +110,10 @@ pub view GuideButton() {
 }
 
 view Example(rule: Str, tiles: [Tile]) {
-  phrases = parse(tiles).filter(phrase => not phrase.terms.is_empty())
+  phrases = parse(tiles)
 
   <li>
     <p>{rule} <code>{bracketed(tiles)}</code></p>
-    <Sketch
-      picture={row_of(phrases.map(phrase => compose(meaning_of([phrase]))))}
-      label={phrases.map(retell).join(" · ")}
-    />
+    <Sketch picture={picture_of_run(phrases)} label={retell_run(phrases)}/>
   </li>
 }

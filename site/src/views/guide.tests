@@ -1,4 +1,5 @@
 import test_tabs { css }
+import ../art/pictures { picture_of_phrase }
 import ../art/shapes { Opening, shape_of }
 import ../helpers { open_still_tab }
 
@@ -17,7 +18,7 @@ test "all of an example's things are drawn to one scale" {
   tab.click("Guide")
   for index, (_, tiles) in examples {
     var first_scale: F64? = none
-    for piece in parse(tiles).flat_map(phrase => compose(meaning_of([phrase])).pieces) {
+    for piece in parse(tiles).flat_map(phrase => picture_of_phrase(phrase).pieces) {
       :figure(thing, opening) = piece.part else continue
       drawn =
         tab.bounding_box(css(".examples li:nth-child({index + 1}) .a-{thing.noun.name} > .body"))

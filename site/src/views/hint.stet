@@ -1,10 +1,9 @@
 // The picture of a puzzle's answer: what its phrases build, in a row, with a fence for each mark.
 import ../art/drawing { Drawing }
 import ../art/extents { extent_of }
-import ../art/pictures { compose }
-import ../language/english { retell }
+import ../art/pictures { picture_of_phrase }
+import ../language/english { retell_run }
 import ../language/grammar { parse }
-import ../language/meaning { meaning_of }
 import ../language/words { Tile }
 import ./fences { BackFence }
 
@@ -13,7 +12,7 @@ const margin = 10.0
 
 pub view Hint(answer: [Tile]) {
   phrases = parse(answer)
-  pictures = phrases.map(phrase => compose(meaning_of([phrase])))
+  pictures = phrases.map(picture_of_phrase)
   extents = pictures.map(picture => extent_of(picture))
   widths = extents.map(extent => extent.width() + fence_room)
   top = (extents.map(extent => extent.top).max() else return) + margin
@@ -21,7 +20,7 @@ pub view Hint(answer: [Tile]) {
   <svg
     class="art answer"
     role="img"
-    aria-label="One answer: {phrases.map(retell).filter(text => not text.is_empty()).join(" · ")}"
+    aria-label="One answer: {retell_run(phrases)}"
     viewBox="{-margin} {-top} {widths.sum() - fence_room + 2.0 * margin} {top + margin}"
   >
     for index, phrase in phrases key index {

@@ -2,7 +2,7 @@
 import icons { Icon }
 import ../play
 import ../language/brackets { Span, bracketed, spans_of }
-import ../language/english { advice, retell }
+import ../language/english { advice, retell_run }
 import ../town/streets { Street }
 import ../town/survey { Reading }
 import ../town/units { cell_height, cell_width }
@@ -41,7 +41,7 @@ view Retelling(reading: Reading) {
     <small>"{reading.street.title} says"</small>
   }
   <p>
-    <strong>{reading.phrases.map(retell).filter(text => not text.is_empty()).join(" · ")}</strong>
+    <strong>{retell_run(reading.phrases)}</strong>
     if advice(reading.tiles) is some(text) { " " <em>{text}</em> }
   </p>
 }
