@@ -6,7 +6,7 @@ import ./puzzling
 import ./town/editor { Carried }
 import ./town/scenes { scenes_of }
 import ./town/streets { Cell, Spot, Street, cells_of }
-import ./town/survey { survey_of }
+import ./town/survey { survey_some_streets }
 
 pub live is_town = puzzling.current is none
 
@@ -40,7 +40,7 @@ pub live shown_town = game.town.rebuilt(@town_board)
 
 pub live shown = @shown_attempt?.editor() else @shown_in_town
 pub live board = @shown.board
-pub live readings = survey_of(@board, @streets)
+pub live readings = survey_some_streets(@board, @streets)
 pub live scenes = scenes_of(@readings, streets: @streets)
 
 pub live tray =

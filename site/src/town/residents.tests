@@ -4,10 +4,10 @@ import ../language/wonders { Wonder, wonders_of }
 import ../language/words { Link, Noun, all_tiles }
 import ./homes { find_home }
 import ./samples { board_of }
-import ./survey { survey }
+import ./survey { survey_all_streets }
 
 fn is_housed_by(resident: Resident, text: Str) -> Bool {
-  find_home(resident.meaning(), survey(board_of([(:quay, 0, text)])), none) is not none
+  find_home(resident.meaning(), survey_all_streets(board_of([(:quay, 0, text)])), none) is not none
 }
 
 test "a cat and a dog are in the same boat, however they sit in it" {

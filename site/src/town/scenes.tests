@@ -8,7 +8,7 @@ import ./board { Board }
 import ./plots { Plot }
 import ./samples { board_filled_with, board_of, solution }
 import ./streets { Street, cells_of, paved_cells }
-import ./survey { survey, survey_of }
+import ./survey { survey_all_streets, survey_some_streets }
 
 data Bounds { left: F64, top: F64, right: F64, bottom: F64 }
 
@@ -29,7 +29,7 @@ fn expect_room_for_all(board: Board, streets: [Street] = Street.all) {
     Bounds { left, top, right: left + 72.0, bottom: top + 44.0 }
   })
 
-  for scene in scenes_of(survey_of(board, streets), streets: streets) {
+  for scene in scenes_of(survey_some_streets(board, streets), streets: streets) {
     a = bounds(scene)
     expect a.left >= 0.0 and a.right <= 1080.0 and a.top >= 0.0
     expect taken.all(
@@ -42,7 +42,7 @@ fn expect_room_for_all(board: Board, streets: [Street] = Street.all) {
 // A fence runs back from the middle of its mark, or on a street that reads down, out to its sides.
 // There it's a building's foot that counts, since a tall one may rise in front of the fence.
 fn expect_own_sides(board: Board, streets: [Street] = Street.all) {
-  for scene in scenes_of(survey_of(board, streets), streets: streets) {
+  for scene in scenes_of(survey_some_streets(board, streets), streets: streets) {
     building = bounds(scene)
     for at, space in board.line(scene.street) {
       if space is not some(:mark(_)) { continue }
@@ -59,12 +59,12 @@ fn expect_own_sides(board: Board, streets: [Street] = Street.all) {
 }
 
 test "with room to spare, a building is full size and right behind its words" {
-  site = scenes_of(survey(board_of([(:comma, 6, "giant duck house")])))[0].site
+  site = scenes_of(survey_all_streets(board_of([(:comma, 6, "giant duck house")])))[0].site
   expect (site.x, site.y, site.scale) == (7.5 * 72.0, 9.0 * 44.0 - 6.0, 1.0)
 }
 
 test "buildings keep to their own sides of a comma" {
-  scenes = scenes_of(survey(board_of([(:comma, 6, "giant duck, house")])))
+  scenes = scenes_of(survey_all_streets(board_of([(:comma, 6, "giant duck, house")])))
   expect bounds(scenes[0]).right < 8.5 * 72.0 < bounds(scenes[1]).left
 }
 
@@ -122,7 +122,7 @@ test "each street builds each of its nouns once, and no building's words hold a 
 ) {
   set_time_limit(120s)
   board = board_filled_with(pattern)
-  scenes = scenes_of(survey(board))
+  scenes = scenes_of(survey_all_streets(board))
   for street in Street.all {
     for at, space in board.line(street) {
       buildings = scenes.count(scene => scene.covers(Spot { street, at }))
@@ -145,7 +145,7 @@ test "between two fences, the giant duck is taller than a full-size cottage, at 
   for street in Street.all {
     for at in 0..=street.length - 6 {
       board = board_of([(street, at, text)])
-      scenes = scenes_of(survey(board))
+      scenes = scenes_of(survey_all_streets(board))
       duck = scene_of(scenes, street, "a giant duck")
       cottage = scene_of(scenes, street, "a cottage")
       if bounds(duck).height() <= bounds(cottage).height() {
@@ -162,7 +162,7 @@ test "between two fences, the giant duck is taller than a full-size cottage, at 
 }
 
 test "with room for both, neither the giant duck nor its cottage shrinks" {
-  scenes = scenes_of(survey(board_of([(:quay, 5, "giant duck , house")])))
+  scenes = scenes_of(survey_all_streets(board_of([(:quay, 5, "giant duck , house")])))
   expect scenes.map(scene => scene.site.scale) == [1.0, 1.0]
 }
 
@@ -215,7 +215,7 @@ fn has_free_land(scene: Scene, scenes: [Scene], board: Board) -> Bool {
 
 // If a neighbor is smaller than its plot allows, one of its giants must have run out of land.
 fn expect_giants_taller(board: Board) {
-  scenes = scenes_of(survey(board))
+  scenes = scenes_of(survey_all_streets(board))
   for neighbor in scenes {
     var may_shrink = false
     for giant in scenes {
@@ -289,7 +289,7 @@ test "giants stay the taller in a crowded town, and cross no fence to do it" (se
 
 test "a household of any size stands in order on its own plot" (seed: u32) {
   set_time_limit(120s)
-  for scene in scenes_of(survey(town_of_giants(seed))) {
+  for scene in scenes_of(survey_all_streets(town_of_giants(seed))) {
     for size in 1..=16 {
       row = List.filled_by(size, index => scene.resident_x(index, size))
       expect row == row.sorted_by(x => x) and row[0] - 10.0 >= F64(scene.site.plot.left * 36)
@@ -299,7 +299,7 @@ test "a household of any size stands in order on its own plot" (seed: u32) {
 }
 
 test "on a street that nothing crosses, a building may stand where the lane would be" {
-  readings = survey_of(board_of([(:comma, 3, "giant duck house")]), [:comma])
+  readings = survey_some_streets(board_of([(:comma, 3, "giant duck house")]), [:comma])
   expect readings.size == 1
   site = scenes_of(readings, streets: [:comma])[0].site
   expect (site.x, site.y, site.scale) == (4.5 * 72.0, 9.0 * 44.0 - 6.0, 1.0)
@@ -315,7 +315,7 @@ test "wherever a puzzle's marks go, each building finds room behind its own word
     board = attempt.editor().board
     expect_own_sides(board, streets: [:comma])
     expect_room_for_all(board, streets: [:comma])
-    for scene in scenes_of(survey_of(board, [:comma]), streets: [:comma]) {
+    for scene in scenes_of(survey_some_streets(board, [:comma]), streets: [:comma]) {
       expect scene.site.plot.bottom == 9
     }
   }

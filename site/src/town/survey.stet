@@ -39,7 +39,7 @@ spec fn reads_all_of(street: Street, readings: [Reading], board: Board) -> Bool 
   }
 }
 
-pub fn survey(board: Board) -> List<Reading> {
+pub fn survey_all_streets(board: Board) -> List<Reading> {
   claim is_survey(result, board)
 
   var readings = List<Reading>()
@@ -48,24 +48,24 @@ pub fn survey(board: Board) -> List<Reading> {
       if Int(done) < index { reads_all_of(done, readings, board) }
     }
 
-    readings.append(survey_street(board, street))
+    readings.append(read_street(board, street))
   }
 
   readings
 }
 
 // For a map that has only some of the streets. The others would read the tiles where they cross.
-pub fn survey_of(board: Board, streets: [Street]) -> List<Reading> {
+pub fn survey_some_streets(board: Board, streets: [Street]) -> List<Reading> {
   claim every reading in result {
     streets.has(reading.street) and is_run(board.line(reading.street), reading.start, reading.tiles)
   }
 
   claim every street in streets { reads_all_of(street, result, board) }
 
-  survey(board).filter(reading => streets.has(reading.street))
+  survey_all_streets(board).filter(reading => streets.has(reading.street))
 }
 
-fn survey_street(board: Board, street: Street) -> List<Reading> {
+fn read_street(board: Board, street: Street) -> List<Reading> {
   claim every reading in result {
     reading.street == street and is_run(board.line(street), reading.start, reading.tiles)
   }
@@ -81,13 +81,16 @@ pub fn Reading.covers(self, spot: Spot) -> Bool {
   spot.street == @street and @start <= spot.at < @start + @tiles.size
 }
 
-// A word on a crossing is at work if either of its streets has a use for it. A street that isn't on
+// A word is idle if it's read, and no street that reads it has a use for it. A street that isn't on
 // the map has no reading, and so no say.
 pub fn is_idle(readings: [Reading], cell: Cell) -> Bool {
-  verdicts = cell.spots().filter_map(spot => {
-    reading = try readings.first_where(it => it.covers(spot))
-    reading.phrases.any(phrase => phrase.is_idle(spot.at - reading.start))
-  })
+  var is_read = false
+  for spot in cell.spots() {
+    reading = readings.first_where(it => it.covers(spot)) else continue
+    is_used = not reading.phrases.any(phrase => phrase.is_idle(spot.at - reading.start))
+    if is_used { return false }
+    is_read = true
+  }
 
-  verdicts.has(true) and not verdicts.has(false)
+  is_read
 }

@@ -7,7 +7,7 @@ import ./homes { a_survey_misses_no_home, find_home, is_right_home_on }
 import ./opening { first_board, first_tiles }
 import ./residents { Resident }
 import ./streets { Spot }
-import ./survey { Reading, survey }
+import ./survey { Reading, survey_all_streets }
 
 // How a resident's stay is going. Someone whose wish is undone loses their home, but has settled.
 pub data Stay { home: Spot?, has_settled: Bool }
@@ -47,7 +47,7 @@ pub fn Town.rebuilt(self, board: Board) -> Town {
   // Until everyone has come, there's always a newcomer with a wish to grant.
   claim result.stays.size == Resident.all.size or any stay in result.stays { not stay.has_settled }
 
-  readings = survey(board)
+  readings = survey_all_streets(board)
   var stays = List<Stay>()
   for index, resident in Resident.all {
     invariant stays.size == index

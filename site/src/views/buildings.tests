@@ -7,7 +7,7 @@ import ../town/board { Board }
 import ../town/samples { board_filled_with, board_of, solution }
 import ../town/scenes { Scene, scenes_of }
 import ../town/streets { paved_cells }
-import ../town/survey { survey }
+import ../town/survey { survey_all_streets }
 import ../town/town { Town }
 
 with test_tabs
@@ -27,7 +27,7 @@ fn room_for(scene: Scene, grid: BoundingBox) -> BoundingBox {
 
 fn expect_drawn_on_plots(tab: BrowserTab, board: Board) {
   store_town(tab, Town().rebuilt(board))
-  scenes = scenes_of(survey(board))
+  scenes = scenes_of(survey_all_streets(board))
   expect tab.count(css(".scene")) == scenes.size
 
   spaces = tab.bounding_boxes(css(".paving"))
