@@ -17,6 +17,23 @@ test "a mansion for a duck becomes a giant duck and a cottage" {
   expect tab.count(css(".scene .sign")) == 0 and tab.count(css(".fence")) == 2
 }
 
+test "the README's first visit runs as it's written" {
+  tab = open_tab("/")
+  expect tab.texts(css(".wish strong")) == ["A mansion for a duck"]
+  tab.click("Lay house")
+  expect tab.texts(css(".reader p")) == ["a mansion for a duck"]
+  expect tab.is_visible("Visit Mrs. Mallard")
+  expect tab.texts(css(".wish strong")) == ["A huge duck beside a house"]
+
+  for label in ["Comma Street 8, house", "Lay comma", "Brackets"] { tab.click(label) }
+  expect tab.texts(css(".reader p")) == ["a giant duck · a cottage"]
+  expect tab.is_visible("Visit Otto") and not tab.is_visible("Visit Mrs. Mallard")
+  expect tab.texts(css(".reader code")) == ["[giant duck] , [house]"]
+
+  write(tab, "Question Quay", 1, "giant duck house")
+  expect tab.texts(css(".wishes h2")) == ["2 of 16 at home"]
+}
+
 test "a word on a crossing is built by both of its streets" {
   tab = open_tab("/")
   expect built_on(tab, "High Street") == ["a cat on a red cottage", "a giant tree", "a tree"]
