@@ -33,19 +33,17 @@ fn Request.may_stand_on(self, plot: Plot, fence: Cell) -> Bool {
   }
 }
 
-// Cuts a plot back to any of this street's fences that are in its first or last column.
-fn Request.fenced_in(self, plot: Plot, own_fences: [Cell]) -> Plot {
+// Cuts a plot back to any of this street's fences that are in its first or last column. They're
+// given by the strips that they start.
+fn Request.fenced_in(self, plot: Plot, fence_strips: [Int]) -> Plot {
   claim if plot.left < plot.right and plot.is_whole_cells() { result.is_cut_from(plot) }
 
   if not @street.is_across { return plot }
   words = middle_strip_of(@street.cell(@first))
   (left, right) = (plot.left + 1, plot.right - 1)  // These are a strip in from each side.
   var part = plot
-  if left < words and own_fences.any(fence => middle_strip_of(fence) == left) { part.left = left }
-  if words < right and own_fences.any(fence => middle_strip_of(fence) == right) {
-    part.right = right
-  }
-
+  if left < words and fence_strips.has(left) { part.left = left }
+  if words < right and fence_strips.has(right) { part.right = right }
   part
 }
 
@@ -115,8 +113,9 @@ pub fn Request.choices(self, possible: [Plot], fences: [Cell]) -> List<Plot> {
   }
 
   own_fences = fences.filter(fence => @street.spot_at(fence) is not none)
+  fence_strips = own_fences.map(middle_strip_of)
   possible
-    .map(plot => @fenced_in(plot, own_fences))
+    .map(plot => @fenced_in(plot, fence_strips))
     .filter(plot => own_fences.all(fence => @may_stand_on(plot, fence)))
     .map(plot => (@drawback(plot, fences), plot))
     .sorted_by(choice => choice.0)

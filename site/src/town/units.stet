@@ -14,7 +14,7 @@ pub fn first_strip_of(column: Int) -> Int { 2 * column }
 pub fn column_of(strip: Int) -> Int { strip / 2 }
 
 // The strip that starts at the middle of a cell, which is where a fence would run.
-pub fn middle_strip_of(cell: Cell) -> Int { first_strip_of(cell.column) + 1 }
+pub fn middle_strip_of(cell: Cell) -> Int { 2 * cell.column + 1 }
 
 pub fn starts_mid_column(strip: Int) -> Bool { strip % 2 == 1 }
 
