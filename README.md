@@ -41,8 +41,8 @@ A *run* is a row of tiles with no gap. The *marks* are `,` `.` `!` and `?`, and 
 
 ### Proved
 
-These hold for every call that ends without a panic. So do the details that are tagged *(proved)*
-under [The rules](#the-rules).
+These hold for every call that ends without a panic. Their details are under [The rules](#the-rules),
+where the tag *(proved)* covers what its item has said up to there.
 
 - **The same run of tiles always gets the same reading,** wherever it lies. Every run on every street
   is read, and nothing else is. The grammar never panics or hangs.
@@ -130,8 +130,8 @@ The brief leaves the grammar open, and these are the choices made.
 
 ### Wishes and residents
 
-- A wish is written in tiles, and is judged by just the things of a reading, each counted once
-  *(proved)*. It goes by the words, and not by the drawing.
+- A wish is judged by just the things of a reading, each counted once *(proved)*. So it goes by the
+  words, and not by the drawing. The wish itself is written in tiles too.
 - A thing will do exactly when it has the right noun, and whatever owner, size, color, mood and other
   adjectives were asked for. Colors mix and sizes cancel in any order, and a color counts the same
   whether it was laid or matched *(proved)*. So a tiny red boat is a red boat, and so is a ghostly
@@ -141,8 +141,8 @@ The brief leaves the grammar open, and these are the choices made.
 - "A under B" is the same as "B over A", what's on a thing is also over it, and `beside` goes both ways
   *(proved)*.
 - A resident whose wish is undone moves out until it's true again.
-- No change of tiles, even by Undo, takes back an arrival or a wonder. Until all have come, there's
-  always a newcomer waiting *(proved)*.
+- No change of tiles takes back an arrival or a wonder, and until all have come there's always a
+  newcomer waiting *(proved)*. So Undo takes back only tiles.
 
 ### Moves
 
@@ -157,8 +157,8 @@ The brief leaves the grammar open, and these are the choices made.
   Only a full street refuses a drop. Moving the cursor changes no tile *(proved)*.
 - If a crossing's tile is in a run on one street and stands alone on the other, a drag, a drop or a
   first pick there goes by the street with the run. A drop is judged once the dragged tile has been
-  lifted *(proved)*. So **a drop on a crossing may go into the other street** than the one that the
-  tile was dragged along.
+  lifted *(proved)*. So **a drop on a crossing may go into the other street,** even if the tile was
+  dragged along this one.
 - Any other drop on a crossing goes by the street that the tile was dragged along, or failing that, by
   the one that runs the same way as the cursor's.
 - The page also refuses to lay a tile that nobody has brought, and refuses a move in a tab that has
@@ -259,7 +259,7 @@ A player's streets are never wiped without their being asked or told.
     stet test       # runs the tests, some of which need Chromium
     stet release    # writes the site to site/dist
 
-The four folders at the top of this table have no vars, and only art/ has views.
+The first four folders in this table have no vars, and of those only art/ has views.
 
 | In site/src | What it holds |
 |-|-|
