@@ -69,8 +69,8 @@ The last two rest on Stet's experimental model of a page.
 
 ### Only tested
 
-Everything else is only tested. Above all, no proof says that the page hands these rules the right
-tiles, or shows their answers.
+Nothing else is proved. Above all, it's only tested that the page hands those rules the right tiles,
+and shows their answers.
 
 - **Reading.** Tests cover the brackets, the English, and which words are idle and faded.
 - **Residents.** Tests cover that each wish's tiles say what its card's English does, which of several
@@ -94,8 +94,8 @@ tiles, or shows their answers.
   that a replaced message never returns. For that last, the compiler checks only that the page shows
   no plain toast, which couldn't be taken back.
 
-One thing is neither proved nor tested. Nothing checks that the English on a puzzle's card says what
-its tiles do.
+No proof or test checks that the English on a puzzle's card says what its tiles do, or that Undo stops
+at 200 steps.
 
 ## The rules
 
